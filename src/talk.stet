@@ -1,0 +1,77 @@
+// Handles one connection: it asks for a name, and then passes commands in and messages out.
+import net
+import tasks
+import server/listener
+import ./command { Mistake }
+import ./hub { Member }
+import ./room { Refusal }
+
+const max_line_size = 512
+
+pub const options: listener.Options = listener.Options {
+  idle_timeout: 5m,  // to give a name
+  shutdown_timeout: 4s,
+  files_per_connection: 0,
+  memory_per_connection: 512 << 10,
+  limits: tasks.Limits { cpu: :per_slice(10s), memory: 16 << 20 },
+}
+
+pub fn handle_connection(edit connection: listener.Connection) {
+  connection.send("The Gallery Plays Back\n")
+  member = admit(edit connection)
+  connection.idle_timeout = forever  // A spectator may only watch. TCP keepalive drops a dead one.
+  loop {
+    output = member.take_output()
+    connection.send(output.text)
+    if output.is_last { return }
+
+    connection.mark_idle()
+    line = connection.read_line_or(
+      max_line_size,
+      member.bell(),
+      () => member.has_output(),
+    ) catch :too_long {
+      connection.skip_line()
+      connection.send("! That line is too long.\n")
+      continue
+    }
+
+    typed = line else continue
+    if typed.trim().is_empty() { continue }
+
+    // People make typing mistakes, so one doesn't end the connection.
+    member.submit(command.parse(typed)) catch Mistake(mistake) {
+      connection.send("! {mistake.hint}\n")
+    }
+  }
+}
+
+// Asks for a name until the room accepts one.
+fn admit(edit connection: listener.Connection) -> Member {
+  loop {
+    connection.send("What's your name?\n")
+    connection.mark_idle()
+    line = connection.read_line(max_line_size)
+    return hub.join(command.parse_name(line)) catch e {
+      match e {
+        Mistake(mistake) => connection.send("! {mistake.hint}\n")
+        Refusal(refusal) => connection.send("! {refusal.words}\n")
+      }
+
+      continue
+    }
+  }
+}
+
+// The listener calls this whenever a connection ends, unless handle_connection returned normally.
+pub fn send_goodbye(socket: net.Conn, reason: listener.EndReason) {
+  words = match reason {
+    :full => "! The server is full.\n"
+    :draining => "The club is closing. Good night.\n"
+    :idle => "! No name came in time.\n"
+    :too_long => "! That line is too long.\n"
+    :stopped(_) | :closed | :aborted => return
+  }
+
+  _ = Net.write(socket, words)
+}
