@@ -2,7 +2,7 @@
 
 const max_name_size = 16
 
-pub type Command = who
+pub type Command = look | who
 
 // A line that can't be understood, and what to tell whoever typed it.
 pub data Mistake { hint: Text }
@@ -23,6 +23,7 @@ pub fn parse_name(word: [u8]) -> Text {
 
 pub fn parse(line: [u8]) -> Command {
   match line.utf8_lossy().lower_ascii().words().list() {
+    ["look"] => :look
     ["who"] => :who
     else => fail Mistake { hint: "That isn't a command." }
   }

@@ -1,5 +1,7 @@
 // The room's rules. Each change returns the messages that it causes, and uses no port.
 import ./command { Command }
+import ./picture
+import ./race { Board }
 
 pub const max_people = 100
 
@@ -10,7 +12,7 @@ pub table Refusal | words: Str {
   room_full       | "The room is full."
 }
 
-pub type Room { people: Set<Text> = Set() }
+pub type Room { people: Set<Text> = Set(), board: Board = Board() }
 
 pub fn Room.new() -> Room { Room {} }
 
@@ -33,6 +35,7 @@ pub fn Room.leave(edit self, name: Str) -> List<Message> {
 
 pub fn Room.obey(edit self, name: Str, command: Command) -> List<Message> {
   match command {
+    :look => [to_one(name, picture.draw(@board))]
     :who => [to_one(name, @people.keys().sorted().join("\n"))]
   }
 }

@@ -1,0 +1,79 @@
+// The race itself: two sides run at each other along one track, and a stack moves as many squares
+// as it is tall. A stack that's landed on goes under the mover, and belongs to the mover from then
+// on.
+
+pub const track_length = 12
+pub const counter_count = 12
+pub const goal = 6  // The first side to carry this many counters off the far end wins.
+
+pub type Side = champion | gallery
+
+// A move is named by the square that its stack starts from.
+pub type Square = Int where 1 <= it <= track_length
+
+pub data Stack { owner: Side, height: Int } where height >= 1
+
+pub type Board { squares: [Stack?; track_length], champion_home: Int = 0, gallery_home: Int = 0 }
+
+pub fn Side.opponent(self) -> Side {
+  if self is :champion { :gallery } else { :champion }
+}
+
+pub fn Board.new() -> Board {
+  var squares: [Stack?; track_length] = [none; track_length]
+  for at, height in [2, 1, 1, 1, 1] {
+    squares[at] = Stack { owner: :champion, height }
+    squares[track_length - 1 - at] = Stack { owner: :gallery, height }
+  }
+
+  Board { squares }
+}
+
+pub fn Board.at(self, square: Square) -> Stack? { @squares[square - 1] }
+
+// How many counters the side has carried off the far end.
+pub fn Board.home(self, side: Side) -> Int {
+  if side is :champion { @champion_home } else { @gallery_home }
+}
+
+pub fn Board.is_legal(self, side: Side, square: Square) -> Bool {
+  @at(square) is some(stack) and stack.owner == side
+}
+
+// Lists the side's moves from the lowest square up.
+pub fn Board.moves(self, side: Side) -> List<Square> {
+  var moves = List<Square>()
+  for square in 1..=track_length {
+    if @is_legal(side, square) { moves.push(square) }
+  }
+
+  moves
+}
+
+// Where a stack that starts from `square` comes down, or none if it runs off the end, and is home.
+pub fn Stack.landing(self, square: Square) -> Square? {
+  Square.of(if @owner is :champion { square + @height } else { square - @height })
+}
+
+pub fn Board.play(edit self, side: Side, square: Square) {
+  require @is_legal(side, square)
+
+  stack = @squares[square - 1].take() else panic("a legal move has a stack")
+  if stack.landing(square) is some(target) {
+    below = @at(target)?.height else 0
+    @squares[target - 1] = Stack { owner: side, height: below + stack.height }
+  } else if side is :champion {
+    @champion_home += stack.height
+  } else {
+    @gallery_home += stack.height
+  }
+}
+
+// A side with no stack left has lost, since the other would carry all of the rest home.
+pub fn Board.winner(self) -> Side? {
+  if @champion_home >= goal { return :champion }
+  if @gallery_home >= goal { return :gallery }
+  if @moves(:champion).is_empty() { return :gallery }
+  if @moves(:gallery).is_empty() { return :champion }
+  none
+}
