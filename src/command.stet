@@ -1,8 +1,15 @@
 // Reads what players type. Nothing else looks at a client's bytes.
+import ./race { Square, track_length }
 
 const max_name_size = 16
 
-pub type Command = look | who
+pub type Command =
+  | look
+  | who
+  | play
+  | move(Square)
+  | vote(Square)
+  | choose(Square)  // A bare number is the champion's move, or a spectator's vote.
 
 // A line that can't be understood, and what to tell whoever typed it.
 pub data Mistake { hint: Text }
@@ -21,10 +28,22 @@ pub fn parse_name(word: [u8]) -> Text {
   name
 }
 
+fn parse_square(word: Str) -> Square {
+  if word.to_int() is some(number) and Square.of(number) is some(square) { return square }
+  fail Mistake { hint: "A square is a number from 1 to {track_length}." }
+}
+
 pub fn parse(line: [u8]) -> Command {
   match line.utf8_lossy().lower_ascii().words().list() {
     ["look"] => :look
     ["who"] => :who
+    ["play"] => :play
+    ["move", square] => :move(parse_square(square))
+    ["vote", square] => :vote(parse_square(square))
+    [square] if square.bytes.all(byte => byte.is_digit()) => :choose(parse_square(square))
+    ["move" | "vote", ..] => fail Mistake {
+      hint: "Give just the square that the stack starts from.",
+    }
     else => fail Mistake { hint: "That isn't a command." }
   }
 }
@@ -33,4 +52,9 @@ expect parse_name(" Ann-2 ") == "ann-2"
 expect parse_name("a".repeat(16)).size == 16
 expect parse_name(each("", "9", "ann bob", "<ann>", "zoë", "a".repeat(17))) fails Mistake { .. }
 expect parse(" WHO ") == :who
-expect parse("who else") fails Mistake { .. }
+expect parse("vote 12") == :vote(12)
+expect parse("1") == :choose(1)
+
+expect parse(
+  each("who else", "vote", "vote 0", "move 13", "move x", "9".repeat(30))
+) fails Mistake { .. }

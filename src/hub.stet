@@ -53,11 +53,18 @@ fn State.deliver(edit self, edit tx: Tx, messages: [Message]) {
   }
 }
 
+// Delivers the messages of a change, and then those of whatever has become due.
+fn State.publish(edit self, edit tx: Tx, messages: [Message]) {
+  @deliver(edit tx, messages)
+  later = @room.edit_value(room => room.advance())
+  @deliver(edit tx, later)
+}
+
 pub fn join(name: Str) -> Member {
   shared_state.change(Hub, (state, tx) => {
     messages = state.room.edit_value(room => room.join(name))
     state.outboxes.put(name, Outbox {})
-    state.deliver(edit tx, messages)
+    state.publish(edit tx, messages)
   })
 
   Member { name }
@@ -67,14 +74,14 @@ fn leave(name: Str) {
   shared_state.change(Hub, (state, tx) => {
     state.outboxes.remove(name)
     messages = state.room.edit_value(room => room.leave(name))
-    state.deliver(edit tx, messages)
+    state.publish(edit tx, messages)
   })
 }
 
 pub fn Member.submit(self, command: Command) {
   shared_state.change(Hub, (state, tx) => {
     messages = state.room.edit_value(room => room.obey(@name, command))
-    state.deliver(edit tx, messages)
+    state.publish(edit tx, messages)
   })
 }
 

@@ -76,3 +76,81 @@ test "a shutdown says good night, and doesn't wait for anyone" {
     expect checkpoint().at - since.at < 1000
   })
 }
+
+// Seats "champ", who plays 5 to 6, so that the gallery's first ballot is open and all is read.
+fn open_ballot(spectators: [Str]) {
+  gather(["champ"])
+  gather(spectators)
+  expect enter("champ", "play\nmove 5").contains("The ballot is open")
+  for name in spectators { _ = hear(name) }
+}
+
+test "the champion moves, and hears nothing of the gallery's vote until it's over" {
+  with_server(() => {
+    open_ballot(["ann", "bob", "cy"])
+    before = enter("champ", "look")
+    expect enter("ann", "vote 8") == "ann proposes 8 to 7.\n"
+    expect enter("ann", "vote 12") == "ann proposes 12 to 10, making 3.\n"
+    expect enter("bob", "12").ends_with("bob votes for 12 to 10, making 3.\n")
+    expect enter("cy", "look").ends_with("So far:\n  12 to 10, making 3: 2 votes (ann 1, bob 1)\n")
+    expect enter("champ", "look") == before
+
+    _ = enter("cy", "vote 8")
+    expect hear("champ").lines().first_items(5) == [
+      "The ballot closes.",
+      "  12 to 10, making 3: 2 votes (ann 1, bob 1)",
+      "  8 to 7: 1 vote (cy 1)",
+      "The advice of ann, bob carried the room, with 1 vote each.",
+      "The gallery plays 12 to 10, making 3.",
+    ]
+  })
+}
+
+test "nobody acts for the other side, out of turn or on the other side's stacks" {
+  with_server(() => {
+    open_ballot(["ann"])
+    expect enter("ann", "vote 6") == "! Your side has no stack on that square.\n"
+    expect enter("ann", "move 6") == "! Only the champion can do that.\n"
+    expect enter("ann", "play") == "! The champion's seat is taken.\n"
+    expect enter("champ", "vote 8") == "! Only a spectator can do that.\n"
+    expect enter("champ", "6") == "! Wait until the ballot closes.\n"
+    expect enter("ann", "vote 8\nvote 7").ends_with("! No ballot is open.\n")
+    expect enter("champ", "move 7").ends_with("! Your side has no stack on that square.\n")
+  })
+}
+
+test "a vote leaves with its owner, and the ballot doesn't wait for someone who has gone" {
+  with_server(() => {
+    open_ballot(["ann", "bob", "cy"])
+    _ = enter("ann", "vote 8")
+    close("ann")
+    _ = enter("bob", "vote 9")
+    close("cy")
+    expect hear("champ")
+      .contains("closes.\n  9 to 8, making 2: 1 vote (bob 1)\nbob's advice carried")
+  })
+}
+
+test "the race outlasts its champion, but nobody takes the seat during a ballot" {
+  with_server(() => {
+    open_ballot(["ann"])
+    close("champ")
+    expect enter("ann", "play").ends_with("goes on.\n! Wait until the ballot closes.\n")
+    expect enter("ann", "vote 8").ends_with("Type play to take it.\n")
+    expect enter("ann", "play").ends_with("  6 to 7, capturing 1\n")
+  })
+}
+
+test "of those who want the seat at once, one gets it, and votes at once all count" {
+  with_server(() => {
+    names: [Str; 3] = ["ann", "bob", "cy"]
+    gather(names)
+    simulate(only: [], () => {
+      replies = tasks.map(names, name => enter(name, "play"))
+      expect replies.count(reply => reply.contains("! The champion's seat is taken.")) == 2
+      _ = tasks.map(names, name => enter(name, "move 5"))
+      replies_to_votes = tasks.map(names, name => enter(name, "vote 8"))
+      expect replies_to_votes.all(reply => reply.count("  8 to 7: 2 votes") == 1)
+    })
+  })
+}
