@@ -7,6 +7,7 @@ pub type Command =
   | look
   | who
   | play
+  | resign
   | move(Square)
   | vote(Square)
   | choose(Square)  // A bare number is the champion's move, or a spectator's vote.
@@ -38,6 +39,7 @@ pub fn parse(line: [u8]) -> Command {
     ["look"] => :look
     ["who"] => :who
     ["play"] => :play
+    ["resign"] => :resign
     ["move", square] => :move(parse_square(square))
     ["vote", square] => :vote(parse_square(square))
     [square] if square.bytes.all(byte => byte.is_digit()) => :choose(parse_square(square))

@@ -3,10 +3,12 @@
 import shared_state { Queue, SharedState, Table, Tx, Visitor }
 import tasks
 import ./command { Command }
+import ./countdown { Pace }
 import ./room { Message, Room }
 
 const max_outbox_size = 256 << 10  // Someone who falls further behind than this is disconnected.
 const output_added = tasks.Notify.new()
+const room_changed = tasks.Notify.new()
 
 pub shared port Hub = SharedState<State>
 
@@ -25,8 +27,8 @@ fn State.visit_tables(edit self, edit visitor: Visitor) {
   @outboxes.visit_with_rows(edit visitor, (outbox, inner) => outbox.texts.visit(edit inner))
 }
 
-pub fn new() -> SharedState<State> {
-  shared_state.new(State { room: Frozen.of(Room()) }, State.visit_tables)
+pub fn new(pace: Pace) -> SharedState<State> {
+  shared_state.new(State { room: Frozen.of(Room(pace)) }, State.visit_tables)
 }
 
 fn Outbox.add(edit self, text: Str) {
@@ -56,13 +58,27 @@ fn State.deliver(edit self, edit tx: Tx, messages: [Message]) {
 // Delivers the messages of a change, and then those of whatever has become due.
 fn State.publish(edit self, edit tx: Tx, messages: [Message]) {
   @deliver(edit tx, messages)
-  later = @room.edit_value(room => room.advance())
+  later = @room.edit_value(room => room.advance(Clock.monotonic()))
   @deliver(edit tx, later)
+  tx.wake_all(room_changed)
+}
+
+fn next_alarm() -> MonotonicTime? { shared_state.read(Hub, state => state.room.alarm()) }
+
+// Moves the room on at each of its alarms, until it's canceled.
+pub fn keep_time() {
+  while not tasks.is_canceled() {
+    alarm = next_alarm()
+    wait = alarm.map(time => time - Clock.monotonic()) else forever
+    if not room_changed.wait_until(wait, () => next_alarm() != alarm) {
+      shared_state.change(Hub, (state, tx) => state.publish(edit tx, []))
+    }
+  }
 }
 
 pub fn join(name: Str) -> Member {
   shared_state.change(Hub, (state, tx) => {
-    messages = state.room.edit_value(room => room.join(name))
+    messages = state.room.edit_value(room => room.join(name, Clock.monotonic()))
     state.outboxes.put(name, Outbox {})
     state.publish(edit tx, messages)
   })
@@ -73,14 +89,14 @@ pub fn join(name: Str) -> Member {
 fn leave(name: Str) {
   shared_state.change(Hub, (state, tx) => {
     state.outboxes.remove(name)
-    messages = state.room.edit_value(room => room.leave(name))
+    messages = state.room.edit_value(room => room.leave(name, Clock.monotonic()))
     state.publish(edit tx, messages)
   })
 }
 
 pub fn Member.submit(self, command: Command) {
   shared_state.change(Hub, (state, tx) => {
-    messages = state.room.edit_value(room => room.obey(@name, command))
+    messages = state.room.edit_value(room => room.obey(@name, command, Clock.monotonic()))
     state.publish(edit tx, messages)
   })
 }

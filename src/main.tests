@@ -1,6 +1,6 @@
 // These tests run the real main on a simulated network and clock.
 import tasks
-import server/scenarios { checkpoint, close, send_sigterm, write_bytes }
+import server/scenarios { checkpoint, close, send_sigterm, wait, write_bytes }
 
 with scenarios
 
@@ -88,12 +88,13 @@ fn open_ballot(spectators: [Str]) {
 test "the champion moves, and hears nothing of the gallery's vote until it's over" {
   with_server(() => {
     open_ballot(["ann", "bob", "cy"])
-    before = enter("champ", "look")
     expect enter("ann", "vote 8") == "ann proposes 8 to 7.\n"
     expect enter("ann", "vote 12") == "ann proposes 12 to 10, making 3.\n"
     expect enter("bob", "12").ends_with("bob votes for 12 to 10, making 3.\n")
     expect enter("cy", "look").ends_with("So far:\n  12 to 10, making 3: 2 votes (ann 1, bob 1)\n")
-    expect enter("champ", "look") == before
+    seen = enter("champ", "look")
+    expect seen.starts_with("\n  C ") and seen.ends_with("\n  12 to 10, making 3\n")
+    expect ["ann", "bob", "So far"].all(secret => not seen.contains(secret))
 
     _ = enter("cy", "vote 8")
     expect hear("champ").lines().first_items(5) == [
@@ -152,5 +153,53 @@ test "of those who want the seat at once, one gets it, and votes at once all cou
       replies_to_votes = tasks.map(names, name => enter(name, "vote 8"))
       expect replies_to_votes.all(reply => reply.count("  8 to 7: 2 votes") == 1)
     })
+  })
+}
+
+test "a ballot closes on time, after one warning, whoever hasn't voted" {
+  with_server(() => {
+    open_ballot(["ann", "bob"])
+    _ = enter("ann", "vote 9")
+    wait(27s)
+    expect hear("champ") == "10s left.\n"
+    wait(3s)
+    expect hear("champ").contains("The gallery plays 9 to 8")
+  })
+}
+
+test "an empty gallery still moves" {
+  with_server(() => {
+    open_ballot([])
+    wait(31s)
+    expect hear("champ").contains("the stack nearest home moves.\nThe gallery plays 8 to 7.")
+  })
+}
+
+test "a champion who goes quiet loses the seat, and the race waits for the next" {
+  with_server(() => {
+    open_ballot(["ann"])
+    _ = enter("ann", "vote 8")
+    wait(119s)
+    expect enter("ann", "play").ends_with("! The champion's seat is taken.\n")
+    wait(1s)
+    expect hear("ann").starts_with("The champion is out of time")
+    wait(1h)
+    expect enter("ann", "play").starts_with("ann takes the champion's seat.")
+    expect enter("ann", "move 6").starts_with("ann plays 6 to 7, capturing 1.")
+    expect enter("champ", "vote 9").contains("champ's advice carried the room")
+  })
+}
+
+test "resigning throws the open ballot away, and sets up a new race" {
+  with_server(() => {
+    open_ballot(["ann", "bob"])
+    expect enter("ann", "vote 8\nresign").ends_with("! Only the champion can do that.\n")
+    expect enter("champ", "resign").lines() == [
+      "champ resigns.",
+      "The gallery wins the race!",
+      "The champion's seat is free. Type play to take it.",
+    ]
+    expect enter("champ", "play\nmove 5").contains("champ plays 5 to 6.")
+    expect enter("bob", "look").ends_with("Nobody has voted.\n")
   })
 }

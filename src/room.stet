@@ -1,5 +1,6 @@
 // The room's rules. Each change returns the messages that it causes, and uses no port.
 import ./command { Command }
+import ./countdown { Pace }
 import ./picture
 import ./race { Board, Side, Square }
 import ./report
@@ -23,9 +24,9 @@ pub table Refusal | words: Str {
 }
 
 // Everyone on the stage but the champion has a voice.
-pub type Room { stage: Stage = Stage {}, voices: Map<Text, Voice> = Map() }
+pub type Room { stage: Stage, voices: Map<Text, Voice> = Map() }
 
-pub fn Room.new() -> Room { Room {} }
+pub fn Room.new(pace: Pace) -> Room { Room { stage: Stage { pace } } }
 
 fn Room.to_everyone(self, text: Str) -> Message { Message { to: @stage.people.keys(), text } }
 
@@ -35,56 +36,69 @@ fn to_one(name: Str, text: Str) -> Message { Message { to: [name], text } }
 
 // Coming and going
 
-pub fn Room.join(edit self, name: Str) -> List<Message> {
+pub fn Room.join(edit self, name: Str, now: MonotonicTime) -> List<Message> {
   if @stage.people.has(name) { fail Refusal.name_taken }
   if @stage.people.size >= max_people { fail Refusal.room_full }
   arrival = @to_everyone("{name} joins the gallery.")
   @stage.people.add(name)
   @voices[name] = Voice {}
-  [arrival, to_one(name, "Welcome, {name}.\n{@look(name)}")]
+  [arrival, to_one(name, "Welcome, {name}.\n{@look(name, now)}")]
 }
 
 // If the champion leaves, the race waits for whoever takes the seat.
-pub fn Room.leave(edit self, name: Str) -> List<Message> {
+pub fn Room.leave(edit self, name: Str, now: MonotonicTime) -> List<Message> {
   @stage.people.swap_remove(name)
   @voices.swap_remove(name)
   if @stage.champion != name { return [@to_everyone("{name} leaves.")] }
 
   @stage.champion = none
   if @stage.is_ballot_open() { return [@to_everyone("{name} leaves. The ballot goes on.")] }
-  [@to_everyone("{name} leaves.\n{@stage.prompt()}")]
+  @stage.restart_clock(now)
+  [@to_everyone("{name} leaves.\n{@stage.prompt(now)}")]
 }
 
 // Commands
 
-pub fn Room.obey(edit self, name: Str, command: Command) -> List<Message> {
+pub fn Room.obey(edit self, name: Str, command: Command, now: MonotonicTime) -> List<Message> {
   match command {
-    :look => [to_one(name, @look(name))]
+    :look => [to_one(name, @look(name, now))]
     :who => [to_one(name, @stage.roster())]
-    :play => @take_seat(name)
-    :move(square) => @move(name, square)
+    :play => @take_seat(name, now)
+    :resign => @resign(name, now)
+    :move(square) => @move(name, square, now)
     :vote(square) => @vote(name, square)
-    :choose(square) => if @voices.has(name) { @vote(name, square) } else { @move(name, square) }
+    :choose(square) => if @voices.has(name) {
+      @vote(name, square)
+    } else {
+      @move(name, square, now)
+    }
   } catch Refusal(refusal) {
     [to_one(name, "! {refusal.words}")]
   }
 }
 
-fn Room.look(self, name: Str) -> Text {
-  if not @stage.is_ballot_open() or not @voices.has(name) { return @stage.show() }
-  "{@stage.show()}\nSo far:\n{report.standings(@stage.board, tally.count(@voices))}"
+fn Room.look(self, name: Str, now: MonotonicTime) -> Text {
+  if not @stage.is_ballot_open() or not @voices.has(name) { return @stage.show(now) }
+  "{@stage.show(now)}\nSo far:\n{report.standings(@stage.board, tally.count(@voices))}"
 }
 
 // A spectator has seen the open ballot, so can't take the seat until it has closed.
-fn Room.take_seat(edit self, name: Str) -> List<Message> {
+fn Room.take_seat(edit self, name: Str, now: MonotonicTime) -> List<Message> {
   if @stage.champion is not none { fail Refusal.seat_taken }
   if @stage.is_ballot_open() { fail Refusal.ballot_open }
   @voices.swap_remove(name)
   @stage.champion = name
-  [@to_everyone("{name} takes the champion's seat.\n{@stage.show()}")]
+  @stage.restart_clock(now)
+  [@to_everyone("{name} takes the champion's seat.\n{@stage.show(now)}")]
 }
 
-fn Room.move(edit self, name: Str, square: Square) -> List<Message> {
+// An open ballot is thrown away unseen.
+fn Room.resign(edit self, name: Str, now: MonotonicTime) -> List<Message> {
+  if @stage.champion != name { fail Refusal.not_champion }
+  [@end_race("{name} resigns.", :gallery, now)]
+}
+
+fn Room.move(edit self, name: Str, square: Square, now: MonotonicTime) -> List<Message> {
   if @stage.champion != name { fail Refusal.not_champion }
   if @stage.is_ballot_open() { fail Refusal.ballot_open }
   if not @stage.board.is_legal(:champion, square) { fail Refusal.illegal_move }
@@ -94,10 +108,10 @@ fn Room.move(edit self, name: Str, square: Square) -> List<Message> {
   if board.winner() is none and board.moves(:gallery) is [only] {
     news.add("\nThe gallery's only move is {picture.describe_move(board, only)}.")
     board.play(:gallery, only)
-    return [@pass_turn(news, board, :champion)]
+    return [@pass_turn(news, board, :champion, now)]
   }
 
-  [@pass_turn(news, board, :gallery)]
+  [@pass_turn(news, board, :gallery, now)]
 }
 
 fn Room.vote(edit self, name: Str, square: Square) -> List<Message> {
@@ -112,32 +126,53 @@ fn Room.vote(edit self, name: Str, square: Square) -> List<Message> {
 
 // Moving the race on
 
-// Does whatever has become due. Call it after every change.
-pub fn Room.advance(edit self) -> List<Message> {
-  // Lent votes don't close a ballot early, since their owners may still want to override them.
-  has_everyone_voted = not @voices.is_empty() and @voices.all((_, voice) => voice.vote is not none)
-  if @stage.is_ballot_open() and has_everyone_voted { @close_ballot() } else { [] }
+// When `advance` will next have something to do, if nothing else changes.
+pub fn Room.alarm(self) -> MonotonicTime? { @stage.countdown?.alarm() }
+
+// Does whatever has become due. Call it after every change, and at the alarm.
+pub fn Room.advance(edit self, now: MonotonicTime) -> List<Message> {
+  is_late = @stage.countdown is some(countdown) and countdown.is_over(now)
+  if @stage.is_ballot_open() and (is_late or @has_everyone_voted()) { return @close_ballot(now) }
+  if is_late {
+    @free_seat()
+    @stage.restart_clock(now)
+    return [
+      @to_everyone("The champion is out of time, and joins the gallery.\n{@stage.prompt(now)}"),
+    ]
+  }
+
+  edit running = @stage.countdown else return []
+  if running.take_warning(now) { [@to_everyone("{running.show(now)}.")] } else { [] }
 }
 
-fn Room.close_ballot(edit self) -> List<Message> {
+// Lent votes don't close a ballot early, since their owners may still want to override them.
+fn Room.has_everyone_voted(self) -> Bool {
+  not @voices.is_empty() and @voices.all((_, voice) => voice.vote is not none)
+}
+
+fn Room.close_ballot(edit self, now: MonotonicTime) -> List<Message> {
   var board = copy @stage.board
   counted = tally.count(@voices)
   winner = counted.winner(board.moves(:gallery))
   news = "{report.outcome(board, counted, winner)}\nThe gallery plays {picture.describe_move(board, winner)}."
   board.play(:gallery, winner)
-  [@pass_turn(news, board, :champion)]
+  [@pass_turn(news, board, :champion, now)]
 }
 
 // Puts the board that a move led to on the stage, and announces it along with the news of the move.
-fn Room.pass_turn(edit self, news: Str, board: Board, next: Side) -> Message {
-  if board.winner() is some(winner) { return @end_race("{news}\n{picture.draw(board)}", winner) }
+fn Room.pass_turn(edit self, news: Str, board: Board, next: Side, now: MonotonicTime) -> Message {
+  if board.winner() is some(winner) {
+    return @end_race("{news}\n{picture.draw(board)}", winner, now)
+  }
+
   @clear_votes()
   @stage.board = board
   @stage.turn = next
-  @to_everyone("{news}\n{@stage.show()}")
+  @stage.restart_clock(now)
+  @to_everyone("{news}\n{@stage.show(now)}")
 }
 
-fn Room.end_race(edit self, news: Str, winner: Side) -> Message {
+fn Room.end_race(edit self, news: Str, winner: Side, now: MonotonicTime) -> Message {
   cheer = if winner is :champion {
     "The champion wins the race!"
   } else {
@@ -148,7 +183,8 @@ fn Room.end_race(edit self, news: Str, winner: Side) -> Message {
   @free_seat()
   @stage.board = Board()
   @stage.turn = :champion
-  @to_everyone("{news}\n{cheer}\n{@stage.prompt()}")
+  @stage.restart_clock(now)
+  @to_everyone("{news}\n{cheer}\n{@stage.prompt(now)}")
 }
 
 fn Room.clear_votes(edit self) {

@@ -1,27 +1,40 @@
 // All that the champion may know. Votes and trust are kept out of it, so anything that's shown from
 // a Stage alone is safe to show to anyone.
+import ./countdown { Countdown, Pace }
 import ./picture
 import ./race { Board, Side }
 
 pub data Stage {
+  pace: Pace,
   people: Set<Text> = Set(),
   champion: Text? = none,
   board: Board = Board(),
   turn: Side = :champion,
+  countdown: Countdown? = none,  // There's none while the race waits for a champion.
 }
 
 pub fn Stage.is_ballot_open(self) -> Bool { @turn is :gallery }
 
-// The board, and what happens next.
-pub fn Stage.show(self) -> Text { "{picture.draw(@board)}\n{@prompt()}" }
+// Starts the clock for whoever is to move, or stops it if there's nobody.
+pub fn Stage.restart_clock(edit self, now: MonotonicTime) {
+  @countdown = match @turn {
+    :gallery => Countdown(now, @pace.ballot)
+    :champion if @champion is not none => Countdown(now, @pace.champion)
+    :champion => none
+  }
+}
 
-pub fn Stage.prompt(self) -> Text {
+// The board, and what happens next.
+pub fn Stage.show(self, now: MonotonicTime) -> Text { "{picture.draw(@board)}\n{@prompt(now)}" }
+
+pub fn Stage.prompt(self, now: MonotonicTime) -> Text {
+  countdown = @countdown else return "The champion's seat is free. Type play to take it."
   if @is_ballot_open() {
-    return "The ballot is open. Spectators, type vote and a square:{@list_moves()}"
+    return "The ballot is open, with {countdown.show(now)}. Spectators, type vote and a square:{@list_moves()}"
   }
 
-  champion = @champion else return "The champion's seat is free. Type play to take it."
-  "It's the champion's turn. {champion}, type move and a square:{@list_moves()}"
+  champion = @champion else panic("the clock only runs for a champion who is seated")
+  "It's {champion}'s turn, with {countdown.show(now)}. Champion, type move and a square:{@list_moves()}"
 }
 
 fn Stage.list_moves(self) -> Text {
