@@ -2,6 +2,7 @@
 import ./race { Square, track_length }
 
 const max_name_size = 16
+pub const max_trusted = 8
 
 pub type Command =
   | look
@@ -10,7 +11,9 @@ pub type Command =
   | resign
   | move(Square)
   | vote(Square)
-  | choose(Square)  // A bare number is the champion's move, or a spectator's vote.
+  | unvote
+  | trust(List<Text>)  // The list replaces the earlier one, and may be empty.
+  | choose(Square)     // A bare number is the champion's move, or a spectator's vote.
 
 // A line that can't be understood, and what to tell whoever typed it.
 pub data Mistake { hint: Text }
@@ -34,14 +37,29 @@ fn parse_square(word: Str) -> Square {
   fail Mistake { hint: "A square is a number from 1 to {track_length}." }
 }
 
+fn parse_trusted(words: [Str]) -> List<Text> {
+  if not 1 <= words.size <= max_trusted {
+    fail Mistake { hint: "Name 1 to {max_trusted} people, best first, or type untrust." }
+  }
+
+  var names = List<Text>()
+  for word in words { names.push_unique(parse_name(word)) }
+  names
+}
+
 pub fn parse(line: [u8]) -> Command {
-  match line.utf8_lossy().lower_ascii().words().list() {
+  text = line.utf8_lossy().lower_ascii().replace(",", " ")
+  words = text.words().list()
+  match words {
     ["look"] => :look
     ["who"] => :who
     ["play"] => :play
     ["resign"] => :resign
     ["move", square] => :move(parse_square(square))
     ["vote", square] => :vote(parse_square(square))
+    ["unvote"] => :unvote
+    ["untrust"] => :trust([])
+    ["trust", ..] => :trust(parse_trusted(words[1..]))
     [square] if square.bytes.all(byte => byte.is_digit()) => :choose(parse_square(square))
     ["move" | "vote", ..] => fail Mistake {
       hint: "Give just the square that the stack starts from.",
@@ -55,6 +73,8 @@ expect parse_name("a".repeat(16)).size == 16
 expect parse_name(each("", "9", "ann bob", "<ann>", "zoë", "a".repeat(17))) fails Mistake { .. }
 expect parse(" WHO ") == :who
 expect parse("vote 12") == :vote(12)
+expect parse("trust Bob, ann bob") == :trust(["bob", "ann"])
+expect parse(each("trust", "trust ann 7", "trust a b c d e f g h i")) fails Mistake { .. }
 expect parse("1") == :choose(1)
 
 expect parse(

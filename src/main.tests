@@ -4,6 +4,8 @@ import server/scenarios { checkpoint, close, send_sigterm, wait, write_bytes }
 
 with scenarios
 
+const no_vote = "Your vote: none, and no trust of yours reaches a voter.\n"
+
 fn with_server(scenario: fn()) {
   scenarios.run(main, settings: ["--listen", "127.0.0.1:8090"], scenario)
 }
@@ -91,7 +93,8 @@ test "the champion moves, and hears nothing of the gallery's vote until it's ove
     expect enter("ann", "vote 8") == "ann proposes 8 to 7.\n"
     expect enter("ann", "vote 12") == "ann proposes 12 to 10, making 3.\n"
     expect enter("bob", "12").ends_with("bob votes for 12 to 10, making 3.\n")
-    expect enter("cy", "look").ends_with("So far:\n  12 to 10, making 3: 2 votes (ann 1, bob 1)\n")
+    expect enter("cy", "look")
+      .ends_with("So far:\n  12 to 10, making 3: 2 votes (ann 1, bob 1)\n{no_vote}")
     seen = enter("champ", "look")
     expect seen.starts_with("\n  C ") and seen.ends_with("\n  12 to 10, making 3\n")
     expect ["ann", "bob", "So far"].all(secret => not seen.contains(secret))
@@ -200,6 +203,57 @@ test "resigning throws the open ballot away, and sets up a new race" {
       "The champion's seat is free. Type play to take it.",
     ]
     expect enter("champ", "play\nmove 5").contains("champ plays 5 to 6.")
-    expect enter("bob", "look").ends_with("Nobody has voted.\n")
+    expect enter("bob", "look").ends_with("Nobody has voted.\n{no_vote}")
+  })
+}
+
+test "trust passes along a chain and round a circle, and the room hears who carried it" {
+  with_server(() => {
+    open_ballot(["ann", "bob", "cy", "di", "ed", "flo"])
+    expect enter("bob", "trust cy ann") == "When you don't vote, you follow cy, then ann.\n"
+    _ = enter("cy", "trust bob")
+    _ = enter("di", "trust ann\nvote 8")
+    _ = enter("ed", "vote 8")
+    _ = enter("ann", "vote 12")
+    expect enter("flo", "who").contains("bob; trusts cy, ann\n")
+    expect not enter("champ", "who").contains("trusts")
+
+    wait(30s)
+    expect hear("cy").contains("""
+      The ballot closes.
+        12 to 10, making 3: 3 votes (ann 3)
+        8 to 7: 2 votes (di 1, ed 1)
+      ann's advice carried the room, with 3 of 5 votes.
+      Your vote: 12, lent through bob > ann.
+      The gallery plays 12 to 10, making 3.
+      """)
+    expect hear("flo").contains(no_vote)
+  })
+}
+
+test "trust lasts from one ballot to the next, and applies again when a vote is taken back" {
+  with_server(() => {
+    open_ballot(["ann", "bob", "cy"])
+    expect enter("bob", "unvote") == "! You have no vote to take back.\n"
+    _ = enter("bob", "trust champ ann")
+    wait(30s)
+    _ = enter("champ", "move 1")
+    _ = enter("ann", "vote 7")
+    expect enter("bob", "vote 9\nlook").ends_with("Your vote: 9.\n")
+    expect enter("bob", "unvote\nlook").ends_with("Your vote: 7, lent through ann.\n")
+    expect enter("bob", "untrust\nlook").contains(no_vote)
+  })
+}
+
+test "a newcomer doesn't inherit the trust that was lent to their name" {
+  with_server(() => {
+    open_ballot(["ann", "bob"])
+    expect enter("bob", "trust bob").starts_with("! You can't lend")
+    expect enter("bob", "trust ann zed").starts_with("! You can only trust people who are here.")
+    _ = enter("bob", "trust ann")
+    close("ann")
+    expect hear("bob") == "ann leaves.\nann is off your trust list.\n"
+    expect enter("impostor", "ann\nvote 8").ends_with("ann proposes 8 to 7.\n")
+    expect enter("bob", "look").contains("  8 to 7: 1 vote (ann 1)\n")
   })
 }

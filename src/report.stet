@@ -36,3 +36,11 @@ pub fn outcome(board: Board, tally: Tally, winner: Square) -> Text {
 
   lines.join("\n")
 }
+
+// Says where one spectator's vote goes.
+pub fn route(tally: Tally, spectator: Str) -> Text {
+  cast =
+    tally.casts.get(spectator) else return "Your vote: none, and no trust of yours reaches a voter."
+  if cast.is_direct() { return "Your vote: {cast.square}." }
+  "Your vote: {cast.square}, lent through {cast.chain[1..].join(" > ")}."
+}

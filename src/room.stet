@@ -18,8 +18,11 @@ pub table Refusal | words: Str {
   seat_taken      | "The champion's seat is taken."
   ballot_open     | "Wait until the ballot closes."
   no_ballot       | "No ballot is open."
+  no_vote         | "You have no vote to take back."
   not_champion    | "Only the champion can do that."
   not_spectator   | "Only a spectator can do that."
+  unknown_person  | "You can only trust people who are here. Type who to list them."
+  trusts_self     | "You can't lend your vote to yourself."
   illegal_move    | "Your side has no stack on that square."
 }
 
@@ -45,16 +48,26 @@ pub fn Room.join(edit self, name: Str, now: MonotonicTime) -> List<Message> {
   [arrival, to_one(name, "Welcome, {name}.\n{@look(name, now)}")]
 }
 
-// If the champion leaves, the race waits for whoever takes the seat.
+// Trust in a person ends when they leave, so that a newcomer who takes the name doesn't inherit it.
 pub fn Room.leave(edit self, name: Str, now: MonotonicTime) -> List<Message> {
   @stage.people.swap_remove(name)
   @voices.swap_remove(name)
-  if @stage.champion != name { return [@to_everyone("{name} leaves.")] }
+  followers = @voices.keys().filter(other => @voices[other].trusts.has(name))
+  for _, edit voice in @voices { voice.trusts.retain(trusted => trusted != name) }
 
-  @stage.champion = none
-  if @stage.is_ballot_open() { return [@to_everyone("{name} leaves. The ballot goes on.")] }
-  @stage.restart_clock(now)
-  [@to_everyone("{name} leaves.\n{@stage.prompt(now)}")]
+  var news = "{name} leaves."
+  if @stage.champion == name {
+    // The race waits for whoever takes the seat.
+    @stage.champion = none
+    if @stage.is_ballot_open() {
+      news.add(" The ballot goes on.")
+    } else {
+      @stage.restart_clock(now)
+      news.add("\n{@stage.prompt(now)}")
+    }
+  }
+
+  [@to_everyone(news), Message { to: followers, text: "{name} is off your trust list." }]
 }
 
 // Commands
@@ -62,11 +75,13 @@ pub fn Room.leave(edit self, name: Str, now: MonotonicTime) -> List<Message> {
 pub fn Room.obey(edit self, name: Str, command: Command, now: MonotonicTime) -> List<Message> {
   match command {
     :look => [to_one(name, @look(name, now))]
-    :who => [to_one(name, @stage.roster())]
+    :who => [to_one(name, @who(name))]
     :play => @take_seat(name, now)
     :resign => @resign(name, now)
     :move(square) => @move(name, square, now)
     :vote(square) => @vote(name, square)
+    :unvote => @unvote(name)
+    :trust(names) => @trust(name, names)
     :choose(square) => if @voices.has(name) {
       @vote(name, square)
     } else {
@@ -79,7 +94,22 @@ pub fn Room.obey(edit self, name: Str, command: Command, now: MonotonicTime) -> 
 
 fn Room.look(self, name: Str, now: MonotonicTime) -> Text {
   if not @stage.is_ballot_open() or not @voices.has(name) { return @stage.show(now) }
-  "{@stage.show(now)}\nSo far:\n{report.standings(@stage.board, tally.count(@voices))}"
+  counted = tally.count(@voices)
+  standings = report.standings(@stage.board, counted)
+  "{@stage.show(now)}\nSo far:\n{standings}\n{report.route(counted, name)}"
+}
+
+// Trust decides ballots, so only spectators see it.
+fn Room.who(self, asker: Str) -> Text {
+  names = @stage.people.keys().sorted()
+  if not @voices.has(asker) { return names.map(name => @stage.introduce(name)).join("\n") }
+  lines = names.map(name => match @voices.get(name) {
+    some(voice) if not voice.trusts.is_empty() =>
+      "{@stage.introduce(name)}; trusts {voice.trusts.join(", ")}"
+    else => @stage.introduce(name)
+  })
+
+  lines.join("\n")
 }
 
 // A spectator has seen the open ballot, so can't take the seat until it has closed.
@@ -124,6 +154,23 @@ fn Room.vote(edit self, name: Str, square: Square) -> List<Message> {
   [@to_gallery("{name} {verb} {picture.describe_move(@stage.board, square)}.")]
 }
 
+fn Room.unvote(edit self, name: Str) -> List<Message> {
+  if not @voices.has(name) { fail Refusal.not_spectator }
+  if @voices[name].vote is none { fail Refusal.no_vote }
+  @voices[name].vote = none
+  [@to_gallery("{name} takes their vote back.")]
+}
+
+// The champion can be on a list, and is passed over until they're back in the gallery.
+fn Room.trust(edit self, name: Str, trusted: [Text]) -> List<Message> {
+  if not @voices.has(name) { fail Refusal.not_spectator }
+  if trusted.has(name) { fail Refusal.trusts_self }
+  if not trusted.all(other => @stage.people.has(other)) { fail Refusal.unknown_person }
+  @voices[name].trusts = trusted
+  if trusted.is_empty() { return [to_one(name, "You trust nobody.")] }
+  [to_one(name, "When you don't vote, you follow {trusted.join(", then ")}.")]
+}
+
 // Moving the race on
 
 // When `advance` will next have something to do, if nothing else changes.
@@ -154,9 +201,16 @@ fn Room.close_ballot(edit self, now: MonotonicTime) -> List<Message> {
   var board = copy @stage.board
   counted = tally.count(@voices)
   winner = counted.winner(board.moves(:gallery))
-  news = "{report.outcome(board, counted, winner)}\nThe gallery plays {picture.describe_move(board, winner)}."
+
+  var messages: List<Message> = [@to_everyone(report.outcome(board, counted, winner))]
+  for name, voice in @voices {
+    if voice.vote is none { messages.push(to_one(name, report.route(counted, name))) }
+  }
+
+  news = "The gallery plays {picture.describe_move(board, winner)}."
   board.play(:gallery, winner)
-  [@pass_turn(news, board, :champion, now)]
+  messages.push(@pass_turn(news, board, :champion, now))
+  messages
 }
 
 // Puts the board that a move led to on the stage, and announces it along with the news of the move.

@@ -41,8 +41,7 @@ fn Stage.list_moves(self) -> Text {
   @board.moves(@turn).map(square => "\n  {picture.describe_move(@board, square)}").join("")
 }
 
-pub fn Stage.roster(self) -> Text {
-  lines =
-    @people.keys().sorted().map(name => if @champion == name { "{name} (champion)" } else { name })
-  lines.join("\n")
+// One person's line in the list of who is here.
+pub fn Stage.introduce(self, name: Str) -> Text {
+  if @champion == name { "{name} (champion)" } else { name }
 }
