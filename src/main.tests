@@ -257,3 +257,52 @@ test "a newcomer doesn't inherit the trust that was lent to their name" {
     expect enter("bob", "look").contains("  8 to 7: 1 vote (ann 1)\n")
   })
 }
+
+// Types the squares in turn, starting with the gallery's, and returns what came of the last.
+fn play_out(spectator: Str, squares: [Int]) -> Text {
+  var heard = ""
+  for at, square in squares {
+    heard = enter(if at % 2 == 0 { spectator } else { "champ" }, "{square}")
+  }
+
+  heard
+}
+
+test "the gallery wins a race, and its best adviser tops the list" {
+  with_server(() => {
+    open_ballot(["zed"])
+    _ = play_out("zed", [9, 1, 8, 2, 6, 4])
+    gather(["ann", "bob"])
+    _ = enter("ann", "vote 12")
+    _ = enter("zed", "vote 3")
+    wait(30s)
+    expect hear("champ")
+      .contains("< gallery 7/6         champion 0/6 >\n\nThe gallery wins the race!")
+    expect enter("champ", "who").lines() == [
+      "zed: advice played 4 of 4, 4 in winning races",
+      "ann: advice played 0 of 1, 0 in winning races",
+      "bob",
+      "champ",
+    ]
+  })
+}
+
+test "the champion wins a race, and the seat is free for the next" {
+  with_server(() => {
+    open_ballot(["ann"])
+    expect play_out("ann", [8, 1, 7, 3, 9, 6, 8, 11]).ends_with(
+      "The champion wins the race!\nThe champion's seat is free. Type play to take it.\n"
+    )
+    expect enter("champ", "who") == "ann: advice played 4 of 4, 0 in winning races\nchamp\n"
+    expect enter("ann", "play").contains("  C  C  C  C  C        G  G  G  G  G\n")
+  })
+}
+
+test "the gallery's only move is played without a ballot" {
+  with_server(() => {
+    open_ballot(["ann"])
+    heard = play_out("ann", [8, 1, 11, 6, 12, 7])
+    expect heard.contains("The gallery's only move is 10 to 6.\n")
+    expect heard.ends_with("  9 to 12\n")
+  })
+}

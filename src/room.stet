@@ -3,6 +3,7 @@ import ./command { Command }
 import ./countdown { Pace }
 import ./picture
 import ./race { Board, Side, Square }
+import ./record { Record }
 import ./report
 import ./stage { Stage }
 import ./tally
@@ -43,7 +44,7 @@ pub fn Room.join(edit self, name: Str, now: MonotonicTime) -> List<Message> {
   if @stage.people.has(name) { fail Refusal.name_taken }
   if @stage.people.size >= max_people { fail Refusal.room_full }
   arrival = @to_everyone("{name} joins the gallery.")
-  @stage.people.add(name)
+  @stage.people[name] = Record()
   @voices[name] = Voice {}
   [arrival, to_one(name, "Welcome, {name}.\n{@look(name, now)}")]
 }
@@ -101,7 +102,7 @@ fn Room.look(self, name: Str, now: MonotonicTime) -> Text {
 
 // Trust decides ballots, so only spectators see it.
 fn Room.who(self, asker: Str) -> Text {
-  names = @stage.people.keys().sorted()
+  names = @stage.ranking()
   if not @voices.has(asker) { return names.map(name => @stage.introduce(name)).join("\n") }
   lines = names.map(name => match @voices.get(name) {
     some(voice) if not voice.trusts.is_empty() =>
@@ -204,7 +205,10 @@ fn Room.close_ballot(edit self, now: MonotonicTime) -> List<Message> {
 
   var messages: List<Message> = [@to_everyone(report.outcome(board, counted, winner))]
   for name, voice in @voices {
-    if voice.vote is none { messages.push(to_one(name, report.route(counted, name))) }
+    match voice.vote {
+      some(square) => @stage.people[name].add_advice(square == winner)
+      none => messages.push(to_one(name, report.route(counted, name)))
+    }
   }
 
   news = "The gallery plays {picture.describe_move(board, winner)}."
@@ -233,6 +237,7 @@ fn Room.end_race(edit self, news: Str, winner: Side, now: MonotonicTime) -> Mess
     "The gallery wins the race!"
   }
 
+  for _, edit record in @stage.people { record.end_race(winner is :gallery) }
   @clear_votes()
   @free_seat()
   @stage.board = Board()

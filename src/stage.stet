@@ -3,10 +3,11 @@
 import ./countdown { Countdown, Pace }
 import ./picture
 import ./race { Board, Side }
+import ./record { Record }
 
 pub data Stage {
   pace: Pace,
-  people: Set<Text> = Set(),
+  people: Map<Text, Record> = Map(),
   champion: Text? = none,
   board: Board = Board(),
   turn: Side = :champion,
@@ -41,7 +42,14 @@ fn Stage.list_moves(self) -> Text {
   @board.moves(@turn).map(square => "\n  {picture.describe_move(@board, square)}").join("")
 }
 
+// Everyone's name, with the best advisers first.
+pub fn Stage.ranking(self) -> List<Text> {
+  @people.keys().sorted().sorted_by(name => @people[name].rank())
+}
+
 // One person's line in the list of who is here.
 pub fn Stage.introduce(self, name: Str) -> Text {
-  if @champion == name { "{name} (champion)" } else { name }
+  title: Text = if @champion == name { "{name} (champion)" } else { name }
+  record = @people[name].show() else return title
+  "{title}: {record}"
 }
