@@ -5,6 +5,8 @@ const max_name_size = 16
 pub const max_trusted = 8
 
 pub type Command =
+  | help
+  | say(Text)
   | look
   | who
   | play
@@ -47,10 +49,25 @@ fn parse_trusted(words: [Str]) -> List<Text> {
   names
 }
 
+// With a control character, a remark could redraw other people's screens or pass for the server's.
+fn parse_remark(line: [u8]) -> Text {
+  text = line.utf8() else fail Mistake { hint: "That isn't UTF-8 text." }
+  remark = text.trim().cut(' ').1 else fail Mistake { hint: "Type say and then your words." }
+  if remark.char_list().any(char => char.is_unsafe_to_print()) {
+    fail Mistake { hint: "You can't say control characters." }
+  }
+
+  remark.trim()
+}
+
+pub fn is_quit(line: [u8]) -> Bool { line.trim().equals_no_case_ascii("quit") }
+
 pub fn parse(line: [u8]) -> Command {
   text = line.utf8_lossy().lower_ascii().replace(",", " ")
   words = text.words().list()
   match words {
+    ["help" | "?"] => :help
+    ["say", ..] => :say(parse_remark(line))
     ["look"] => :look
     ["who"] => :who
     ["play"] => :play
@@ -64,7 +81,7 @@ pub fn parse(line: [u8]) -> Command {
     ["move" | "vote", ..] => fail Mistake {
       hint: "Give just the square that the stack starts from.",
     }
-    else => fail Mistake { hint: "That isn't a command." }
+    else => fail Mistake { hint: "That isn't a command. Type help to list them." }
   }
 }
 
@@ -75,8 +92,15 @@ expect parse(" WHO ") == :who
 expect parse("vote 12") == :vote(12)
 expect parse("trust Bob, ann bob") == :trust(["bob", "ann"])
 expect parse(each("trust", "trust ann 7", "trust a b c d e f g h i")) fails Mistake { .. }
+expect parse(" SAY  Nine, Zoë! ") == :say("Nine, Zoë!")
+expect parse(each("say", "say a\rb", "say \x1b[2J")) fails Mistake { .. }
+expect parse(concat(["say ", [0xff]])) fails Mistake { .. }
 expect parse("1") == :choose(1)
 
 expect parse(
   each("who else", "vote", "vote 0", "move 13", "move x", "9".repeat(30))
 ) fails Mistake { .. }
+
+test "no line makes the parser panic" (line: List<u8>) {
+  _ = parse(concat([each("", "say ", "trust ", "vote "), line])) catch _ { return }
+}

@@ -306,3 +306,49 @@ test "the gallery's only move is played without a ballot" {
     expect heard.ends_with("  9 to 12\n")
   })
 }
+
+test "the champion can talk to the room, but doesn't hear the gallery" {
+  with_server(() => {
+    open_ballot(["ann", "bob"])
+    expect enter("ann", "say Vote 12!") == "<ann> Vote 12!\n"
+    expect enter("champ", "say Take your time.") == "<champ> Take your time.\n"
+    expect hear("bob") == "<ann> Vote 12!\n<champ> Take your time.\n"
+  })
+}
+
+test "help gives the rules, and quit gives up a place" {
+  with_server(() => {
+    gather(["ann", "bob"])
+    expect enter("ann", "help").contains("Carry 6 counters off the far end to win.")
+    reply = write_bytes("ann", "quit\n", 1s)
+    expect reply.bytes() == "Good night.\n" and reply.is_closed()
+    expect hear("bob") == "ann leaves.\n"
+  })
+}
+
+test "a flood of talk is slowed, and none of it is lost" {
+  with_server(() => {
+    gather(["ann", "bob"])
+    _ = write("ann", "say spam\n".repeat(100))
+    at_first = hear("bob").count("<ann> spam\n")
+    expect 20 <= at_first <= 23
+    wait(20s)
+    expect at_first + hear("bob").count("<ann> spam\n") == 100
+  })
+}
+
+test "someone who stops reading is dropped, and holds nobody up" {
+  with_server(() => {
+    gather(["ann", "deaf"])
+    remarks = "say {"x".repeat(500)}\n".repeat(20)
+    var heard = ""
+    for _ in 0..40 {
+      heard.add(write("ann", remarks))
+      wait(4s)
+    }
+
+    heard.add(hear("ann"))
+    expect heard.count("<ann> x") == 800
+    expect heard.count("deaf leaves.\n") == 1
+  })
+}

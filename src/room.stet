@@ -1,6 +1,7 @@
 // The room's rules. Each change returns the messages that it causes, and uses no port.
 import ./command { Command }
 import ./countdown { Pace }
+import ./help
 import ./picture
 import ./race { Board, Side, Square }
 import ./record { Record }
@@ -46,7 +47,10 @@ pub fn Room.join(edit self, name: Str, now: MonotonicTime) -> List<Message> {
   arrival = @to_everyone("{name} joins the gallery.")
   @stage.people[name] = Record()
   @voices[name] = Voice {}
-  [arrival, to_one(name, "Welcome, {name}.\n{@look(name, now)}")]
+  [
+    arrival,
+    to_one(name, "Welcome, {name}. Type help for the rules and commands.\n{@look(name, now)}"),
+  ]
 }
 
 // Trust in a person ends when they leave, so that a newcomer who takes the name doesn't inherit it.
@@ -75,6 +79,8 @@ pub fn Room.leave(edit self, name: Str, now: MonotonicTime) -> List<Message> {
 
 pub fn Room.obey(edit self, name: Str, command: Command, now: MonotonicTime) -> List<Message> {
   match command {
+    :help => [to_one(name, help.text)]
+    :say(remark) => [@say(name, remark)]
     :look => [to_one(name, @look(name, now))]
     :who => [to_one(name, @who(name))]
     :play => @take_seat(name, now)
@@ -91,6 +97,12 @@ pub fn Room.obey(edit self, name: Str, command: Command, now: MonotonicTime) -> 
   } catch Refusal(refusal) {
     [to_one(name, "! {refusal.words}")]
   }
+}
+
+// Spectators talk about how to vote, so the champion never hears them.
+fn Room.say(self, name: Str, remark: Str) -> Message {
+  line = "<{name}> {remark}"
+  if @voices.has(name) { @to_gallery(line) } else { @to_everyone(line) }
 }
 
 fn Room.look(self, name: Str, now: MonotonicTime) -> Text {

@@ -1,5 +1,6 @@
 // Handles one connection: it asks for a name, and then passes commands in and messages out.
 import net
+import rate_limit { Bucket, BucketLimit }
 import tasks
 import server/listener
 import ./command { Mistake }
@@ -7,6 +8,9 @@ import ./hub { Member }
 import ./room { Refusal }
 
 const max_line_size = 512
+
+// Many lines are passed on to the whole room, so a client that sends faster than this is slowed.
+const typing_pace = BucketLimit { n: 5, per: 1s, burst: 20 }
 
 pub const options: listener.Options = listener.Options {
   idle_timeout: 5m,  // to give a name
@@ -20,6 +24,7 @@ pub fn handle_connection(edit connection: listener.Connection) {
   connection.send("The Gallery Plays Back\n")
   member = admit(edit connection)
   connection.idle_timeout = forever  // A spectator may only watch. TCP keepalive drops a dead one.
+  var allowance = Bucket.full(typing_pace, Clock.monotonic())
   loop {
     output = member.take_output()
     connection.send(output.text)
@@ -38,6 +43,11 @@ pub fn handle_connection(edit connection: listener.Connection) {
 
     typed = line else continue
     if typed.trim().is_empty() { continue }
+    if command.is_quit(typed) { return connection.send("Good night.\n") }
+    while allowance.try_take(typing_pace, Clock.monotonic()) is :wait(delay) {
+      connection.flush()
+      if tasks.sleep(delay) is not :woke { fail listener.EndReason.draining }
+    }
 
     // People make typing mistakes, so one doesn't end the connection.
     member.submit(command.parse(typed)) catch Mistake(mistake) {
