@@ -42,6 +42,8 @@ pub fn Board.is_legal(self, side: Side, square: Square) -> Bool {
 
 // Lists the side's moves from the lowest square up.
 pub fn Board.moves(self, side: Side) -> List<Square> {
+  claim every square: Square { result.has(square) == (@at(square)?.owner == side) }
+
   var moves = List<Square>()
   for square in 1..=track_length {
     if @is_legal(side, square) { moves.push(square) }
@@ -71,6 +73,11 @@ pub fn Board.play(edit self, side: Side, square: Square) {
 
 // A side with no stack left has lost, since the other would carry all of the rest home.
 pub fn Board.winner(self) -> Side? {
+  // While the race goes on, neither side is without a move.
+  claim if result is none {
+    every side: Side { not @moves(side).is_empty() }
+  }
+
   if @champion_home >= goal { return :champion }
   if @gallery_home >= goal { return :gallery }
   if @moves(:champion).is_empty() { return :gallery }

@@ -1,5 +1,5 @@
 // Counts a ballot, and picks the move that wins it.
-import ./race { Square }
+import ./race { Square, track_length }
 import ./trust { Voice }
 
 // One counted vote. Its chain runs from its owner to the adviser, who voted directly.
@@ -13,6 +13,28 @@ pub fn Cast.is_direct(self) -> Bool { @chain.size == 1 }
 pub type Tally { pub readonly casts: Map<Text, Cast> }
 
 pub fn count(voices: Map<Text, Voice>) -> Tally {
+  // Only spectators are counted, each for the move at the end of a real chain of their trust.
+  claim every name, cast in result.casts {
+    voices.has(name)
+      and trust.is_chain(voices, name, cast.chain)
+      and trust.is_in_order(voices, cast.chain)
+      and voices[cast.adviser()].vote == cast.square
+  }
+
+  // A direct vote counts as it was cast, whomever its owner trusts.
+  claim every name, voice in voices {
+    if voice.vote is some(square) {
+      result.casts.get(name) is some(cast) and cast.square == square and cast.is_direct()
+    }
+  }
+
+  // A spectator is only left out if no chain leads from them to a vote.
+  claim every name, _ in voices {
+    result.casts.has(name) or every chain: List<Text> { not trust.is_chain(voices, name, chain) }
+  }
+
+  claim result.casts.size <= voices.size
+
   var casts = Map<Text, Cast>()
   for name, _ in voices {
     chain = trust.find_chain(voices, name) else continue
@@ -44,7 +66,23 @@ pub fn Tally.advisers(self, square: Square) -> List<(Text, Int)> {
 // home.
 pub fn Tally.winner(self, legal: [Square]) -> Square {
   require not legal.is_empty()
+  claim legal.has(result)
+  claim every other in legal { @votes(other) <= @votes(result) }
 
   legal.max_by(square => (@votes(square), @direct_votes(square), -square))
     else panic("there's a legal move")
+}
+
+// The votes for all of the moves add up to one for each spectator who is counted.
+pub proof fn each_vote_counts_once(tally: Tally) {
+  claim range_list(1, track_length + 1).sum(square => tally.votes(square)) == tally.casts.size
+
+  shares_add_up(tally.casts.values())
+}
+
+proof fn shares_add_up(casts: [Cast]) {
+  claim range_list(1, track_length + 1).sum(square => casts.count(cast => cast.square == square))
+    == casts.size
+
+  if casts.size > 0 { shares_add_up(casts[..casts.size - 1]) }
 }
