@@ -58,7 +58,7 @@ pub fn Stack.landing(self, square: Square) -> Square? {
 }
 
 pub fn Board.play(edit self, side: Side, square: Square) {
-  require @is_legal(side, square)
+  proved require @is_legal(side, square)
 
   stack = @squares[square - 1].take() else panic("a legal move has a stack")
   if stack.landing(square) is some(target) {

@@ -1,4 +1,6 @@
 // The room's rules. Each change returns the messages that it causes, and uses no port.
+part secrecy
+
 import ./command { Command }
 import ./countdown { Pace }
 import ./help
@@ -30,6 +32,7 @@ pub table Refusal | words: Str {
 
 // Everyone on the stage but the champion has a voice.
 pub type Room { stage: Stage, voices: Map<Text, Voice> = Map() }
+  claim if @stage.champion is some(name) { @stage.people.has(name) and not @voices.has(name) }
 
 pub fn Room.new(pace: Pace) -> Room { Room { stage: Stage { pace } } }
 
@@ -78,6 +81,14 @@ pub fn Room.leave(edit self, name: Str, now: MonotonicTime) -> List<Message> {
 // Commands
 
 pub fn Room.obey(edit self, name: Str, command: Command, now: MonotonicTime) -> List<Message> {
+  // While a ballot is open, nobody takes the seat, and no spectator's command reaches the champion.
+  claim if (old @stage).is_ballot_open() and old @stage.champion != name {
+    identical(@stage, old @stage)
+      and if @stage.champion is some(champion) {
+        every message in result { not message.to.has(champion) }
+      }
+  }
+
   match command {
     :help => [to_one(name, help.text)]
     :say(remark) => [@say(name, remark)]
@@ -102,7 +113,7 @@ pub fn Room.obey(edit self, name: Str, command: Command, now: MonotonicTime) -> 
 // Spectators talk about how to vote, so the champion never hears them.
 fn Room.say(self, name: Str, remark: Str) -> Message {
   line = "<{name}> {remark}"
-  if @voices.has(name) { @to_gallery(line) } else { @to_everyone(line) }
+  if @stage.champion == name { @to_everyone(line) } else { @to_gallery(line) }
 }
 
 fn Room.look(self, name: Str, now: MonotonicTime) -> Text {
@@ -127,6 +138,8 @@ fn Room.who(self, asker: Str) -> Text {
 
 // A spectator has seen the open ballot, so can't take the seat until it has closed.
 fn Room.take_seat(edit self, name: Str, now: MonotonicTime) -> List<Message> {
+  require @stage.people.has(name)
+
   if @stage.champion is not none { fail Refusal.seat_taken }
   if @stage.is_ballot_open() { fail Refusal.ballot_open }
   @voices.swap_remove(name)
@@ -211,6 +224,13 @@ fn Room.has_everyone_voted(self) -> Bool {
 }
 
 fn Room.close_ballot(edit self, now: MonotonicTime) -> List<Message> {
+  // The move that's played is one that no legal move beat.
+  claim before Board.play(_, side, played) {
+    side is :gallery and every other in (old @stage.board).moves(:gallery) {
+      tally.count(old @voices).votes(other) <= tally.count(old @voices).votes(played)
+    }
+  }
+
   var board = copy @stage.board
   counted = tally.count(@voices)
   winner = counted.winner(board.moves(:gallery))
