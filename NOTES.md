@@ -18,3 +18,28 @@
 4. The move that's played is legal, and no legal move had more votes.
 5. The champion never sees an open ballot.
 6. People joining, leaving or going quiet never leaves the room stuck.
+
+## Other rules
+- A ballot closes when its time is up, or as soon as every spectator has voted directly. So the
+  champion can tell from an early close that everyone voted. A vote can be changed until then.
+- A tie goes to the move with more direct votes, and then to the stack that's nearest home. That
+  stack also moves if nobody votes.
+- If the gallery has only one move, it's played without a ballot.
+- Spectators see the open ballot and each other's trust lists. The champion never sees those lists
+  or the spectators' talk, but sees each ballot's result once it has closed.
+- A trust list has up to 8 people, who have to be in the room. It lasts across ballots and races.
+- Leaving ends a person's vote, their record and all trust in them, so that nobody inherits those
+  by taking the name.
+- Taking the seat clears a person's own trust list. Trust in them is passed over until they're back
+  in the gallery.
+- If the champion leaves or runs out of time, the race waits, and anyone may take it over, including
+  them. An open ballot runs to its end first.
+- Resigning throws an open ballot away, and counts as a win for the gallery. After any race, the
+  champion goes back to the gallery.
+- A turn of 20 seconds or more has a warning when 10 are left. A turn is at least a second long.
+- A name is up to 16 of a-z, 0-9, _ and -, and starts with a letter. Case is ignored in names and
+  commands. A newcomer who is silent for 5 minutes before giving one is disconnected.
+- A line is up to 512 bytes, and talk can't have control characters. A line that's refused gets a
+  reply that starts with `!`, and the connection stays open.
+- After a burst of 20 lines, a client is slowed to 5 a second. One that falls 256 KB behind, or
+  reads nothing for a minute while output waits, is disconnected.
