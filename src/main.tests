@@ -245,6 +245,65 @@ test "trust lasts from one ballot to the next, and applies again when a vote is 
   })
 }
 
+test "a vote stands when its owner goes on to change whom they trust" {
+  with_server(() => {
+    open_ballot(["ann", "bob", "cy"])
+    _ = enter("ann", "vote 12")
+    expect enter("bob", "vote 8\ntrust ann\nlook").ends_with("Your vote: 8.\n")
+    expect enter("bob", "untrust\nlook").ends_with("Your vote: 8.\n")
+  })
+}
+
+test "a ballot waits for those who have only lent their votes" {
+  with_server(() => {
+    open_ballot(["ann", "bob"])
+    _ = enter("bob", "trust ann")
+    _ = enter("ann", "vote 12")
+    expect hear("champ") == ""
+    expect enter("bob", "vote 8").contains("  8 to 7: 1 vote (bob 1)\n")
+  })
+}
+
+test "trust lasts from one race to the next" {
+  with_server(() => {
+    open_ballot(["ann", "bob"])
+    _ = enter("bob", "trust champ ann")
+    expect enter("champ", "resign\nplay\nmove 5").contains("The ballot is open")
+    _ = enter("ann", "vote 12")
+    expect enter("bob", "look").ends_with("Your vote: 12, lent through ann.\n")
+    expect enter("bob", "who").contains("bob; trusts champ, ann\n")
+  })
+}
+
+test "lending a vote isn't advice, even if its move is played" {
+  with_server(() => {
+    open_ballot(["ann", "bob"])
+    _ = enter("bob", "trust ann")
+    _ = enter("ann", "vote 12")
+    wait(30s)
+    expect hear("champ").contains("with 2 of 2 votes.")
+    expect enter("champ", "who")
+      == "ann: advice played 1 of 1, 0 in winning races\nbob\nchamp (champion)\n"
+  })
+}
+
+test "the room is told of a tie, and of how it's broken" {
+  with_server(() => {
+    open_ballot(["ann", "bob", "cy", "di"])
+    _ = enter("di", "trust ann")
+    for (name, square) in [("ann", 8), ("bob", 9), ("cy", 9)] { _ = enter(name, "{square}") }
+    wait(30s)
+    expect hear("champ").contains("""
+      The ballot closes.
+        8 to 7: 2 votes (ann 2)
+        9 to 8, making 2: 2 votes (bob 1, cy 1)
+      A tie goes to more direct votes, and then to the stack nearest home.
+      The advice of bob, cy carried the room, with 1 vote each.
+      The gallery plays 9 to 8, making 2.
+      """)
+  })
+}
+
 test "a newcomer doesn't inherit the trust that was lent to their name" {
   with_server(() => {
     open_ballot(["ann", "bob"])
@@ -313,6 +372,15 @@ test "the champion can talk to the room, but doesn't hear the gallery" {
     expect enter("ann", "say Vote 12!") == "<ann> Vote 12!\n"
     expect enter("champ", "say Take your time.") == "<champ> Take your time.\n"
     expect hear("bob") == "<ann> Vote 12!\n<champ> Take your time.\n"
+  })
+}
+
+test "the champion doesn't hear the gallery between ballots either" {
+  with_server(() => {
+    gather(["champ", "ann"])
+    _ = enter("champ", "play")
+    expect enter("ann", "say If 5 moves, vote 12.").ends_with("<ann> If 5 moves, vote 12.\n")
+    expect hear("champ") == ""
   })
 }
 
