@@ -30,9 +30,29 @@ pub table Refusal | words: Str {
   illegal_move    | "Your side has no stack on that square."
 }
 
-// Everyone on the stage but the champion has a voice.
 pub type Room { stage: Stage, voices: Map<Text, Voice> = Map() }
+  // Everyone on the stage but the champion has a voice, and nobody else does.
   claim if @stage.champion is some(name) { @stage.people.has(name) and not @voices.has(name) }
+  claim every name: Text {
+    @voices.has(name) == (@stage.people.has(name) and @stage.champion != name)
+  }
+
+  // A vote is for a legal move in the open ballot, so none is left over from an earlier one.
+  claim every _, voice in @voices {
+    if voice.vote is some(square) {
+      @stage.is_ballot_open() and @stage.board.is_legal(:gallery, square)
+    }
+  }
+
+  // Trust is only in those who are here, so a newcomer has none.
+  claim every _, voice in @voices {
+    every trusted in voice.trusts { @stage.people.has(trusted) }
+  }
+
+  // The room is never stuck: there's a move to make, and either a clock is running or the race is
+  // waiting for anyone to take the seat.
+  claim @stage.board.winner() is none
+  claim (@stage.countdown is none) == (@stage.champion is none and not @stage.is_ballot_open())
 
 pub fn Room.new(pace: Pace) -> Room { Room { stage: Stage { pace } } }
 
@@ -61,7 +81,7 @@ pub fn Room.leave(edit self, name: Str, now: MonotonicTime) -> List<Message> {
   @stage.people.swap_remove(name)
   @voices.swap_remove(name)
   followers = @voices.keys().filter(other => @voices[other].trusts.has(name))
-  for _, edit voice in @voices { voice.trusts.retain(trusted => trusted != name) }
+  strike_from_lists(edit @voices, name)
 
   var news = "{name} leaves."
   if @stage.champion == name {
@@ -76,6 +96,16 @@ pub fn Room.leave(edit self, name: Str, now: MonotonicTime) -> List<Message> {
   }
 
   [@to_everyone(news), Message { to: followers, text: "{name} is off your trust list." }]
+}
+
+fn strike_from_lists(edit voices: Map<Text, Voice>, name: Str) {
+  claim every other: Text { voices.has(other) == (old voices).has(other) }
+  claim every other, voice in voices {
+    voice.vote == (old voices)[other].vote
+      and voice.trusts == (old voices)[other].trusts.filter(trusted => trusted != name)
+  }
+
+  for _, edit voice in voices { voice.trusts.retain(trusted => trusted != name) }
 }
 
 // Commands
@@ -207,7 +237,7 @@ pub fn Room.advance(edit self, now: MonotonicTime) -> List<Message> {
   is_late = @stage.countdown is some(countdown) and countdown.is_over(now)
   if @stage.is_ballot_open() and (is_late or @has_everyone_voted()) { return @close_ballot(now) }
   if is_late {
-    @free_seat()
+    free_seat(edit @stage, edit @voices)
     @stage.restart_clock(now)
     return [
       @to_everyone("The champion is out of time, and joins the gallery.\n{@stage.prompt(now)}"),
@@ -271,7 +301,7 @@ fn Room.end_race(edit self, news: Str, winner: Side, now: MonotonicTime) -> Mess
 
   for _, edit record in @stage.people { record.end_race(winner is :gallery) }
   @clear_votes()
-  @free_seat()
+  free_seat(edit @stage, edit @voices)
   @stage.board = Board()
   @stage.turn = :champion
   @stage.restart_clock(now)
@@ -283,6 +313,6 @@ fn Room.clear_votes(edit self) {
 }
 
 // Sends the champion, if there is one, back to the gallery.
-fn Room.free_seat(edit self) {
-  if @stage.champion.take() is some(name) { @voices[name] = Voice {} }
+fn free_seat(edit stage: Stage, edit voices: Map<Text, Voice>) {
+  if stage.champion.take() is some(name) { voices[name] = Voice {} }
 }
