@@ -1,5 +1,5 @@
 // The room's rules. Each change returns the messages that it causes, and uses no port.
-part secrecy
+part promises, secrecy
 
 import ./command { Command }
 import ./countdown { Pace }
@@ -65,6 +65,11 @@ fn to_one(name: Str, text: Str) -> Message { Message { to: [name], text } }
 // Coming and going
 
 pub fn Room.join(edit self, name: Str, now: MonotonicTime) -> List<Message> {
+  // Anyone with a free name gets in while there's room, with no vote and no trust.
+  claim succeeds == (not (old @stage).people.has(name) and (old @stage).people.size < 100)
+  claim if succeeds { @voices.get(name) == Voice {} } else { identical(self, old self) }
+  claim keeps_other_voices(old self, self, name)
+
   if @stage.people.has(name) { fail Refusal.name_taken }
   if @stage.people.size >= max_people { fail Refusal.room_full }
   arrival = @to_everyone("{name} joins the gallery.")
@@ -78,6 +83,15 @@ pub fn Room.join(edit self, name: Str, now: MonotonicTime) -> List<Message> {
 
 // Trust in a person ends when they leave, so that a newcomer who takes the name doesn't inherit it.
 pub fn Room.leave(edit self, name: Str, now: MonotonicTime) -> List<Message> {
+  // Their vote goes with them, and those who stay lose nothing but that name from their lists.
+  claim not @stage.people.has(name)
+  claim every other, before in old @voices {
+    other == name
+      or (@voices.get(other) is some(after)
+        and after.vote == before.vote
+        and after.trusts == before.trusts.filter(trusted => trusted != name))
+  }
+
   @stage.people.swap_remove(name)
   @voices.swap_remove(name)
   followers = @voices.keys().filter(other => @voices[other].trusts.has(name))
@@ -111,6 +125,18 @@ fn strike_from_lists(edit voices: Map<Text, Voice>, name: Str) {
 // Commands
 
 pub fn Room.obey(edit self, name: Str, command: Command, now: MonotonicTime) -> List<Message> {
+  // A spectator's vote and their trust are just what they last asked for, and neither changes the
+  // other. Nobody else's command changes them, except that a resignation ends the ballot.
+  claim every owner, voice in @voices {
+    voice.vote == vote_after(old self, name, command, owner)
+      and voice.trusts == trusts_after(old self, name, command, owner)
+  }
+
+  // A spectator only loses their voice by taking the seat.
+  claim every owner, _ in old @voices {
+    @voices.has(owner) or (owner == name and command is :play and @stage.champion == name)
+  }
+
   // While a ballot is open, nobody takes the seat, and no spectator's command reaches the champion.
   claim if (old @stage).is_ballot_open() and old @stage.champion != name {
     identical(@stage, old @stage)
@@ -234,6 +260,10 @@ pub fn Room.alarm(self) -> MonotonicTime? { @stage.countdown?.alarm() }
 
 // Does whatever has become due. Call it after every change, and at the alarm.
 pub fn Room.advance(edit self, now: MonotonicTime) -> List<Message> {
+  // Trust outlasts ballots and races, and a vote lasts as long as its ballot.
+  claim keeps_trust(old self, self)
+  claim if @stage.is_ballot_open() { identical(@voices, old @voices) }
+
   is_late = @stage.countdown is some(countdown) and countdown.is_over(now)
   if @stage.is_ballot_open() and (is_late or @has_everyone_voted()) { return @close_ballot(now) }
   if is_late {
@@ -254,6 +284,8 @@ fn Room.has_everyone_voted(self) -> Bool {
 }
 
 fn Room.close_ballot(edit self, now: MonotonicTime) -> List<Message> {
+  claim keeps_trust(old self, self) and not @stage.is_ballot_open()
+
   // The move that's played is one that no legal move beat.
   claim before Board.play(_, side, played) {
     side is :gallery and every other in (old @stage.board).moves(:gallery) {
@@ -281,6 +313,8 @@ fn Room.close_ballot(edit self, now: MonotonicTime) -> List<Message> {
 
 // Puts the board that a move led to on the stage, and announces it along with the news of the move.
 fn Room.pass_turn(edit self, news: Str, board: Board, next: Side, now: MonotonicTime) -> Message {
+  claim keeps_trust(old self, self) and has_no_votes(self)
+
   if board.winner() is some(winner) {
     return @end_race("{news}\n{picture.draw(board)}", winner, now)
   }
@@ -293,6 +327,8 @@ fn Room.pass_turn(edit self, news: Str, board: Board, next: Side, now: Monotonic
 }
 
 fn Room.end_race(edit self, news: Str, winner: Side, now: MonotonicTime) -> Message {
+  claim keeps_trust(old self, self) and has_no_votes(self)
+
   cheer = if winner is :champion {
     "The champion wins the race!"
   } else {
