@@ -14,6 +14,10 @@ pub type Square = Int where 1 <= it <= track_length
 pub data Stack { owner: Side, height: Int } where height >= 1
 
 pub type Board { squares: [Stack?; track_length], champion_home: Int = 0, gallery_home: Int = 0 }
+  // No counter is ever made or lost.
+  claim @champion_home >= 0 and @gallery_home >= 0
+  claim @squares.sum(stack => stack?.height else 0) + @champion_home + @gallery_home
+    == counter_count
 
 pub fn Side.opponent(self) -> Side {
   if self is :champion { :gallery } else { :champion }
@@ -37,6 +41,8 @@ pub fn Board.home(self, side: Side) -> Int {
 }
 
 pub fn Board.is_legal(self, side: Side, square: Square) -> Bool {
+  claim result == (@squares[square - 1]?.owner == side)
+
   @at(square) is some(stack) and stack.owner == side
 }
 
@@ -57,12 +63,36 @@ pub fn Stack.landing(self, square: Square) -> Square? {
   Square.of(if @owner is :champion { square + @height } else { square - @height })
 }
 
+// Whether `after` is what comes of moving the side's stack from `from`, by README.md's rules.
+pub spec fn is_move(before: Board, side: Side, from: Square, after: Board) -> Bool {
+  stack = before.squares[from - 1] else return false
+  to = match side {
+    :champion => from + stack.height
+    :gallery => from - stack.height
+  }
+
+  stack.owner == side
+    and after.champion_home == before.champion_home + (if to > 12 { stack.height } else { 0 })
+    and after.gallery_home == before.gallery_home + (if to < 1 { stack.height } else { 0 })
+    and every at, now in after.squares {
+      was = before.squares[at]
+      if at + 1 == to {
+        now is some(landed)
+          and landed.owner == side
+          and landed.height == stack.height + (was?.height else 0)
+      } else {
+        now == if at + 1 == from { none } else { was }
+      }
+    }
+}
+
 pub fn Board.play(edit self, side: Side, square: Square) {
   proved require @is_legal(side, square)
+  claim is_move(old self, side, square, self)
 
   stack = @squares[square - 1].take() else panic("a legal move has a stack")
   if stack.landing(square) is some(target) {
-    below = @at(target)?.height else 0
+    below = @squares[target - 1]?.height else 0
     @squares[target - 1] = Stack { owner: side, height: below + stack.height }
   } else if side is :champion {
     @champion_home += stack.height
@@ -71,8 +101,26 @@ pub fn Board.play(edit self, side: Side, square: Square) {
   }
 }
 
+spec fn has_six_home(board: Board, side: Side) -> Bool {
+  match side {
+    :champion => board.champion_home >= 6
+    :gallery => board.gallery_home >= 6
+  }
+}
+
 // A side with no stack left has lost, since the other would carry all of the rest home.
 pub fn Board.winner(self) -> Side? {
+  // A side wins by carrying six counters home, or else by being the only one with a stack.
+  claim every side: Side {
+    if result == side {
+      has_six_home(self, side) or every stack in @squares { stack is none or stack?.owner == side }
+    }
+  }
+
+  claim every side: Side {
+    if has_six_home(self, side) { result is some(winner) and has_six_home(self, winner) }
+  }
+
   // While the race goes on, neither side is without a move.
   claim if result is none {
     every side: Side { not @moves(side).is_empty() }
