@@ -1,7 +1,7 @@
 // Puts a ballot into words.
 import ./picture
 import ./race { Board, Square }
-import ./tally { Tally }
+import ./tally { Carriers, Tally }
 
 fn votes(count: Int) -> Text { count.with_noun("vote", "votes") }
 
@@ -19,7 +19,11 @@ pub fn standings(board: Board, tally: Tally) -> Text {
 
 // Announces a closed ballot, and whose advice carried the room.
 pub fn outcome(board: Board, tally: Tally, winner: Square) -> Text {
-  (leader, weight) = tally.advisers(winner).first()
+  claim if tally.carriers(winner) is some(carriers) {
+    result.ends_with(credit(carriers, tally.casts.size))
+  }
+
+  carriers = tally.carriers(winner)
     else return "The ballot closes with no votes, so the stack nearest home moves."
 
   var lines: List<Text> = ["The ballot closes.", standings(board, tally)]
@@ -28,13 +32,15 @@ pub fn outcome(board: Board, tally: Tally, winner: Square) -> Text {
     lines.push("A tie goes to more direct votes, and then to the stack nearest home.")
   }
 
-  leaders = tally.advisers(winner).filter(((_, other)) => other == weight).map(((name, _)) => name)
-  lines.push(match leaders.size {
-    1 => "{leader}'s advice carried the room, with {weight} of {votes(tally.casts.size)}."
-    else => "The advice of {leaders.join(", ")} carried the room, with {votes(weight)} each."
-  })
+  "{lines.join("\n")}\n{credit(carriers, tally.casts.size)}"
+}
 
-  lines.join("\n")
+fn credit(carriers: Carriers, total: Int) -> Text {
+  Carriers { names, weight } = carriers
+  match names {
+    [name] => "{name}'s advice carried the room, with {weight} of {votes(total)}."
+    else => "The advice of {names.join(", ")} carried the room, with {votes(weight)} each."
+  }
 }
 
 // Says where one spectator's vote goes.

@@ -51,15 +51,62 @@ pub fn Tally.direct_votes(self, square: Square) -> Int {
   @casts.count((_, cast) => cast.square == square and cast.is_direct())
 }
 
+// How many of a move's votes came through the person, who voted for it directly.
+spec fn brought(tally: Tally, square: Square, name: Text) -> Int {
+  tally.casts.count((_, cast) => cast.square == square and cast.chain.last() == name)
+}
+
 // Lists those who voted directly for a move, with the votes that each brought to it, counting their
 // own. Whoever brought the most is first.
 pub fn Tally.advisers(self, square: Square) -> List<(Text, Int)> {
+  claim every (name, weight) in result { weight == brought(self, square, name) and weight > 0 }
+  claim every name: Text {
+    brought(self, square, name) == 0 or any (listed, _) in result { listed == name }
+  }
+
+  claim every i in 0..result.size {
+    every j in i + 1..result.size { result[i].0 != result[j].0 and result[i].1 >= result[j].1 }
+  }
+
   var weights = Map<Text, Int>()
   for _, cast in @casts {
+    invariant every name: Text {
+      (weights.get(name) else 0) == @casts.count((owner, done) => {
+        not _rest.has(owner) and done.square == square and done.chain.last() == name
+      })
+    }
+
+    invariant every _, weight in weights { weight > 0 }
+
     if cast.square == square { weights.increment(cast.adviser()) }
   }
 
   weights.into_list().sorted_by(((name, weight)) => (-weight, name[..]))
+}
+
+// Those whose advice carried a move, and the number of votes that each of them brought to it.
+pub data Carriers { names: List<Text>, weight: Int } where not names.is_empty()
+
+// This is none if the move has no votes.
+pub fn Tally.carriers(self, square: Square) -> Carriers? {
+  claim (result is none) == (@votes(square) == 0)
+
+  // Nobody brought more than they did, and nobody who brought as many is left out.
+  claim if result is some(carriers) {
+    every name: Text {
+      brought(self, square, name) <= carriers.weight
+        and carriers.names.has(name) == (brought(self, square, name) == carriers.weight)
+    }
+  }
+
+  prove every _, cast in @casts {
+    cast.square != square or brought(self, square, cast.adviser()) > 0
+  }
+
+  advisers = @advisers(square)
+  (_, most) = try advisers.first()
+  names = advisers.filter(((_, weight)) => weight == most).map(((name, _)) => name)
+  Carriers { names, weight: most }
 }
 
 // A tie goes to the move with more direct votes, and then to the gallery's stack that's nearest
@@ -68,6 +115,12 @@ pub fn Tally.winner(self, legal: [Square]) -> Square {
   require not legal.is_empty()
   claim legal.has(result)
   claim every other in legal { @votes(other) <= @votes(result) }
+  claim every other in legal {
+    if @votes(other) == @votes(result) {
+      @direct_votes(other) < @direct_votes(result)
+        or (@direct_votes(other) == @direct_votes(result) and result <= other)
+    }
+  }
 
   legal.max_by(square => (@votes(square), @direct_votes(square), -square))
     else panic("there's a legal move")

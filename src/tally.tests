@@ -15,6 +15,16 @@ test "lent votes can outweigh direct ones, and are credited to the adviser" {
   expect tally.winner([8, 9, 10]) == 9
 }
 
+test "those who brought the most votes to a move carried it, however many others voted for it" {
+  tally = tally_of(
+    [("zed", 9), ("ann", 9), ("bob", 9), ("cy", 8)],
+    [("di", "zed"), ("ed", "bob"), ("flo", "cy"), ("gus", "flo")],
+  )
+  expect tally.carriers(9) == Carriers { names: ["bob", "zed"], weight: 2 }
+  expect tally.carriers(8) == Carriers { names: ["cy"], weight: 3 }
+  expect tally.carriers(10) is none
+}
+
 test "a tie goes to more direct votes, and then to the stack that's nearest home" {
   expect tally_of([("ann", 8), ("bob", 9), ("cy", 9)], [("di", "ann")]).winner([8, 9]) == 9
   expect tally_of([("ann", 11), ("bob", 9)]).winner([11, 8, 9]) == 9
