@@ -7,7 +7,7 @@ pub type TurnTime = Duration where it >= 1s, "has to be at least 1s"
 // How long each side has for a move.
 pub data Pace { champion: TurnTime, ballot: TurnTime }
 
-pub type Countdown { ends: MonotonicTime, owes_warning: Bool }
+pub type Countdown { pub readonly ends: MonotonicTime, owes_warning: Bool }
 
 // A short turn gets no warning, since it would come right after the turn's announcement.
 pub fn Countdown.new(now: MonotonicTime, length: Duration) -> Countdown {

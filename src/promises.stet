@@ -46,3 +46,38 @@ spec fn trusts_after(room: Room, speaker: Str, command: Command, owner: Text) ->
 
   if room.voices.get(owner) is some(voice) { voice.trusts } else { [] }
 }
+
+// Whether the open ballot's time is up, or there are spectators and each has voted directly.
+spec fn is_due_to_close(room: Room, now: MonotonicTime) -> Bool {
+  (room.stage.countdown is some(countdown) and now >= countdown.ends)
+    or (room.voices.size > 0 and every _, voice in room.voices { voice.vote is not none })
+}
+
+spec fn is_new_race(stage: Stage) -> Bool {
+  stage.board == Board() and stage.turn is :champion and stage.champion is none
+}
+
+// Whether the race goes on from this board, or else was won on it and a new one is waiting.
+spec fn goes_on_from(board: Board, next: Side, stage: Stage) -> Bool {
+  if board.winner() is none {
+    stage.board == board and stage.turn == next
+  } else {
+    is_new_race(stage)
+  }
+}
+
+// The move that wins the ballot. `tally.count` and `Tally.winner` have the claims on what that is.
+fn winning_move(room: Room) -> Square {
+  tally.count(room.voices).winner(room.stage.board.moves(:gallery))
+}
+
+spec fn plays_winner(before: Room, after: Room) -> Bool {
+  goes_on_from(before.stage.board.after(:gallery, winning_move(before)), :champion, after.stage)
+}
+
+// Whether the first message tells everyone the outcome of the room's ballot.
+spec fn announces_winner(room: Room, messages: [Message]) -> Bool {
+  messages.first() is some(first)
+    and first.to == room.stage.people.keys()
+    and first.text == report.outcome(room.stage.board, tally.count(room.voices), winning_move(room))
+}

@@ -64,7 +64,7 @@ pub fn Stack.landing(self, square: Square) -> Square? {
 }
 
 // Whether `after` is what comes of moving the side's stack from `from`, by README.md's rules.
-pub spec fn is_move(before: Board, side: Side, from: Square, after: Board) -> Bool {
+spec fn is_move(before: Board, side: Side, from: Square, after: Board) -> Bool {
   stack = before.squares[from - 1] else return false
   to = match side {
     :champion => from + stack.height
@@ -99,6 +99,16 @@ pub fn Board.play(edit self, side: Side, square: Square) {
   } else {
     @gallery_home += stack.height
   }
+}
+
+// The board that a move leads to.
+pub fn Board.after(self, side: Side, square: Square) -> Board {
+  proved require @is_legal(side, square)
+  claim is_move(self, side, square, result)
+
+  var board = copy self
+  board.play(side, square)
+  board
 }
 
 spec fn has_six_home(board: Board, side: Side) -> Bool {

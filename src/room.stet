@@ -264,6 +264,15 @@ pub fn Room.advance(edit self, now: MonotonicTime) -> List<Message> {
   claim keeps_trust(old self, self)
   claim if @stage.is_ballot_open() { identical(@voices, old @voices) }
 
+  // A ballot closes just when it's due, and then the race goes on from its winner's move.
+  claim if (old @stage).is_ballot_open() {
+    if is_due_to_close(old self, now) {
+      plays_winner(old self, self) and announces_winner(old self, result)
+    } else {
+      @stage.is_ballot_open() and @stage.board == old @stage.board
+    }
+  }
+
   is_late = @stage.countdown is some(countdown) and countdown.is_over(now)
   if @stage.is_ballot_open() and (is_late or @has_everyone_voted()) { return @close_ballot(now) }
   if is_late {
@@ -285,6 +294,7 @@ fn Room.has_everyone_voted(self) -> Bool {
 
 fn Room.close_ballot(edit self, now: MonotonicTime) -> List<Message> {
   claim keeps_trust(old self, self) and not @stage.is_ballot_open()
+  claim plays_winner(old self, self) and announces_winner(old self, result)
 
   // The move that's played is one that no legal move beat.
   claim before Board.play(_, side, played) {
@@ -293,7 +303,7 @@ fn Room.close_ballot(edit self, now: MonotonicTime) -> List<Message> {
     }
   }
 
-  var board = copy @stage.board
+  board = @stage.board
   counted = tally.count(@voices)
   winner = counted.winner(board.moves(:gallery))
 
@@ -306,14 +316,14 @@ fn Room.close_ballot(edit self, now: MonotonicTime) -> List<Message> {
   }
 
   news = "The gallery plays {picture.describe_move(board, winner)}."
-  board.play(:gallery, winner)
-  messages.push(@pass_turn(news, board, :champion, now))
+  messages.push(@pass_turn(news, board.after(:gallery, winner), :champion, now))
   messages
 }
 
 // Puts the board that a move led to on the stage, and announces it along with the news of the move.
 fn Room.pass_turn(edit self, news: Str, board: Board, next: Side, now: MonotonicTime) -> Message {
   claim keeps_trust(old self, self) and has_no_votes(self)
+  claim goes_on_from(board, next, @stage)
 
   if board.winner() is some(winner) {
     return @end_race("{news}\n{picture.draw(board)}", winner, now)
@@ -328,6 +338,7 @@ fn Room.pass_turn(edit self, news: Str, board: Board, next: Side, now: Monotonic
 
 fn Room.end_race(edit self, news: Str, winner: Side, now: MonotonicTime) -> Message {
   claim keeps_trust(old self, self) and has_no_votes(self)
+  claim is_new_race(@stage)
 
   cheer = if winner is :champion {
     "The champion wins the race!"
