@@ -81,3 +81,38 @@ spec fn announces_winner(room: Room, messages: [Message]) -> Bool {
     and first.to == room.stage.people.keys()
     and first.text == report.outcome(room.stage.board, tally.count(room.voices), winning_move(room))
 }
+
+// Whether a record has gained just this much advice, and has been settled if the race was won.
+spec fn is_credited(
+  before: Record,
+  after: Record,
+  advised: Int,
+  played: Int,
+  victor: Side?,
+) -> Bool {
+  this_race = before.this_race + played
+  after.advised == before.advised + advised
+    and after.played == before.played + played
+    and after.winning == before.winning + (if victor == :gallery { this_race } else { 0 })
+    and after.this_race == if victor is none { this_race } else { 0 }
+}
+
+// Only a direct vote is advice, and it was played if it was for the winning move.
+spec fn has_advice_added(
+  before: Record,
+  after: Record,
+  vote: Square?,
+  winner: Square,
+  victor: Side?,
+) -> Bool {
+  is_credited(before, after, Int(vote is not none), Int(vote == winner), victor)
+}
+
+spec fn credits_advisers(before: Room, after: Room) -> Bool {
+  winner = winning_move(before)
+  victor = before.stage.board.after(:gallery, winner).winner()
+  every name, record in before.stage.people {
+    after.stage.people.get(name) is some(credited)
+      and has_advice_added(record, credited, before.voices.get(name)?.vote, winner, victor)
+  }
+}

@@ -2,10 +2,10 @@
 // have closed, so the champion may see it.
 
 pub type Record {
-  advised: Int = 0,    // the ballots in which they voted directly
-  played: Int = 0,     // those in which their move was played
-  winning: Int = 0,    // those of them that were in a race that the gallery went on to win
-  this_race: Int = 0,  // their moves that have been played in the current race
+  pub readonly advised: Int = 0,    // the ballots in which they voted directly
+  pub readonly played: Int = 0,     // those in which their move was played
+  pub readonly winning: Int = 0,    // those of them in a race that the gallery went on to win
+  pub readonly this_race: Int = 0,  // their moves that have been played in the current race
 }
 
 pub fn Record.new() -> Record { Record {} }

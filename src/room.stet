@@ -267,7 +267,9 @@ pub fn Room.advance(edit self, now: MonotonicTime) -> List<Message> {
   // A ballot closes just when it's due, and then the race goes on from its winner's move.
   claim if (old @stage).is_ballot_open() {
     if is_due_to_close(old self, now) {
-      plays_winner(old self, self) and announces_winner(old self, result)
+      plays_winner(old self, self)
+        and announces_winner(old self, result)
+        and credits_advisers(old self, self)
     } else {
       @stage.is_ballot_open() and @stage.board == old @stage.board
     }
@@ -295,6 +297,7 @@ fn Room.has_everyone_voted(self) -> Bool {
 fn Room.close_ballot(edit self, now: MonotonicTime) -> List<Message> {
   claim keeps_trust(old self, self) and not @stage.is_ballot_open()
   claim plays_winner(old self, self) and announces_winner(old self, result)
+  claim credits_advisers(old self, self)
 
   // The move that's played is one that no legal move beat.
   claim before Board.play(_, side, played) {
@@ -309,21 +312,38 @@ fn Room.close_ballot(edit self, now: MonotonicTime) -> List<Message> {
 
   var messages: List<Message> = [@to_everyone(report.outcome(board, counted, winner))]
   for name, voice in @voices {
-    match voice.vote {
-      some(square) => @stage.people[name].add_advice(square == winner)
-      none => messages.push(to_one(name, report.route(counted, name)))
-    }
+    if voice.vote is none { messages.push(to_one(name, report.route(counted, name))) }
   }
 
+  record_advice(edit @stage.people, @voices, winner)
   news = "The gallery plays {picture.describe_move(board, winner)}."
   messages.push(@pass_turn(news, board.after(:gallery, winner), :champion, now))
   messages
+}
+
+fn record_advice(edit people: Map<Text, Record>, voices: Map<Text, Voice>, winner: Square) {
+  claim every name: Text { people.has(name) == (old people).has(name) }
+  claim every name, record in people {
+    has_advice_added((old people)[name], record, voices.get(name)?.vote, winner, none)
+  }
+
+  for name, edit record in people {
+    invariant every other, current in people {
+      vote = if _rest.has(other) { none } else { voices.get(other)?.vote }
+      has_advice_added((old people)[other], current, vote, winner, none)
+    }
+
+    if voices.get(name)?.vote is some(square) { record.add_advice(square == winner) }
+  }
 }
 
 // Puts the board that a move led to on the stage, and announces it along with the news of the move.
 fn Room.pass_turn(edit self, news: Str, board: Board, next: Side, now: MonotonicTime) -> Message {
   claim keeps_trust(old self, self) and has_no_votes(self)
   claim goes_on_from(board, next, @stage)
+  claim every name, record in old @stage.people {
+    @stage.people.get(name) is some(after) and is_credited(record, after, 0, 0, board.winner())
+  }
 
   if board.winner() is some(winner) {
     return @end_race("{news}\n{picture.draw(board)}", winner, now)
@@ -339,6 +359,9 @@ fn Room.pass_turn(edit self, news: Str, board: Board, next: Side, now: Monotonic
 fn Room.end_race(edit self, news: Str, winner: Side, now: MonotonicTime) -> Message {
   claim keeps_trust(old self, self) and has_no_votes(self)
   claim is_new_race(@stage)
+  claim every name, record in old @stage.people {
+    @stage.people.get(name) is some(after) and is_credited(record, after, 0, 0, winner)
+  }
 
   cheer = if winner is :champion {
     "The champion wins the race!"
