@@ -137,12 +137,14 @@ pub fn Room.obey(edit self, name: Str, command: Command, now: MonotonicTime) -> 
     @voices.has(owner) or (owner == name and command is :play and @stage.champion == name)
   }
 
-  // While a ballot is open, nobody takes the seat, and no spectator's command reaches the champion.
+  // While a ballot is open, nobody takes the seat.
   claim if (old @stage).is_ballot_open() and old @stage.champion != name {
     identical(@stage, old @stage)
-      and if @stage.champion is some(champion) {
-        every message in result { not message.to.has(champion) }
-      }
+  }
+
+  // No spectator's command ever reaches the champion, or changes what they can see.
+  claim if old @stage.champion is some(champion) and champion != name {
+    identical(@stage, old @stage) and every message in result { not message.to.has(champion) }
   }
 
   match command {
@@ -152,15 +154,11 @@ pub fn Room.obey(edit self, name: Str, command: Command, now: MonotonicTime) -> 
     :who => [to_one(name, @who(name))]
     :play => @take_seat(name, now)
     :resign => @resign(name, now)
-    :move(square) => @move(name, square, now)
     :vote(square) => @vote(name, square)
+    :choose(square) if @voices.has(name) => @vote(name, square)
+    :move(square) | :choose(square) => @move(name, square, now)
     :unvote => @unvote(name)
     :trust(names) => @trust(name, names)
-    :choose(square) => if @voices.has(name) {
-      @vote(name, square)
-    } else {
-      @move(name, square, now)
-    }
   } catch Refusal(refusal) {
     [to_one(name, "! {refusal.words}")]
   }
@@ -207,7 +205,8 @@ fn Room.take_seat(edit self, name: Str, now: MonotonicTime) -> List<Message> {
 // An open ballot is thrown away unseen.
 fn Room.resign(edit self, name: Str, now: MonotonicTime) -> List<Message> {
   if @stage.champion != name { fail Refusal.not_champion }
-  [@end_race("{name} resigns.", :gallery, now)]
+  @end_race(:gallery, now)
+  [@to_everyone("{name} resigns.\n{cheer(:gallery)}\n{@stage.prompt(now)}")]
 }
 
 fn Room.move(edit self, name: Str, square: Square, now: MonotonicTime) -> List<Message> {
@@ -215,15 +214,23 @@ fn Room.move(edit self, name: Str, square: Square, now: MonotonicTime) -> List<M
   if @stage.is_ballot_open() { fail Refusal.ballot_open }
   if not @stage.board.is_legal(:champion, square) { fail Refusal.illegal_move }
 
-  var board = copy @stage.board, news = "{name} plays {picture.describe_move(board, square)}."
-  board.play(:champion, square)
+  (news, board, next) = play_champion(@stage.board, name, square)
+  [@pass_turn(news, board, next, now)]
+}
+
+// Plays the champion's move, and the gallery's reply if it has only one. It returns the news of
+// that, the board, and the side that's to move.
+fn play_champion(before: Board, name: Str, square: Square) -> (Text, Board, Side) {
+  proved require before.is_legal(:champion, square)
+
+  news = "{name} plays {picture.describe_move(before, square)}."
+  board = before.after(:champion, square)
   if board.winner() is none and board.moves(:gallery) is [only] {
-    news.add("\nThe gallery's only move is {picture.describe_move(board, only)}.")
-    board.play(:gallery, only)
-    return [@pass_turn(news, board, :champion, now)]
+    reply = "The gallery's only move is {picture.describe_move(board, only)}."
+    return ("{news}\n{reply}", board.after(:gallery, only), :champion)
   }
 
-  [@pass_turn(news, board, :gallery, now)]
+  (news, board, :gallery)
 }
 
 fn Room.vote(edit self, name: Str, square: Square) -> List<Message> {
@@ -341,41 +348,44 @@ fn record_advice(edit people: Map<Text, Record>, voices: Map<Text, Voice>, winne
 fn Room.pass_turn(edit self, news: Str, board: Board, next: Side, now: MonotonicTime) -> Message {
   claim keeps_trust(old self, self) and has_no_votes(self)
   claim goes_on_from(board, next, @stage)
+  claim result.text == turn_text(news, board, @stage, now) and result.to == @stage.people.keys()
   claim every name, record in old @stage.people {
     @stage.people.get(name) is some(after) and is_credited(record, after, 0, 0, board.winner())
   }
 
   if board.winner() is some(winner) {
-    return @end_race("{news}\n{picture.draw(board)}", winner, now)
+    @end_race(winner, now)
+  } else {
+    @clear_votes()
+    @stage.board = board
+    @stage.turn = next
+    @stage.restart_clock(now)
   }
 
-  @clear_votes()
-  @stage.board = board
-  @stage.turn = next
-  @stage.restart_clock(now)
-  @to_everyone("{news}\n{@stage.show(now)}")
+  @to_everyone(turn_text(news, board, @stage, now))
 }
 
-fn Room.end_race(edit self, news: Str, winner: Side, now: MonotonicTime) -> Message {
+// The champion hears this, so it's made from the stage alone.
+fn turn_text(news: Str, board: Board, stage: Stage, now: MonotonicTime) -> Text {
+  winner = board.winner() else return "{news}\n{stage.show(now)}"
+  "{news}\n{picture.draw(board)}\n{cheer(winner)}\n{stage.prompt(now)}"
+}
+
+table cheer(winner: Side) -> Str {
+  :champion => "The champion wins the race!"
+  :gallery  => "The gallery wins the race!"
+}
+
+fn Room.end_race(edit self, winner: Side, now: MonotonicTime) {
   claim keeps_trust(old self, self) and has_no_votes(self)
   claim is_new_race(@stage)
   claim every name, record in old @stage.people {
     @stage.people.get(name) is some(after) and is_credited(record, after, 0, 0, winner)
   }
 
-  cheer = if winner is :champion {
-    "The champion wins the race!"
-  } else {
-    "The gallery wins the race!"
-  }
-
-  for _, edit record in @stage.people { record.end_race(winner is :gallery) }
   @clear_votes()
   free_seat(edit @stage, edit @voices)
-  @stage.board = Board()
-  @stage.turn = :champion
-  @stage.restart_clock(now)
-  @to_everyone("{news}\n{cheer}\n{@stage.prompt(now)}")
+  @stage.start_next_race(winner, now)
 }
 
 fn Room.clear_votes(edit self) {

@@ -1,4 +1,5 @@
-// The proof that the champion never sees an open ballot. Nothing here runs in the server.
+// The proof that the champion never sees an open ballot or a trust list. Nothing here runs in the
+// server.
 //
 // Each function takes two rooms that may differ in any way in their votes and their trust, and
 // makes the same change to both. The champion hears the same in each, and they're still twins
@@ -7,10 +8,6 @@
 part of room
 
 spec fn are_twins(one: Room, other: Room) -> Bool { identical(one.stage, other.stage) }
-
-spec fn has_secret_from(room: Room, name: Text) -> Bool {
-  room.stage.is_ballot_open() and room.stage.champion == name
-}
 
 spec fn sound_alike(name: Text, one: [Message], other: [Message]) -> Bool {
   one.size == other.size and every i in 0..one.size {
@@ -26,16 +23,56 @@ pub fn own_commands_tell_nothing(
   command: Command,
   now: MonotonicTime,
 ) -> ProofOnly<Bool> {
-  proved require are_twins(one, other), has_secret_from(one, champion)
+  proved require are_twins(one, other), one.stage.champion == champion
   claim result
+
+  // The commands that change the stage have proofs of their own, to keep each search short.
+  if command is :resign { return resigning_tells_nothing(one, other, champion, now) }
+  if command is :move(_) | :choose(_) {
+    return moving_tells_nothing(one, other, champion, command, now)
+  }
 
   in_one = one.obey(champion, command, now)
   in_other = other.obey(champion, command, now)
+  proof_only(sound_alike(champion, in_one, in_other) and are_twins(one, other))
+}
 
-  // Resigning ends the ballot.
+// An open ballot is thrown away unseen, and leaves no mark on anyone's record.
+fn resigning_tells_nothing(
+  take one: Room,
+  take other: Room,
+  champion: Text,
+  now: MonotonicTime,
+) -> ProofOnly<Bool> {
+  proved require are_twins(one, other), one.stage.champion == champion
+  claim result
+
+  in_one = one.obey(champion, :resign, now)
+  in_other = other.obey(champion, :resign, now)
   proof_only(
-    command is :resign or (sound_alike(champion, in_one, in_other) and are_twins(one, other))
+    sound_alike(champion, in_one, in_other) and are_twins(one, other) and has_no_votes(one)
   )
+}
+
+fn moving_tells_nothing(
+  take one: Room,
+  take other: Room,
+  champion: Text,
+  command: Command,
+  now: MonotonicTime,
+) -> ProofOnly<Bool> {
+  proved require are_twins(one, other), one.stage.champion == champion
+  proved require command is :move(_) | :choose(_)
+  claim result
+
+  prove not one.voices.has(champion) and not other.voices.has(champion)
+  in_one = one.obey(champion, command, now)
+  in_other = other.obey(champion, command, now)
+  prove in_one.size == 1 and in_other.size == 1
+  prove are_twins(one, other)
+  prove in_one[0].text == in_other[0].text
+  prove in_one[0].to == in_other[0].to
+  proof_only(sound_alike(champion, in_one, in_other) and are_twins(one, other))
 }
 
 pub fn arrivals_tell_nothing(
@@ -45,7 +82,7 @@ pub fn arrivals_tell_nothing(
   name: Text,
   now: MonotonicTime,
 ) -> ProofOnly<Bool> fails nothing {
-  proved require are_twins(one, other), has_secret_from(one, champion)
+  proved require are_twins(one, other), one.stage.champion == champion
   claim result
 
   in_one: List<Message> = one.join(name, now) catch _ { [] }
@@ -60,7 +97,7 @@ pub fn departures_tell_nothing(
   name: Text,
   now: MonotonicTime,
 ) -> ProofOnly<Bool> {
-  proved require are_twins(one, other), has_secret_from(one, champion)
+  proved require are_twins(one, other), one.stage.champion == champion
   claim result
 
   proof maps_go_by_entries()
@@ -74,18 +111,19 @@ pub fn departures_tell_nothing(
   proof_only(sound_alike(champion, in_one, in_other) and are_twins(one, other))
 }
 
-// The champion does learn when the ballot closes, which may be early if everyone has voted.
+// The champion does see a ballot that's due to close: its time is up, or everyone has voted.
 pub fn the_clock_tells_nothing(
   take one: Room,
   take other: Room,
   champion: Text,
   now: MonotonicTime,
 ) -> ProofOnly<Bool> {
-  proved require are_twins(one, other), has_secret_from(one, champion)
+  proved require are_twins(one, other), one.stage.champion == champion
   claim result
 
+  spec is_due =
+    one.stage.is_ballot_open() and (is_due_to_close(one, now) or is_due_to_close(other, now))
   in_one = one.advance(now)
   in_other = other.advance(now)
-  if not one.stage.is_ballot_open() or not other.stage.is_ballot_open() { return proof_only(true) }
-  proof_only(sound_alike(champion, in_one, in_other) and are_twins(one, other))
+  proof_only(is_due or (sound_alike(champion, in_one, in_other) and are_twins(one, other)))
 }

@@ -25,6 +25,14 @@ pub fn Stage.restart_clock(edit self, now: MonotonicTime) {
   }
 }
 
+// Settles everyone's record for the race that has been won, and sets up a new one.
+pub fn Stage.start_next_race(edit self, winner: Side, now: MonotonicTime) {
+  for _, edit record in @people { record.end_race(winner is :gallery) }
+  @board = Board()
+  @turn = :champion
+  @restart_clock(now)
+}
+
 // The board, and what happens next.
 pub fn Stage.show(self, now: MonotonicTime) -> Text { "{picture.draw(@board)}\n{@prompt(now)}" }
 
