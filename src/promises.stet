@@ -47,9 +47,21 @@ spec fn trusts_after(room: Room, speaker: Str, command: Command, owner: Text) ->
   if room.voices.get(owner) is some(voice) { voice.trusts } else { [] }
 }
 
+// Whether it's the same side's turn, on the same board, with the same champion and deadline.
+spec fn keeps_turn(before: Stage, after: Stage) -> Bool {
+  after.board == before.board
+    and after.turn == before.turn
+    and after.champion == before.champion
+    and after.countdown?.ends == before.countdown?.ends
+}
+
+spec fn is_time_up(stage: Stage, now: MonotonicTime) -> Bool {
+  stage.countdown is some(countdown) and now >= countdown.ends
+}
+
 // Whether the open ballot's time is up, or there are spectators and each has voted directly.
 spec fn is_due_to_close(room: Room, now: MonotonicTime) -> Bool {
-  (room.stage.countdown is some(countdown) and now >= countdown.ends)
+  is_time_up(room.stage, now)
     or (room.voices.size > 0 and every _, voice in room.voices { voice.vote is not none })
 }
 
@@ -63,6 +75,31 @@ spec fn goes_on_from(board: Board, next: Side, stage: Stage) -> Bool {
     stage.board == board and stage.turn == next
   } else {
     is_new_race(stage)
+  }
+}
+
+// Whether the race goes on from the champion's move, and from the gallery's if it has only one.
+spec fn plays_move(before: Board, square: Square, stage: Stage) -> Bool {
+  if not before.is_legal(:champion, square) { return false }
+  board = before.after(:champion, square)
+  if board.winner() is none and board.moves(:gallery) is [only] {
+    goes_on_from(board.after(:gallery, only), :champion, stage)
+  } else {
+    goes_on_from(board, :gallery, stage)
+  }
+}
+
+// Whether the stage has changed as it should once `speaker` has given the command.
+spec fn obeys_on_stage(before: Stage, speaker: Str, command: Command, after: Stage) -> Bool {
+  is_champion = before.champion == speaker
+  match command {
+    :move(square) | :choose(square)
+      if is_champion and before.turn is :champion and before.board.is_legal(:champion, square) =>
+        plays_move(before.board, square, after)
+    :resign if is_champion => is_new_race(after)
+    :play if before.champion is none and before.turn is :champion =>
+      after.champion == speaker and after.board == before.board and after.turn is :champion
+    else => keeps_turn(before, after)
   }
 }
 

@@ -68,7 +68,7 @@ pub fn Room.join(edit self, name: Str, now: MonotonicTime) -> List<Message> {
   // Anyone with a free name gets in while there's room, with no vote and no trust.
   claim succeeds == (not (old @stage).people.has(name) and (old @stage).people.size < 100)
   claim if succeeds { @voices.get(name) == Voice {} } else { identical(self, old self) }
-  claim keeps_other_voices(old self, self, name)
+  claim keeps_other_voices(old self, self, name) and keeps_turn(old @stage, @stage)
 
   if @stage.people.has(name) { fail Refusal.name_taken }
   if @stage.people.size >= max_people { fail Refusal.room_full }
@@ -90,6 +90,16 @@ pub fn Room.leave(edit self, name: Str, now: MonotonicTime) -> List<Message> {
       or (@voices.get(other) is some(after)
         and after.vote == before.vote
         and after.trusts == before.trusts.filter(trusted => trusted != name))
+  }
+
+  // The race and an open ballot outlast the champion.
+  claim if old @stage.champion == name {
+    @stage.champion is none
+      and @stage.board == old @stage.board
+      and @stage.turn == old @stage.turn
+      and if @stage.is_ballot_open() { @stage.countdown == old @stage.countdown }
+  } else {
+    keeps_turn(old @stage, @stage)
   }
 
   @stage.people.swap_remove(name)
@@ -136,6 +146,10 @@ pub fn Room.obey(edit self, name: Str, command: Command, now: MonotonicTime) -> 
   claim every owner, _ in old @voices {
     @voices.has(owner) or (owner == name and command is :play and @stage.champion == name)
   }
+
+  // The champion can always make a legal move or resign, and anyone can take a free seat. No other
+  // command touches the board, the seat or the clock.
+  claim obeys_on_stage(old @stage, name, command, @stage)
 
   // While a ballot is open, nobody takes the seat.
   claim if (old @stage).is_ballot_open() and old @stage.champion != name {
@@ -278,7 +292,16 @@ pub fn Room.advance(edit self, now: MonotonicTime) -> List<Message> {
         and announces_winner(old self, result)
         and credits_advisers(old self, self)
     } else {
-      @stage.is_ballot_open() and @stage.board == old @stage.board
+      keeps_turn(old @stage, @stage)
+    }
+  }
+
+  // The champion loses the seat just when their time is up, and the race waits for the next.
+  claim if not (old @stage).is_ballot_open() {
+    if is_time_up(old @stage, now) {
+      @stage.champion is none and @stage.board == old @stage.board and @stage.turn is :champion
+    } else {
+      keeps_turn(old @stage, @stage)
     }
   }
 
