@@ -7,6 +7,7 @@ pub type Record {
   pub readonly winning: Int = 0,    // those of them in a race that the gallery went on to win
   pub readonly this_race: Int = 0,  // their moves that have been played in the current race
 }
+  claim @winning >= 0 and @this_race >= 0 and @winning + @this_race <= @played <= @advised
 
 pub fn Record.new() -> Record { Record {} }
 

@@ -7,6 +7,8 @@ fn votes(count: Int) -> Text { count.with_noun("vote", "votes") }
 
 // Has a line for each move that has votes, with its advisers and the votes that each brought.
 pub fn standings(board: Board, tally: Tally) -> Text {
+  claim never panics
+
   proposed = board.moves(:gallery).filter(square => tally.votes(square) > 0)
   if proposed.is_empty() { return "  Nobody has voted." }
   lines = proposed.sorted_by(square => -tally.votes(square)).map(square => {

@@ -65,6 +65,9 @@ fn to_one(name: Str, text: Str) -> Message { Message { to: [name], text } }
 // Coming and going
 
 pub fn Room.join(edit self, name: Str, now: MonotonicTime) -> List<Message> {
+  claim never panics
+  claim terminates
+
   // Anyone with a free name gets in while there's room, with no vote and no trust.
   claim succeeds == (not (old @stage).people.has(name) and (old @stage).people.size < 100)
   claim if succeeds { @voices.get(name) == Voice {} } else { identical(self, old self) }
@@ -83,6 +86,9 @@ pub fn Room.join(edit self, name: Str, now: MonotonicTime) -> List<Message> {
 
 // Trust in a person ends when they leave, so that a newcomer who takes the name doesn't inherit it.
 pub fn Room.leave(edit self, name: Str, now: MonotonicTime) -> List<Message> {
+  claim never panics
+  claim terminates
+
   // Their vote goes with them, and those who stay lose nothing but that name from their lists.
   claim not @stage.people.has(name)
   claim every other, before in old @voices {
@@ -135,6 +141,10 @@ fn strike_from_lists(edit voices: Map<Text, Voice>, name: Str) {
 // Commands
 
 pub fn Room.obey(edit self, name: Str, command: Command, now: MonotonicTime) -> List<Message> {
+  require @stage.people.has(name)
+  claim never panics
+  claim terminates
+
   // A spectator's vote and their trust are just what they last asked for, and neither changes the
   // other. Nobody else's command changes them, except that a resignation ends the ballot.
   claim every owner, voice in @voices {
@@ -281,6 +291,10 @@ pub fn Room.alarm(self) -> MonotonicTime? { @stage.countdown?.alarm() }
 
 // Does whatever has become due. Call it after every change, and at the alarm.
 pub fn Room.advance(edit self, now: MonotonicTime) -> List<Message> {
+  // A panic here would end the server. A record's count would need 2^63 ballots to overflow.
+  claim never panics except [Record.add_advice]
+  claim terminates
+
   // Trust outlasts ballots and races, and a vote lasts as long as its ballot.
   claim keeps_trust(old self, self)
   claim if @stage.is_ballot_open() { identical(@voices, old @voices) }
@@ -390,6 +404,8 @@ fn Room.pass_turn(edit self, news: Str, board: Board, next: Side, now: Monotonic
 
 // The champion hears this, so it's made from the stage alone.
 fn turn_text(news: Str, board: Board, stage: Stage, now: MonotonicTime) -> Text {
+  proved require stage.times_someone()
+
   winner = board.winner() else return "{news}\n{stage.show(now)}"
   "{news}\n{picture.draw(board)}\n{cheer(winner)}\n{stage.prompt(now)}"
 }

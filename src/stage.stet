@@ -16,6 +16,11 @@ pub data Stage {
 
 pub fn Stage.is_ballot_open(self) -> Bool { @turn is :gallery }
 
+// Whether the clock, if it's running, is the gallery's or a seated champion's.
+pub spec fn Stage.times_someone(self) -> Bool {
+  @countdown is none or @is_ballot_open() or @champion is not none
+}
+
 // Starts the clock for whoever is to move, or stops it if there's nobody.
 pub fn Stage.restart_clock(edit self, now: MonotonicTime) {
   @countdown = match @turn {
@@ -34,9 +39,16 @@ pub fn Stage.start_next_race(edit self, winner: Side, now: MonotonicTime) {
 }
 
 // The board, and what happens next.
-pub fn Stage.show(self, now: MonotonicTime) -> Text { "{picture.draw(@board)}\n{@prompt(now)}" }
+pub fn Stage.show(self, now: MonotonicTime) -> Text {
+  proved require @times_someone()
+
+  "{picture.draw(@board)}\n{@prompt(now)}"
+}
 
 pub fn Stage.prompt(self, now: MonotonicTime) -> Text {
+  proved require @times_someone()
+  claim never panics
+
   countdown = @countdown else return "The champion's seat is free. Type play to take it."
   if @is_ballot_open() {
     return "The ballot is open, with {countdown.show(now)}. Spectators, type vote and a square:{@list_moves()}"

@@ -53,6 +53,7 @@ pub spec fn is_in_order(voices: Map<Text, Voice>, chain: [Text]) -> Bool {
 // has already tried. So a circle or a dead end falls back to the next name listed.
 pub fn find_chain(voices: Map<Text, Voice>, spectator: Text) -> List<Text>? {
   require voices.has(spectator)
+  claim terminates  // No circle is followed forever.
   claim if has_voted(voices, spectator) { result is some(found) and found.size == 1 }
   claim if result is some(found) {
     is_chain(voices, spectator, found) and is_in_order(voices, found)
@@ -66,6 +67,7 @@ pub fn find_chain(voices: Map<Text, Voice>, spectator: Text) -> List<Text>? {
   var chain: List<Text> = [spectator], tried = Set<Text>()
   tried.add(spectator)
   while chain.last() is some(holder) {
+    decreases (voices.count((name, _) => not tried.has(name)), chain.size)
     invariant tried.has(spectator)
     invariant if has_voted(voices, spectator) { chain.size == 1 }
     invariant chain.is_empty() or is_path(voices, spectator, chain)
