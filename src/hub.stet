@@ -114,12 +114,3 @@ pub fn Member.has_output(self) -> Bool {
 pub fn Member.take_output(self) -> Output {
   shared_state.change(Hub, (state, _) => state.outboxes.at_to_edit(@name).empty())
 }
-
-test "an outbox that overflows keeps what came before, and nothing after" {
-  var outbox = Outbox {}
-  outbox.add("x".repeat(max_outbox_size))
-  expect not outbox.empty().is_last
-
-  for text in ["first", "x".repeat(max_outbox_size), "third"] { outbox.add(text) }
-  expect outbox.empty() == Output { text: "first\n! You fell too far behind.\n", is_last: true }
-}

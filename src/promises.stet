@@ -3,6 +3,13 @@
 // server.
 part of room
 
+// The hub only has outboxes for those who are in the room, and would panic at any other name.
+spec fn can_deliver(room: Room, messages: [Message]) -> Bool {
+  every message in messages {
+    every name in message.to { room.stage.people.has(name) }
+  }
+}
+
 spec fn keeps_other_voices(before: Room, after: Room, name: Str) -> Bool {
   every other: Text {
     other == name or identical(after.voices.get(other), before.voices.get(other))

@@ -67,6 +67,7 @@ fn to_one(name: Str, text: Str) -> Message { Message { to: [name], text } }
 pub fn Room.join(edit self, name: Str, now: MonotonicTime) -> List<Message> {
   claim never panics
   claim terminates
+  claim if succeeds { can_deliver(self, result) }
 
   // Anyone with a free name gets in while there's room, with no vote and no trust.
   claim succeeds == (not (old @stage).people.has(name) and (old @stage).people.size < 100)
@@ -88,6 +89,7 @@ pub fn Room.join(edit self, name: Str, now: MonotonicTime) -> List<Message> {
 pub fn Room.leave(edit self, name: Str, now: MonotonicTime) -> List<Message> {
   claim never panics
   claim terminates
+  claim can_deliver(self, result)
 
   // Their vote goes with them, and those who stay lose nothing but that name from their lists.
   claim not @stage.people.has(name)
@@ -144,6 +146,7 @@ pub fn Room.obey(edit self, name: Str, command: Command, now: MonotonicTime) -> 
   require @stage.people.has(name)
   claim never panics
   claim terminates
+  claim can_deliver(self, result)
 
   // A spectator's vote and their trust are just what they last asked for, and neither changes the
   // other. Nobody else's command changes them, except that a resignation ends the ballot.
@@ -294,6 +297,7 @@ pub fn Room.advance(edit self, now: MonotonicTime) -> List<Message> {
   // A panic here would end the server. A record's count would need 2^63 ballots to overflow.
   claim never panics except [Record.add_advice]
   claim terminates
+  claim can_deliver(self, result)
 
   // Trust outlasts ballots and races, and a vote lasts as long as its ballot.
   claim keeps_trust(old self, self)
@@ -342,6 +346,12 @@ fn Room.close_ballot(edit self, now: MonotonicTime) -> List<Message> {
   claim keeps_trust(old self, self) and not @stage.is_ballot_open()
   claim plays_winner(old self, self) and announces_winner(old self, result)
   claim credits_advisers(old self, self)
+  claim can_deliver(self, result)
+
+  // The champion hears the outcome and the move, but not whom each vote was lent through.
+  claim if old @stage.champion is some(champion) {
+    every i in 1..result.size - 1 { not result[i].to.has(champion) }
+  }
 
   // The move that's played is one that no legal move beat.
   claim before Board.play(_, side, played) {
