@@ -52,12 +52,16 @@ fn parse_trusted(words: [Str]) -> List<Text> {
 // With a control character, a remark could redraw other people's screens or pass for the server's.
 fn parse_remark(line: [u8]) -> Text {
   text = line.utf8() else fail Mistake { hint: "That isn't UTF-8 text." }
-  remark = text.trim().cut(' ').1 else fail Mistake { hint: "Type say and then your words." }
+  start = text.lower_ascii().find_bytes("say") else panic("the line's first word is say")
+
+  // The word may end at a tab or a comma, as well as at a space.
+  remark = (text.slice(start + "say ".size, text.size) else "").trim()
+  if remark.is_empty() { fail Mistake { hint: "Type say and then your words." } }
   if remark.char_list().any(char => char.is_unsafe_to_print()) {
     fail Mistake { hint: "You can't say control characters." }
   }
 
-  remark.trim()
+  remark
 }
 
 pub fn is_quit(line: [u8]) -> Bool { line.trim().equals_no_case_ascii("quit") }
@@ -93,7 +97,8 @@ expect parse("vote 12") == :vote(12)
 expect parse("trust Bob, ann bob") == :trust(["bob", "ann"])
 expect parse(each("trust", "trust ann 7", "trust a b c d e f g h i")) fails Mistake { .. }
 expect parse(" SAY  Nine, Zoë! ") == :say("Nine, Zoë!")
-expect parse(each("say", "say a\rb", "say \x1b[2J")) fails Mistake { .. }
+expect parse(each("say\thi all", "say,hi all", "say, hi all", ", say hi all")) == :say("hi all")
+expect parse(each("say", "say ", "say,", "say a\rb", "say \x1b[2J")) fails Mistake { .. }
 expect parse(concat(["say ", [0xff]])) fails Mistake { .. }
 expect parse("1") == :choose(1)
 
