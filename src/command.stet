@@ -95,6 +95,7 @@ expect parse_name(each("", "9", "ann bob", "<ann>", "zoë", "a".repeat(17))) fai
 expect parse(" WHO ") == :who
 expect parse("vote 12") == :vote(12)
 expect parse("trust Bob, ann bob") == :trust(["bob", "ann"])
+expect parse("trust a b c d e f g h") == :trust(["a", "b", "c", "d", "e", "f", "g", "h"])
 expect parse(each("trust", "trust ann 7", "trust a b c d e f g h i")) fails Mistake { .. }
 expect parse(" SAY  Nine, Zoë! ") == :say("Nine, Zoë!")
 expect parse(each("say\thi all", "say,hi all", "say, hi all", ", say hi all")) == :say("hi all")

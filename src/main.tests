@@ -10,6 +10,12 @@ fn with_server(scenario: fn()) {
   scenarios.run(main, settings: ["--listen", "127.0.0.1:8090"], scenario)
 }
 
+fn with_flags(flags: [Text], scenario: fn()) {
+  var settings: List<Text> = ["--listen", "127.0.0.1:8090"]
+  settings.extend(flags)
+  scenarios.run(main, settings: settings, scenario)
+}
+
 fn write(connection: Str, text: Str) -> Text {
   write_bytes(connection, text, 200ms).bytes().utf8_lossy()
 }
@@ -56,6 +62,27 @@ test "a mistake doesn't cost anyone their place" {
     expect enter("ann", "dance").starts_with("! That isn't a command.")
     expect enter("ann", "x".repeat(2000)) == "! That line is too long.\n"
     expect enter("ann", "who").contains("ann")
+  })
+}
+
+test "a line may have 512 bytes, and no more" {
+  with_server(() => {
+    gather(["ann"])
+    expect enter("ann", "say {"x".repeat(508)}") == "<ann> {"x".repeat(508)}\n"
+    expect enter("ann", "say {"x".repeat(509)}") == "! That line is too long.\n"
+  })
+}
+
+test "a newcomer has five minutes to give a name, but a spectator may watch in silence" {
+  with_server(() => {
+    gather(["ann"])
+    _ = hear("shy")
+    wait(299s)
+    expect hear("shy") == ""
+    wait(1s)
+    expect hear("shy") == "! No name came in time.\n"
+    wait(12h)
+    expect enter("ann", "who") == "ann\n"
   })
 }
 
@@ -167,6 +194,28 @@ test "a ballot closes on time, after one warning, whoever hasn't voted" {
     expect hear("champ") == "10s left.\n"
     wait(3s)
     expect hear("champ").contains("The gallery plays 9 to 8")
+  })
+}
+
+test "the flags set each side's time, and only a turn of 20 seconds or more has a warning" {
+  with_flags(["--ballot-time", "19s", "--move-time", "20s"], () => {
+    open_ballot([])
+    wait(18s)
+    expect hear("champ") == ""
+    wait(1s)
+    expect hear("champ").contains("It's champ's turn, with 20s left.")
+    wait(18s)
+    expect hear("champ") == "10s left.\n"
+    wait(2s)
+    expect hear("champ").starts_with("The champion is out of time")
+  })
+}
+
+test "a turn can't be shorter than a second" {
+  with_server(() => {
+    flag = each("--ballot-time", "--move-time")
+    refusal = scenarios.run_command("--listen 127.0.0.1:8091 {flag} 999ms")
+    expect refusal.exit_code == 2 and refusal.stderr.contains("has to be at least 1s")
   })
 }
 
@@ -304,6 +353,16 @@ test "the room is told of a tie, and of how it's broken" {
   })
 }
 
+test "the gallery sees a vote taken back, and sees no count between ballots" {
+  with_server(() => {
+    open_ballot(["ann", "bob"])
+    _ = enter("ann", "vote 8\nunvote")
+    expect hear("bob") == "ann proposes 8 to 7.\nann takes their vote back.\n"
+    wait(30s)
+    expect enter("bob", "look").ends_with("  6 to 7, capturing 1\n")
+  })
+}
+
 test "a newcomer doesn't inherit the trust that was lent to their name" {
   with_server(() => {
     open_ballot(["ann", "bob"])
@@ -343,6 +402,31 @@ test "the gallery wins a race, and its best adviser tops the list" {
       "bob",
       "champ",
     ]
+  })
+}
+
+test "a resignation is a win for the advice that was played, but not for the open ballot's" {
+  with_server(() => {
+    open_ballot(["ann"])
+    _ = play_out("ann", [8, 1])
+    gather(["bob"])
+    _ = enter("bob", "vote 9")
+    expect enter("champ", "resign\nwho")
+      .ends_with("\nann: advice played 1 of 1, 1 in winning races\nbob\nchamp\n")
+  })
+}
+
+test "taking the seat clears a person's trust but not their record, and leaving clears both" {
+  with_server(() => {
+    open_ballot(["ann"])
+    _ = enter("ann", "trust champ\nvote 8")
+    _ = enter("champ", "resign")
+    expect enter("ann", "play\nresign\nwho")
+      .ends_with("\nann: advice played 1 of 1, 1 in winning races\nchamp\n")
+
+    _ = enter("ann", "trust champ")
+    close("ann")
+    expect enter("impostor", "ann\nwho").ends_with("\nann\nchamp\n")
   })
 }
 
@@ -418,5 +502,21 @@ test "someone who stops reading is dropped, and holds nobody up" {
     heard.add(hear("ann"))
     expect heard.count("<ann> x") == 800
     expect heard.count("deaf leaves.\n") == 1
+  })
+}
+
+test "someone who falls too far behind is told so, and disconnected" {
+  with_server(() => {
+    talkers: [Str; 4] = ["ann", "bob", "cy", "di"]
+    gather(talkers)
+    gather(["slow"])
+    for _ in 0..9 {
+      for name in talkers { _ = write(name, "say {"x".repeat(500)}\n".repeat(20)) }
+      wait(4s)
+    }
+
+    backlog = write_bytes("slow", "", 1s)
+    expect backlog.bytes().ends_with("! You fell too far behind.\n") and backlog.is_closed()
+    expect enter("ann", "who").ends_with("slow leaves.\nann\nbob\ncy\ndi\n")
   })
 }

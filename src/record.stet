@@ -41,3 +41,10 @@ test "only advice that was played in a race that the gallery won counts as winni
   record.end_race(true)
   expect record.show() == "advice played 3 of 4, 2 in winning races"
 }
+
+test "advice that won ranks first, and then advice that was played" {
+  won = Record { advised: 1, played: 1, winning: 1 }
+  played = Record { advised: 2, played: 2 }
+  ignored = Record { advised: 3, played: 1 }
+  expect won.rank() < played.rank() < ignored.rank()
+}
