@@ -137,6 +137,53 @@ test "the champion moves, and hears nothing of the gallery's vote until it's ove
   })
 }
 
+type Spectator = ann | bob | cy
+
+type Gesture =
+  | votes(Spectator, Pick)
+  | unvotes(Spectator)
+  | trusts(Spectator, Spectator)
+  | talks(Spectator)
+  | looks(Spectator)
+
+type Pick = Int where 7 <= it <= 12  // The first of these isn't a legal move.
+
+fn make_gesture(gesture: Gesture) {
+  _ = match gesture {
+    :votes(person, square) => enter(person.name, "vote {square}")
+    :unvotes(person) => enter(person.name, "unvote")
+    :trusts(person, trusted) => enter(person.name, "trust {trusted.name} champ")
+    :talks(person) => enter(person.name, "say Vote 12!")
+    :looks(person) => enter(person.name, "look\nwho")
+  }
+}
+
+// Returns all that the champion hears of a ballot in which they try everything, and then resign.
+// They start ten seconds in, so the clock reads the same whatever the gallery has done.
+fn pry_into_ballot(gestures: [Gesture]) -> Text {
+  var heard = ""
+  open_ballot(["ann", "bob", "cy", "di"])  // Di never votes, so the ballot stays open.
+  since = checkpoint()
+  for gesture in gestures { make_gesture(gesture) }
+  wait(10s - Duration.from_ms(checkpoint().at - since.at))
+  for line in ["look", "who", "vote 8", "8", "unvote", "trust ann", "play", "move 6"] {
+    heard.add(enter("champ", line))
+  }
+
+  close("ann")
+  heard.add(enter("champ", "resign\nplay\nwho\nmove 5\nresign"))
+  heard
+}
+
+test "the champion hears the same from a busy gallery as from a silent one" (
+  gestures: [Gesture; 8],
+) {
+  var of_silent = "", of_busy = ""
+  with_server(() => { of_silent = pry_into_ballot([]) })
+  with_server(() => { of_busy = pry_into_ballot(gestures) })
+  expect of_busy == of_silent and of_busy.contains("champ resigns.")
+}
+
 test "nobody acts for the other side, out of turn or on the other side's stacks" {
   with_server(() => {
     open_ballot(["ann"])
@@ -182,6 +229,27 @@ test "of those who want the seat at once, one gets it, and votes at once all cou
       _ = tasks.map(names, name => enter(name, "move 5"))
       replies_to_votes = tasks.map(names, name => enter(name, "vote 8"))
       expect replies_to_votes.all(reply => reply.count("  8 to 7: 2 votes") == 1)
+    })
+  })
+}
+
+test "a vote, a loan and a departure at once leave each vote counted once" {
+  with_server(() => {
+    open_ballot(["ann", "bob", "cy", "di"])
+    _ = enter("ann", "vote 12")
+    _ = enter("di", "vote 9")
+    simulate(only: [], () => {
+      _ = tasks.map_index(3, turn => match turn {
+        0 => enter("bob", "trust ann di\nvote 8")
+        1 => enter("cy", "trust di\ntrust ann di")
+        else => enter("ann", "quit")
+      })
+
+      // Cy follows di whether ann left before the second list or after it.
+      wait(30s)
+      expect hear("champ").contains(
+        "closes.\n  9 to 8, making 2: 2 votes (di 2)\n  8 to 7: 1 vote (bob 1)\ndi's advice"
+      )
     })
   })
 }
