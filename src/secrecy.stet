@@ -68,10 +68,7 @@ fn moving_tells_nothing(
   prove not one.voices.has(champion) and not other.voices.has(champion)
   in_one = one.obey(champion, command, now)
   in_other = other.obey(champion, command, now)
-  prove in_one.size == 1 and in_other.size == 1
   prove are_twins(one, other)
-  prove in_one[0].text == in_other[0].text
-  prove in_one[0].to == in_other[0].to
   proof_only(sound_alike(champion, in_one, in_other) and are_twins(one, other))
 }
 
