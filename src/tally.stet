@@ -48,6 +48,9 @@ pub fn count(voices: Map<Text, Voice>) -> Tally {
 pub fn Tally.votes(self, square: Square) -> Int { @casts.count((_, cast) => cast.square == square) }
 
 pub fn Tally.direct_votes(self, square: Square) -> Int {
+  // The claim on ties calls this, so a slip here would otherwise change that claim too.
+  claim result == @casts.count((_, cast) => cast.square == square and cast.chain.size == 1)
+
   @casts.count((_, cast) => cast.square == square and cast.is_direct())
 }
 
