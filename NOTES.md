@@ -39,6 +39,7 @@
 - A turn of 20 seconds or more has a warning when 10 are left. A turn is at least a second long.
 - A name is up to 16 of a-z, 0-9, _ and -, and starts with a letter. Case is ignored in names and
   commands. A newcomer who is silent for 5 minutes before giving one is disconnected.
+- A comma or a tab separates a command's words as a space does.
 - A line is up to 512 bytes, and talk can't have control characters. A line that's refused gets a
   reply that starts with `!`, and the connection stays open.
 - After a burst of 20 lines, a client is slowed to 5 a second. One that falls 256 KB behind, or

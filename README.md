@@ -46,20 +46,54 @@ Say that cy trusts bob, and bob trusts cy and then ann. Ann votes for 12 and di 
 
 ## What's proved
 
+Votes and trust
+- A spectator's vote and trust list are what they last validly asked for, and changing one leaves
+  the other alone. A vote lasts until its ballot ends. A list lasts across ballots and races, while
+  its owner stays in the gallery, and only loses those who leave.
 - A count has at most one vote for each spectator, and each of those goes to just one move.
 - A direct vote counts as it was cast, whomever its owner trusts.
 - A lent vote follows trust that was really lent, and at each step takes the first name that can
   reach a voter without going round a circle. It's only left out if no chain reaches a voter.
-- Only legal moves are played, and no legal move had more votes than the one that a ballot plays.
-- While a ballot is open, nobody can take the seat, and no spectator's command sends the champion
-  anything. What the champion is told of their own commands, of comings and goings and of the clock
-  is the same whatever the votes and the trust are. That leaves out the moment when the ballot ends,
-  by closing or by a resignation.
 
-The proofs are about the room's rules, in calls that don't panic. These are only tested: reading
-commands and recording votes, delivering each message to the people that it's addressed to, the
-wording, the moves of the race, ties, the advisers' records, the clocks, and that the room never
-gets stuck. test/run.stet takes 100 people through a whole race on real sockets.
+Ballots and the race
+- A ballot closes just when its time is up or every spectator has voted directly.
+- Its winner is legal, no legal move had more votes, and a tie is broken as NOTES.md says. The race
+  goes on from the board that this move leads to, or ends there if a side has won.
+- Those who are named as having carried the room are just the ones who brought the most votes to
+  the winner, and the number is what each brought. Putting that into words is only tested.
+- A closed ballot adds to the records of those who voted directly, and counts their advice as played
+  only if it was. Lending a vote adds nothing.
+- Only legal moves are played, each moves its stack by the rules above, and no counter is made or
+  lost. A race is won just when those rules say, unless the champion resigns.
+
+Secrecy
+- No spectator's command sends the champion anything, and nobody takes the seat during a ballot.
+- What the champion is told of their own commands, of comings and goings and of the clock is the
+  same whatever the votes and the trust are. That includes a resignation. It leaves out only the
+  closing of a ballot, when they get at most two messages. That those hold just the result and the
+  move is only tested.
+
+Never getting stuck
+- Anyone with a free name gets in while there's room. The champion's legal move on their turn is
+  always played, and between ballots anyone can take a free seat.
+- There's always a move to make, and a clock runs unless the race is waiting for a champion. Nobody
+  can put off a ballot's deadline, and a turn whose time is up ends when the room is next moved on.
+- No arrival, departure, command or alarm makes the room's rules panic or loop forever, short of one
+  person advising in 2^63 ballots. Their messages only name people who are in the room.
+
+The proofs are about the room's rules, and stop at the commands that go in and the messages that
+come out. They trust the standard library's sorting, and the one about departures trusts Stet's
+model of Maps. That a command's speaker is in the room is checked at run time.
+
+These are only tested:
+- reading commands, delivering each message to those it's addressed to, and limits on connections
+- the wording of messages, where a plain model checks a ballot's standings, tie and credit
+- the opening position, the order of `who`, and changes to records other than at a ballot's close
+- how long a turn is, its warning, and that the server moves the room on after each change and alarm
+
+On the whole server, a test checks that the champion hears the same from a busy gallery as from a
+silent one. Nothing checks how long a reply takes. test/run.stet takes 100 people through a whole
+race on real sockets.
 
 ## The code
 
@@ -67,6 +101,7 @@ gets stuck. test/run.stet takes 100 people through a whole race on real sockets.
 |-|-|
 | race, trust, tally | the board, chains of trust, and the count |
 | room, stage, countdown, record | the room's rules, and the part of it that the champion may know |
-| secrecy | the proof that the champion can't see an open ballot |
+| promises | the terms that the room's claims are written in |
+| secrecy | the proof that the champion can't see an open ballot or a trust list |
 | command, picture, report, help | what players type and read |
 | main, talk, hub | the listener, each connection, and the state that they share |
