@@ -73,6 +73,14 @@ test "a line may have 512 bytes, and no more" {
   })
 }
 
+test "a newcomer whose line is too long is asked for a name again" {
+  with_server(() => {
+    _ = hear("ann")
+    expect enter("ann", "x".repeat(513)) == "! That line is too long.\nWhat's your name?\n"
+    expect enter("ann", "ann").starts_with("Welcome, ann.")
+  })
+}
+
 test "a newcomer has five minutes to give a name, but a spectator may watch in silence" {
   with_server(() => {
     gather(["ann"])
