@@ -81,6 +81,25 @@ test "a newcomer whose line is too long is asked for a name again" {
   })
 }
 
+type Padding = Int where 0 <= it <= 2000
+
+test "any line that's refused gets one reply, and its sender can carry on" (
+  junk: List<u8>,
+  padding: Padding,
+) {
+  // No name or command starts with a bracket.
+  line = concat(["(", junk.filter(byte => byte != '\n'), "x".repeat(padding), "\n"])
+  with_server(() => {
+    _ = hear("ann")
+    for (next, answer) in [("ann", "Welcome"), ("play", "ann takes"), ("resign", "ann resigns")] {
+      reply = write_bytes("ann", line, 200ms)
+      expect reply.bytes().starts_with("! ") and reply.bytes().utf8_lossy().count("! ") == 1
+      expect not reply.is_closed()
+      expect enter("ann", next).starts_with(answer)
+    }
+  })
+}
+
 test "a newcomer has five minutes to give a name, but a spectator may watch in silence" {
   with_server(() => {
     gather(["ann"])
@@ -98,7 +117,9 @@ test "a web page can't join by posting to the port" {
   with_server(() => {
     gather(["ann"])
     _ = hear("browser")
-    expect write_bytes("browser", "POST / HTTP/1.1\r\nHost: x\r\n\r\nbob\n", 1s).is_closed()
+    path = "x".repeat(each(0, 600, 100_000))  // A page can make its first line too long to read.
+    request = "POST /{path} HTTP/1.1\r\nHost: x\r\n\r\nbob\n"
+    expect write_bytes("browser", request, 1s).is_closed()
     expect hear("ann") == ""
   })
 }
