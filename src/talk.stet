@@ -30,18 +30,7 @@ pub fn handle_connection(edit connection: listener.Connection) {
     connection.send(output.text)
     if output.is_last { return }
 
-    connection.mark_idle()
-    line = connection.read_line_or(
-      max_line_size,
-      member.bell(),
-      () => member.has_output(),
-    ) catch :too_long {
-      connection.skip_line()
-      connection.send("! That line is too long.\n")
-      continue
-    }
-
-    typed = line else continue
+    typed = next_line(edit connection, member) else continue
     if typed.trim().is_empty() { continue }
     if command.is_quit(typed) { return connection.send("Good night.\n") }
     while allowance.try_take(typing_pace, Clock.monotonic()) is :wait(delay) {
@@ -60,8 +49,7 @@ pub fn handle_connection(edit connection: listener.Connection) {
 fn admit(edit connection: listener.Connection) -> Member {
   loop {
     connection.send("What's your name?\n")
-    connection.mark_idle()
-    line = connection.read_line(max_line_size)
+    line = next_line(edit connection, none) else continue
     return hub.join(command.parse_name(line)) catch e {
       match e {
         Mistake(mistake) => connection.send("! {mistake.hint}\n")
@@ -73,14 +61,27 @@ fn admit(edit connection: listener.Connection) -> Member {
   }
 }
 
+// Every line is read here, before its sender has a name and after. It returns none if the line was
+// too long, or if the member has output to send first.
+fn next_line(edit connection: listener.Connection, member: read Member?) -> List<u8>? {
+  connection.mark_idle()
+  match member {
+    some(known) => connection.read_line_or(max_line_size, known.bell(), () => known.has_output())
+    none => connection.read_line(max_line_size)
+  } catch :too_long {
+    connection.skip_line()
+    connection.send("! That line is too long.\n")
+    none
+  }
+}
+
 // The listener calls this whenever a connection ends, unless handle_connection returned normally.
 pub fn send_goodbye(socket: net.Conn, reason: listener.EndReason) {
   words = match reason {
     :full => "! The server is full.\n"
     :draining => "The club is closing. Good night.\n"
     :idle => "! No name came in time.\n"
-    :too_long => "! That line is too long.\n"
-    :stopped(_) | :closed | :aborted => return
+    :too_long | :stopped(_) | :closed | :aborted => return
   }
 
   _ = Net.write(socket, words)
