@@ -586,6 +586,15 @@ test "a flood of talk is slowed, and none of it is lost" {
   })
 }
 
+test "a flood of bad names is slowed too" {
+  with_server(() => {
+    at_first = write("stranger", "9\n".repeat(100)).count("! A name is")
+    expect 20 <= at_first <= 23
+    wait(20s)
+    expect at_first + hear("stranger").count("! A name is") == 100
+  })
+}
+
 test "someone who stops reading is dropped, and holds nobody up" {
   with_server(() => {
     gather(["ann", "deaf"])
