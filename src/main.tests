@@ -595,6 +595,42 @@ test "a flood of bad names is slowed too" {
   })
 }
 
+// None of these gets a newcomer in while ann is here.
+type Chatter = blank | too_long | not_text | nonsense | taken_name | remark
+
+fn Chatter.line(self) -> List<u8> {
+  match self {
+    :blank => concat(["\n"])
+    :too_long => concat(["x".repeat(513), "\n"])
+    :not_text => concat([[0xff], "\n"])
+    :nonsense => concat(["9 9\n"])
+    :taken_name => concat(["ann\n"])
+    :remark => concat(["say hi\n"])
+  }
+}
+
+type Place = Int where 0 <= it <= 38
+
+test "whatever a client's lines are, 20 are read at once and the rest at 5 a second" (
+  chatter: [Chatter; 38],
+  named_at: Place,
+) {
+  var lines = chatter[..].map(kind => kind.line())
+  lines.insert(named_at, concat(["bob\n"]))
+  lines.push(concat(["say done\n"]))
+  with_server(() => {
+    gather(["ann"])
+    since = checkpoint()
+    _ = write_bytes("bob", lines.flat_map(line => line), 200ms)
+
+    // The fortieth line is due after four seconds.
+    wait(3700ms - Duration.from_ms(checkpoint().at - since.at))
+    expect not hear("ann").contains("<bob> done\n")
+    wait(300ms)
+    expect hear("ann").contains("<bob> done\n")
+  })
+}
+
 test "someone who stops reading is dropped, and holds nobody up" {
   with_server(() => {
     gather(["ann", "deaf"])
