@@ -22,21 +22,17 @@ pub const options: listener.Options = listener.Options {
 
 pub fn handle_connection(edit connection: listener.Connection) {
   connection.send("The Gallery Plays Back\n")
-  member = admit(edit connection)
-  connection.idle_timeout = forever  // A spectator may only watch. TCP keepalive drops a dead one.
   var allowance = Bucket.full(typing_pace, Clock.monotonic())
+  member = admit(edit connection, edit allowance)
+  connection.idle_timeout = forever  // A spectator may only watch. TCP keepalive drops a dead one.
   loop {
     output = member.take_output()
     connection.send(output.text)
     if output.is_last { return }
 
-    typed = next_line(edit connection, member) else continue
+    typed = next_line(edit connection, edit allowance, member) else continue
     if typed.trim().is_empty() { continue }
     if command.is_quit(typed) { return connection.send("Good night.\n") }
-    while allowance.try_take(typing_pace, Clock.monotonic()) is :wait(delay) {
-      connection.flush()
-      if tasks.sleep(delay) is not :woke { fail listener.EndReason.draining }
-    }
 
     // People make typing mistakes, so one doesn't end the connection.
     member.submit(command.parse(typed)) catch Mistake(mistake) {
@@ -46,10 +42,10 @@ pub fn handle_connection(edit connection: listener.Connection) {
 }
 
 // Asks for a name until the room accepts one.
-fn admit(edit connection: listener.Connection) -> Member {
+fn admit(edit connection: listener.Connection, edit allowance: Bucket) -> Member {
   loop {
     connection.send("What's your name?\n")
-    line = next_line(edit connection, none) else continue
+    line = next_line(edit connection, edit allowance, none) else continue
     return hub.join(command.parse_name(line)) catch e {
       match e {
         Mistake(mistake) => connection.send("! {mistake.hint}\n")
@@ -61,17 +57,34 @@ fn admit(edit connection: listener.Connection) -> Member {
   }
 }
 
-// Every line is read here, before its sender has a name and after. It returns none if the line was
-// too long, or if the member has output to send first.
-fn next_line(edit connection: listener.Connection, member: read Member?) -> List<u8>? {
+// Every line is read here, before its sender has a name and after, and counts toward their pace. It
+// returns none if the line was too long, or if the member has output to send first.
+fn next_line(
+  edit connection: listener.Connection,
+  edit allowance: Bucket,
+  member: read Member?,
+) -> List<u8>? {
   connection.mark_idle()
-  match member {
-    some(known) => connection.read_line_or(max_line_size, known.bell(), () => known.has_output())
+  line = match member {
+    some(known) =>
+      try connection.read_line_or(max_line_size, known.bell(), () => known.has_output())
     none => connection.read_line(max_line_size)
   } catch :too_long {
     connection.skip_line()
+    keep_pace(edit connection, edit allowance)
     connection.send("! That line is too long.\n")
-    none
+    return none
+  }
+
+  keep_pace(edit connection, edit allowance)
+  line
+}
+
+// Waits until the client is allowed another line.
+fn keep_pace(edit connection: listener.Connection, edit allowance: Bucket) {
+  while allowance.try_take(typing_pace, Clock.monotonic()) is :wait(delay) {
+    connection.flush()
+    if tasks.sleep(delay) is not :woke { fail listener.EndReason.draining }
   }
 }
 
