@@ -102,6 +102,8 @@ expect parse(each("say\thi all", "say,hi all", "say, hi all", ", say hi all")) =
 expect parse(each("say", "say ", "say,", "say a\rb", "say \x1b[2J")) fails Mistake { .. }
 expect parse(concat(["say ", [0xff]])) fails Mistake { .. }
 expect parse("1") == :choose(1)
+expect is_quit(each("quit", " QUIT ", "quit,"))
+expect not is_quit(each("", "quit now", "say quit"))
 
 expect parse(
   each("who else", "vote", "vote 0", "move 13", "move x", "9".repeat(30))
