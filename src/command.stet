@@ -112,3 +112,17 @@ expect parse(
 test "no line makes the parser panic" (line: List<u8>) {
   _ = parse(concat([each("", "say ", "trust ", "vote "), line])) catch _ { return }
 }
+
+table Gap | text: Str {
+  space   | " "
+  tab     | "\t"
+  comma   | ","
+}
+
+test "any spaces, tabs and commas around a command's words mean the same" (gap: List<Gap>) {
+  plain = each("quit", "help", "look", "who", "play", "resign", "5", "vote 8", "trust ann bob")
+  padding = gap.map(part => part.text).join("")
+  line = "{padding}{plain.replace(" ", "{padding},")}{padding}"
+  expect is_quit(line) == is_quit(plain)
+  if not is_quit(plain) { expect parse(line) == parse(plain) }
+}
