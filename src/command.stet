@@ -64,10 +64,13 @@ fn parse_remark(line: [u8]) -> Text {
   remark
 }
 
-pub fn is_quit(line: [u8]) -> Bool { line.trim().equals_no_case_ascii("quit") }
+// Commands ignore case, and take a comma for a space.
+fn normalize(line: [u8]) -> Text { line.utf8_lossy().lower_ascii().replace(",", " ") }
+
+pub fn is_quit(line: [u8]) -> Bool { normalize(line).trim() == "quit" }
 
 pub fn parse(line: [u8]) -> Command {
-  text = line.utf8_lossy().lower_ascii().replace(",", " ")
+  text = normalize(line)
   words = text.words().list()
   match words {
     ["help" | "?"] => :help
