@@ -2,13 +2,22 @@
 
 ## Open questions
 - **How is a person recognized?** SPEC.md has no accounts, so a person is a connection with a name.
-  Someone who connects twice has two votes, and a champion who does so can watch the ballot. One
-  place for each address would shut out a club behind one router, so this is left to the club.
+  Someone who connects twice has two votes, and one person can fill the room. A champion can quit
+  during a ballot, come back to watch it and vote in it, and sit down again when it closes. Each new
+  connection may also talk at once, so someone who keeps reconnecting can flood the room until a
+  slow reader is dropped. One place for each address would shut out a club behind one router, so
+  all of this is left to the club.
+- **May a champion who runs out of time sit straight down again?** Here they may, with a full clock,
+  so one who is quick to type `play` can hold the race up for good. They could be made to wait.
 - **Whose "next names" does a circle fall back to?** Here it's first those of the person who would
   close the circle. If ann trusts bob and then cy, and bob trusts ann and then di, ann's vote goes
-  through bob to di, and bob's goes through ann to cy.
+  through bob to di, and bob's goes through ann to cy. If each fell back to their own next name,
+  those who follow ann or bob would change sides too, and another move could win.
 - **What is "advising well"?** The server doesn't judge moves. It shows how often each person's
-  advice was played, and how often that was in a race that the gallery won.
+  advice was played, and how often that was in a race that the gallery won. So an adviser can make
+  their own advice count as winning, by taking a free seat and resigning.
+- **Are `quit` and `help` names?** Here they are, so a newcomer who types `quit` joins under that
+  name. They could be commands at the name prompt too.
 
 ## Rules that must always hold
 1. My vote counts at most once.
@@ -25,8 +34,8 @@
 - A tie goes to the move with more direct votes, and then to the stack that's nearest home. That
   stack also moves if nobody votes.
 - If the gallery has only one move, it's played without a ballot.
-- Spectators see the open ballot and each other's trust lists. The champion never sees those lists
-  or the spectators' talk, but sees each ballot's result once it has closed.
+- Spectators see the open ballot and each other's trust lists. While in the seat, the champion sees
+  neither those nor the spectators' talk, but sees each ballot's result once it has closed.
 - A trust list has up to 8 people, who have to be in the room. It lasts across ballots and races.
 - Leaving ends a person's vote, their record and all trust in them, so that nobody inherits those
   by taking the name.
@@ -41,6 +50,7 @@
   commands. A newcomer who is silent for 5 minutes before giving one is disconnected.
 - A comma or a tab separates a command's words as a space does.
 - A line is up to 512 bytes, and talk can't have control characters. A line that's refused gets a
-  reply that starts with `!`, and the connection stays open.
-- After a burst of 20 lines, a client is slowed to 5 a second. One that falls 256 KB behind, or
-  reads nothing for a minute while output waits, is disconnected.
+  reply that starts with `!`, and the connection stays open. A line that's too long is read to its
+  end first, at full speed, and its sender hears nothing until then.
+- After a burst of 20 lines of any kind, a client is slowed to 5 a second. One that falls 256 KB
+  behind, or reads nothing for a minute while output waits, is disconnected.
