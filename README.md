@@ -46,6 +46,9 @@ Say that cy trusts bob, and bob trusts cy and then ann. Ann votes for 12 and di 
 
 ## What's proved
 
+A person here is one connection, and the champion is whoever is in the seat. Nothing stops someone
+from connecting twice to vote twice, or a champion from rejoining the gallery to watch a ballot.
+
 Votes and trust
 - A spectator's vote and trust list are what they last validly asked for, and changing one leaves
   the other alone. A vote lasts until its ballot ends. A list lasts across ballots and races, while
@@ -56,7 +59,8 @@ Votes and trust
   reach a voter without going round a circle. It's only left out if no chain reaches a voter.
 
 Ballots and the race
-- A ballot closes just when its time is up or every spectator has voted directly.
+- A ballot closes just when its time is up or every spectator has voted directly, unless the
+  champion resigns first.
 - Its winner is legal, no legal move had more votes, and a tie is broken as NOTES.md says. The race
   goes on from the board that this move leads to, or ends there if a side has won.
 - Those who are named as having carried the room are just the ones who brought the most votes to
@@ -67,11 +71,12 @@ Ballots and the race
   lost. A race is won just when those rules say, unless the champion resigns.
 
 Secrecy
-- No spectator's command sends the champion anything, and nobody takes the seat during a ballot.
-- What the champion is told of their own commands, of comings and goings and of the clock is the
-  same whatever the votes and the trust are. That includes a resignation. It leaves out only the
-  closing of a ballot, when they get at most two messages. That those hold just the result and the
-  move is only tested.
+- The champion is sent nothing when a spectator votes, lends a vote or talks, unless that vote
+  closes the ballot. Nobody takes the seat during a ballot.
+- Until a ballot closes, all that the champion is told is the same whatever the votes and the trust
+  are. That holds even if they resign.
+- When a ballot closes, the champion gets at most two messages. That those hold just the result and
+  the move is only tested.
 
 Never getting stuck
 - Anyone with a free name gets in while there's room. The champion's legal move on their turn is
@@ -89,6 +94,7 @@ These are only tested:
 - reading commands, delivering each message to those it's addressed to, and limits on connections
 - the wording of messages, where a plain model checks a ballot's standings, tie and credit
 - the opening position, the order of `who`, and changes to records other than at a ballot's close
+- that the champion keeps the seat from one move to the next
 - how long a turn is, its warning, and that the server moves the room on after each change and alarm
 
 On the whole server, a test checks that the champion hears the same from a busy gallery as from a
