@@ -248,6 +248,83 @@ test "the race outlasts its champion, but nobody takes the seat during a ballot"
   })
 }
 
+// Ann, bob and cy join, ann takes the seat, and all is read.
+fn seat_ann() {
+  gather(["ann", "bob", "cy"])
+  expect enter("ann", "play").starts_with("ann takes the champion's seat.")
+  for name in ["bob", "cy"] { _ = hear(name) }
+}
+
+// Ann plays 5, bob votes 12, ann quits, and all is read.
+fn abandon_ballot() {
+  seat_ann()
+  _ = enter("ann", "5")
+  _ = enter("bob", "vote 12")
+  expect enter("ann", "quit") == "Good night.\n"
+  for name in ["bob", "cy"] {
+    expect hear(name).ends_with("ann leaves. The ballot goes on.\n")
+  }
+}
+
+fn turned_away(seconds: Int) -> Text {
+  "! The champion left during this ballot. Try again when it closes, in {seconds}s at most.\n"
+    + "What's your name?\n"
+}
+
+test "a champion who quits during a ballot can't come back until it closes" {
+  with_server(() => {
+    abandon_ballot()
+    _ = hear("again")
+    expect enter("again", "ann") == turned_away(30)
+    wait(17s)
+    expect enter("again", "zed") == turned_away(13)
+    expect enter("again", "bob") == "! That name is taken.\nWhat's your name?\n"
+    expect enter("again", "b o b").starts_with("! A name is")
+    expect hear("bob") == "" and hear("cy") == ""
+
+    expect enter("cy", "vote 12").contains("  12 to 10, making 3: 2 votes (bob 1, cy 1)\n")
+    expect hear("again") == ""
+    expect enter("again", "ann").starts_with("Welcome, ann.")
+    expect enter("again", "play").starts_with("ann takes the champion's seat.")
+    expect enter("other", "zed").starts_with("Welcome, zed.")
+  })
+}
+
+test "a ballot that everyone has dropped out of keeps newcomers out only until its time is up" {
+  with_flags(["--ballot-time", "2s"], () => {
+    seat_ann()
+    _ = enter("ann", "5")
+    for name in ["ann", "bob", "cy"] { close(name) }
+    _ = hear("di")
+    expect enter("di", "di") == turned_away(2)
+
+    wait(3s)
+    welcome = enter("di", "di")
+    expect welcome.starts_with("Welcome, di.")
+    expect welcome.contains("\n  C  C  C  C     C  G     G  G  G  G\n")
+    expect welcome.ends_with("The champion's seat is free. Type play to take it.\n")
+  })
+}
+
+test "a newcomer joins a ballot whose champion is seated, and can vote in it" {
+  with_server(() => {
+    seat_ann()
+    _ = enter("ann", "5")
+    _ = enter("bob", "vote 12")
+    expect enter("di", "di").contains("So far:\n  12 to 10, making 3: 1 vote (bob 1)\n")
+    expect enter("di", "vote 8") == "di proposes 8 to 7.\n"
+  })
+}
+
+test "a champion who quits on their own turn can come back and sit down at once" {
+  with_server(() => {
+    seat_ann()
+    _ = enter("ann", "quit")
+    expect enter("again", "ann").contains("Welcome, ann.")
+    expect enter("again", "play").starts_with("ann takes the champion's seat.")
+  })
+}
+
 test "of those who want the seat at once, one gets it, and votes at once all count" {
   with_server(() => {
     names: [Str; 3] = ["ann", "bob", "cy"]
