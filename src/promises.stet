@@ -10,6 +10,14 @@ spec fn can_deliver(room: Room, messages: [Message]) -> Bool {
   }
 }
 
+// Whether an open ballot still has its champion in the seat, or else has nobody in the room who
+// wasn't already one of its spectators. Any newcomer might be the champion under another name.
+spec fn keeps_champion_out(before: Room, after: Room) -> Bool {
+  if after.stage.turn is not :gallery { return true }
+  if after.stage.champion is some(champion) { return before.stage.champion == champion }
+  before.stage.turn is :gallery and every name, _ in after.stage.people { before.voices.has(name) }
+}
+
 spec fn keeps_other_voices(before: Room, after: Room, name: Str) -> Bool {
   every other: Text {
     other == name or identical(after.voices.get(other), before.voices.get(other))

@@ -49,6 +49,9 @@ pub type Room { stage: Stage, voices: Map<Text, Voice> = Map() }
     every trusted in voice.trusts { @stage.people.has(trusted) }
   }
 
+  // A ballot's champion is never in its gallery, even by leaving and coming back as someone else.
+  claim every pub method { keeps_champion_out(old self, self) }
+
   // The room is never stuck: there's a move to make, and either a clock is running or the race is
   // waiting for anyone to take the seat.
   claim @stage.board.winner() is none
