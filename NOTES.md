@@ -2,8 +2,7 @@
 
 ## Open questions
 - **How is a person recognized?** SPEC.md has no accounts, so a person is a connection with a name.
-  Someone who connects twice has two votes, and one person can fill the room. A champion can quit
-  during a ballot, come back to watch it and vote in it, and sit down again when it closes. Each new
+  Someone who connects twice has two votes, and one person can fill the room. Each new
   connection may also talk at once, so someone who keeps reconnecting can flood the room until a
   slow reader is dropped. One place for each address would shut out a club behind one router, so
   all of this is left to the club.
@@ -25,7 +24,8 @@
 3. If I don't, my vote follows my names in order, and a circle never swallows it: it's counted
    whenever a chain of trust leads to someone who voted.
 4. The move that's played is legal, and no legal move had more votes.
-5. The champion never sees an open ballot.
+5. The champion never sees an open ballot. One who leaves during a ballot can't come back, under any
+   name, to see it or vote in it.
 6. People joining, leaving or going quiet never leaves the room stuck.
 
 ## Other rules
@@ -43,6 +43,9 @@
   in the gallery.
 - If the champion leaves or runs out of time, the race waits, and anyone may take it over, including
   them. An open ballot runs to its end first.
+- From when the champion leaves during a ballot until it closes, nobody joins. A name that would
+  otherwise be accepted is refused with the ballot's seconds left, rounded up, and the newcomer is
+  asked again. The room is told nothing, and the name isn't held.
 - Resigning throws an open ballot away, and counts as a win for the gallery. After any race, the
   champion goes back to the gallery.
 - A turn of 20 seconds or more has a warning when 10 are left. A turn is at least a second long.

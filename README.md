@@ -47,7 +47,7 @@ Say that cy trusts bob, and bob trusts cy and then ann. Ann votes for 12 and di 
 ## What's proved
 
 A person here is one connection, and the champion is whoever is in the seat. Nothing stops someone
-from connecting twice to vote twice, or a champion from rejoining the gallery to watch a ballot.
+from connecting twice to vote twice, or to watch a ballot that they're the champion of.
 
 Votes and trust
 - A spectator's vote and trust list are what they last validly asked for, and changing one leaves
@@ -73,14 +73,17 @@ Ballots and the race
 Secrecy
 - The champion is sent nothing when a spectator votes, lends a vote or talks, unless that vote
   closes the ballot. Nobody takes the seat during a ballot.
+- Once the champion has left during a ballot, nobody is in the room until it closes but those who
+  were already its spectators. So the champion can't come back under any name to see it or vote.
 - Until a ballot closes, all that the champion is told is the same whatever the votes and the trust
   are. That holds even if they resign.
 - When a ballot closes, the champion gets at most two messages. That those hold just the result and
   the move is only tested.
 
 Never getting stuck
-- Anyone with a free name gets in while there's room. The champion's legal move on their turn is
-  always played, and between ballots anyone can take a free seat.
+- Anyone with a free name gets in while there's room, except during a ballot whose champion has left.
+- The champion's legal move on their turn is always played, and between ballots anyone can take a
+  free seat.
 - There's always a move to make, and a clock runs unless the race is waiting for a champion. Nobody
   can put off a ballot's deadline, and a turn whose time is up ends when the room is next moved on.
 - No arrival, departure, command or alarm makes the room's rules panic or loop forever, short of one

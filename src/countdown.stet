@@ -28,6 +28,17 @@ pub fn Countdown.take_warning(edit self, now: MonotonicTime) -> Bool {
   true
 }
 
-pub fn Countdown.show(self, now: MonotonicTime) -> Text {
-  "{max((@ends - now).ms(), 0).ceil_div(1000)}s left"
+// This is rounded up.
+pub fn Countdown.seconds_left(self, now: MonotonicTime) -> Int {
+  max((@ends - now).micros(), 0).ceil_div(1_000_000)
+}
+
+pub fn Countdown.show(self, now: MonotonicTime) -> Text { "{@seconds_left(now)}s left" }
+
+test "any part of a second that's left counts as a whole one" {
+  start = Clock.monotonic()
+  countdown = Countdown(start, 2s)
+  for (passed, left) in [(0s, 2), (999_999us, 2), (1s, 1), (1_999_999us, 1), (2s, 0), (1h, 0)] {
+    expect countdown.seconds_left(start + passed) == left
+  }
 }

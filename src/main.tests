@@ -286,6 +286,7 @@ test "a champion who quits during a ballot can't come back until it closes" {
     expect hear("again") == ""
     expect enter("again", "ann").starts_with("Welcome, ann.")
     expect enter("again", "play").starts_with("ann takes the champion's seat.")
+    _ = hear("other")
     expect enter("other", "zed").starts_with("Welcome, zed.")
   })
 }
@@ -303,6 +304,23 @@ test "a ballot that everyone has dropped out of keeps newcomers out only until i
     expect welcome.starts_with("Welcome, di.")
     expect welcome.contains("\n  C  C  C  C     C  G     G  G  G  G\n")
     expect welcome.ends_with("The champion's seat is free. Type play to take it.\n")
+  })
+}
+
+test "those who arrive just as the champion quits are either in before that, or turned away" {
+  with_server(() => {
+    seat_ann()
+    _ = enter("ann", "5")
+    lines: [(Str, Str); 3] = [("di", "di"), ("ann", "quit"), ("ed", "ed")]
+    simulate(only: [], () => {
+      replies = tasks.map(lines, ((connection, line)) => enter(connection, line))
+      (earlier, later) = hear("bob").cut_text("ann leaves. The ballot goes on.\n")
+      expect later == ""
+      for (name, reply) in [("di", replies[0]), ("ed", replies[2])] {
+        is_in = earlier.contains("{name} joins the gallery.")
+        expect reply.contains("Welcome") == is_in and reply.ends_with(turned_away(30)) != is_in
+      }
+    })
   })
 }
 

@@ -16,18 +16,36 @@ pub const max_people = 100
 
 pub data Message { to: List<Text>, text: Text }
 
-pub table Refusal | words: Str {
-  name_taken      | "That name is taken."
-  room_full       | "The room is full."
-  seat_taken      | "The champion's seat is taken."
-  ballot_open     | "Wait until the ballot closes."
-  no_ballot       | "No ballot is open."
-  no_vote         | "You have no vote to take back."
-  not_champion    | "Only the champion can do that."
-  not_spectator   | "Only a spectator can do that."
-  unknown_person  | "You can only trust people who are here. Type who to list them."
-  trusts_self     | "You can't lend your vote to yourself."
-  illegal_move    | "Your side has no stack on that square."
+pub type Refusal =
+  | name_taken
+  | room_full
+  | champion_left(Int)  // This holds the seconds until the ballot's deadline.
+  | seat_taken
+  | ballot_open
+  | no_ballot
+  | no_vote
+  | not_champion
+  | not_spectator
+  | unknown_person
+  | trusts_self
+  | illegal_move
+
+pub fn Refusal.words(self) -> Text {
+  match self {
+    :name_taken => "That name is taken."
+    :room_full => "The room is full."
+    :champion_left(seconds) =>
+      "The champion left during this ballot. Try again when it closes, in {seconds}s at most."
+    :seat_taken => "The champion's seat is taken."
+    :ballot_open => "Wait until the ballot closes."
+    :no_ballot => "No ballot is open."
+    :no_vote => "You have no vote to take back."
+    :not_champion => "Only the champion can do that."
+    :not_spectator => "Only a spectator can do that."
+    :unknown_person => "You can only trust people who are here. Type who to list them."
+    :trusts_self => "You can't lend your vote to yourself."
+    :illegal_move => "Your side has no stack on that square."
+  }
 }
 
 pub type Room { stage: Stage, voices: Map<Text, Voice> = Map() }
@@ -72,13 +90,24 @@ pub fn Room.join(edit self, name: Str, now: MonotonicTime) -> List<Message> {
   claim terminates
   claim if succeeds { can_deliver(self, result) }
 
-  // Anyone with a free name gets in while there's room, with no vote and no trust.
-  claim succeeds == (not (old @stage).people.has(name) and (old @stage).people.size < 100)
+  // Anyone with a free name gets in while there's room, with no vote and no trust, unless a ballot
+  // is going on without its champion.
+  claim succeeds
+    == (not (old @stage).people.has(name)
+      and (old @stage).people.size < 100
+      and (old @stage.turn is :champion or old @stage.champion is not none))
   claim if succeeds { @voices.get(name) == Voice {} } else { identical(self, old self) }
   claim keeps_other_voices(old self, self, name) and keeps_turn(old @stage, @stage)
 
   if @stage.people.has(name) { fail Refusal.name_taken }
   if @stage.people.size >= max_people { fail Refusal.room_full }
+
+  // A newcomer might be the champion who left, under any name.
+  if @stage.is_ballot_open() and @stage.champion is none {
+    countdown = @stage.countdown else panic("an open ballot has a deadline")
+    fail Refusal.champion_left(countdown.seconds_left(now))
+  }
+
   arrival = @to_everyone("{name} joins the gallery.")
   @stage.people[name] = Record()
   @voices[name] = Voice {}
@@ -190,7 +219,7 @@ pub fn Room.obey(edit self, name: Str, command: Command, now: MonotonicTime) -> 
     :unvote => @unvote(name)
     :trust(names) => @trust(name, names)
   } catch Refusal(refusal) {
-    [to_one(name, "! {refusal.words}")]
+    [to_one(name, "! {refusal.words()}")]
   }
 }
 

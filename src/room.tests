@@ -21,7 +21,7 @@ fn Room.command_by(
 
 fn Room.take_step(edit self, step: Step, edit now: MonotonicTime) -> List<Message> {
   match step {
-    :arrives(person) => @join(person.name, now) catch :name_taken { [] }
+    :arrives(person) => @join(person.name, now) catch :name_taken | :champion_left(_) { [] }
     :departs(person) => if @stage.people.has(person.name) { @leave(person.name, now) } else { [] }
     :sits(person) => @command_by(person, :play, now)
     :chooses(person, choice) => {

@@ -49,7 +49,7 @@ fn admit(edit connection: listener.Connection, edit allowance: Bucket) -> Member
     return hub.join(command.parse_name(line)) catch e {
       match e {
         Mistake(mistake) => connection.send("! {mistake.hint}\n")
-        Refusal(refusal) => connection.send("! {refusal.words}\n")
+        Refusal(refusal) => connection.send("! {refusal.words()}\n")
       }
 
       continue
