@@ -434,6 +434,64 @@ test "a champion who goes quiet loses the seat, and the race waits for the next"
   })
 }
 
+fn told_to_wait(seconds: Int) -> Text {
+  "! You ran out of time, so others have {seconds}s to take the seat first.\n"
+}
+
+// Seats ann, and returns just after her time has run out, with all read.
+fn time_ann_out() {
+  seat_ann()
+  expect write_bytes("ann", "", 3s).bytes().starts_with("The champion is out of time")
+  for name in ["bob", "cy"] { _ = hear(name) }
+}
+
+test "a champion who runs out of time waits 10 seconds for the seat, however often they ask" {
+  with_flags(["--move-time", "1s"], () => {
+    time_ann_out()
+    since = checkpoint()  // This is 300 ms after her time ran out.
+    expect enter("ann", "play") == told_to_wait(10)
+    expect hear("bob") == "" and hear("cy") == ""
+    expect enter("ann", "trust bob") == "When you don't vote, you follow bob.\n"
+    expect enter("ann", "say Oops.") == "<ann> Oops.\n"
+
+    wait(4700ms - Duration.from_ms(checkpoint().at - since.at))
+    expect enter("ann", "play") == told_to_wait(5)
+    wait(9500ms - Duration.from_ms(checkpoint().at - since.at))
+    expect enter("ann", "play") == told_to_wait(1)
+    expect enter("bob", "who").contains("ann; trusts bob\n")
+    expect enter("ann", "play").starts_with("ann takes the champion's seat.")
+  })
+}
+
+test "the wait for the seat ends when someone else takes it, and a resignation starts none" {
+  with_flags(["--move-time", "2s"], () => {
+    time_ann_out()
+    expect enter("bob", "play").starts_with("bob takes the champion's seat.")
+    expect enter("ann", "play").ends_with("! The champion's seat is taken.\n")
+    expect enter("bob", "resign\nplay\nresign").count("bob resigns.") == 2
+    expect enter("ann", "play").contains("ann takes the champion's seat.")
+  })
+}
+
+test "a newcomer doesn't inherit the wait for the seat that went with their name" {
+  with_flags(["--move-time", "1s"], () => {
+    time_ann_out()
+    close("ann")
+    expect enter("impostor", "ann\nplay").contains("ann takes the champion's seat.")
+  })
+}
+
+test "if a champion who ran out of time and a spectator both want the seat, the spectator gets it" {
+  with_flags(["--move-time", "2s"], () => {
+    time_ann_out()
+    names: [Str; 2] = ["ann", "bob"]
+    replies = simulate(only: [], () => tasks.map(names, name => enter(name, "play")))
+    expect replies.all(reply => reply.contains("bob takes the champion's seat."))
+    expect replies[0].starts_with(told_to_wait(10))
+      or replies[0].ends_with("! The champion's seat is taken.\n")
+  })
+}
+
 test "resigning throws the open ballot away, and sets up a new race" {
   with_server(() => {
     open_ballot(["ann", "bob"])
