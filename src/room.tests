@@ -67,3 +67,35 @@ test "whatever people do, the room stays in order and is never stuck" (steps: [S
     room.expect_in_order(messages, now)
   }
 }
+
+fn Room.would_seat(self, name: Str, now: MonotonicTime) -> Bool {
+  var trial = copy self
+  _ = trial.obey(name, :play, now)
+  trial.stage.champion == name
+}
+
+// Each step takes a second, and a turn takes three, so champions often run out of time.
+test "a free seat is open to all, except for 10 seconds to whoever has just run out of time" (
+  steps: [Step; 80],
+) {
+  var room = Room(Pace { champion: 3s, ballot: 3s }), now = Clock.monotonic()
+  var latecomer: Text? = none, ran_out_at = now
+  for person in Person.all { _ = room.join(person.name, now) }
+  for step in steps {
+    now += 1s
+    _ = room.take_step(step, edit now)
+    if step is :departs(person) and latecomer == person.name { latecomer = none }
+    to_move = if room.stage.is_ballot_open() { none } else { room.stage.champion }
+    _ = room.advance(now)
+    if to_move is not none {
+      latecomer = if room.stage.champion is none { to_move } else { none }
+      ran_out_at = now
+    }
+
+    is_free = room.stage.champion is none and not room.stage.is_ballot_open()
+    for name, _ in room.voices {
+      has_to_wait = latecomer == name and now - ran_out_at < 10s
+      expect room.would_seat(name, now) == (is_free and not has_to_wait)
+    }
+  }
+}
