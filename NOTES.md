@@ -6,8 +6,6 @@
   connection may also talk at once, so someone who keeps reconnecting can flood the room until a
   slow reader is dropped. One place for each address would shut out a club behind one router, so
   all of this is left to the club.
-- **May a champion who runs out of time sit straight down again?** Here they may, with a full clock,
-  so one who is quick to type `play` can hold the race up for good. They could be made to wait.
 - **Whose "next names" does a circle fall back to?** Here it's first those of the person who would
   close the circle. If ann trusts bob and then cy, and bob trusts ann and then di, ann's vote goes
   through bob to di, and bob's goes through ann to cy. If each fell back to their own next name,
@@ -27,6 +25,10 @@
 5. The champion never sees an open ballot. One who leaves during a ballot can't come back, under any
    name, to see it or vote in it.
 6. People joining, leaving or going quiet never leaves the room stuck.
+7. There are two waits: to join a ballot whose champion has left, and to take the seat after running
+   out of time. Neither can be lengthened, or leaves the room stuck.
+8. Apart from those, anyone with a free name gets in while there's room, and between ballots any
+   spectator can take a free seat.
 
 ## Other rules
 - A ballot closes when its time is up, or as soon as every spectator has voted directly. So the
@@ -37,12 +39,15 @@
 - Spectators see the open ballot and each other's trust lists. While in the seat, the champion sees
   neither those nor the spectators' talk, but sees each ballot's result once it has closed.
 - A trust list has up to 8 people, who have to be in the room. It lasts across ballots and races.
-- Leaving ends a person's vote, their record and all trust in them, so that nobody inherits those
-  by taking the name.
+- Leaving ends a person's vote, their record, their wait for the seat and all trust in them, so that
+  nobody inherits those by taking the name.
 - Taking the seat clears a person's own trust list. Trust in them is passed over until they're back
   in the gallery.
-- If the champion leaves or runs out of time, the race waits, and anyone may take it over, including
-  them. An open ballot runs to its end first.
+- If the champion leaves or runs out of time, the race waits, and any spectator may take it over. An
+  open ballot runs to its end first.
+- A champion who runs out of time can't take the seat for 10 seconds from when the room is told, or
+  until someone else takes it. Their `play` is refused with the seconds left, rounded up, and in
+  every other way they're a spectator. Nobody waits after resigning or finishing a race.
 - From when the champion leaves during a ballot until it closes, nobody joins. A name that would
   otherwise be accepted is refused with the ballot's seconds left, rounded up, and the newcomer is
   asked again. The room is told nothing, and the name isn't held.

@@ -82,8 +82,10 @@ Secrecy
 
 Never getting stuck
 - Anyone with a free name gets in while there's room, except during a ballot whose champion has left.
-- The champion's legal move on their turn is always played, and between ballots anyone can take a
-  free seat.
+- The champion's legal move on their turn is always played.
+- Between ballots any spectator can take a free seat, except a champion who has just run out of
+  time. They can't until 10 seconds have passed, someone else has taken it, or they've left the room.
+  Nothing else starts that wait, and nothing lengthens it.
 - There's always a move to make, and a clock runs unless the race is waiting for a champion. Nobody
   can put off a ballot's deadline, and a turn whose time is up ends when the room is next moved on.
 - No arrival, departure, command or alarm makes the room's rules panic or loop forever, short of one

@@ -104,15 +104,29 @@ spec fn plays_move(before: Board, square: Square, stage: Stage) -> Bool {
   }
 }
 
+// Whether the seat is free between ballots, and this person has no wait for it that's still
+// running.
+spec fn is_seat_open_to(stage: Stage, name: Str, now: MonotonicTime) -> Bool {
+  stage.champion is none
+    and stage.turn is :champion
+    and (stage.seat_wait is not some(wait) or wait.name != name or now >= wait.countdown.ends)
+}
+
 // Whether the stage has changed as it should once `speaker` has given the command.
-spec fn obeys_on_stage(before: Stage, speaker: Str, command: Command, after: Stage) -> Bool {
+spec fn obeys_on_stage(
+  before: Stage,
+  speaker: Str,
+  command: Command,
+  now: MonotonicTime,
+  after: Stage,
+) -> Bool {
   is_champion = before.champion == speaker
   match command {
     :move(square) | :choose(square)
       if is_champion and before.turn is :champion and before.board.is_legal(:champion, square) =>
         plays_move(before.board, square, after)
     :resign if is_champion => is_new_race(after)
-    :play if before.champion is none and before.turn is :champion =>
+    :play if is_seat_open_to(before, speaker, now) =>
       after.champion == speaker and after.board == before.board and after.turn is :champion
     else => keeps_turn(before, after)
   }

@@ -2,17 +2,18 @@
 part promises, secrecy
 
 import ./command { Command }
-import ./countdown { Pace }
+import ./countdown { Countdown, Pace }
 import ./help
 import ./picture
 import ./race { Board, Side, Square }
 import ./record { Record }
 import ./report
-import ./stage { Stage }
+import ./stage { SeatWait, Stage }
 import ./tally
 import ./trust { Voice }
 
 pub const max_people = 100
+const seat_wait_time = 10s
 
 pub data Message { to: List<Text>, text: Text }
 
@@ -21,6 +22,7 @@ pub type Refusal =
   | room_full
   | champion_left(Int)  // This holds the seconds until the ballot's deadline.
   | seat_taken
+  | out_of_time(Int)  // This holds the seconds until they may take the seat.
   | ballot_open
   | no_ballot
   | no_vote
@@ -37,6 +39,8 @@ pub fn Refusal.words(self) -> Text {
     :champion_left(seconds) =>
       "The champion left during this ballot. Try again when it closes, in {seconds}s at most."
     :seat_taken => "The champion's seat is taken."
+    :out_of_time(seconds) =>
+      "You ran out of time, so others have {seconds}s to take the seat first."
     :ballot_open => "Wait until the ballot closes."
     :no_ballot => "No ballot is open."
     :no_vote => "You have no vote to take back."
@@ -70,6 +74,11 @@ pub type Room { stage: Stage, voices: Map<Text, Voice> = Map() }
   // A ballot's champion is never in its gallery, even by leaving and coming back as someone else.
   claim every pub method { keeps_champion_out(old self, self) }
 
+  // Only a spectator waits for the seat, and only while others could take it.
+  claim if @stage.seat_wait is some(wait) {
+    @voices.has(wait.name) and @stage.champion is none and not @stage.is_ballot_open()
+  }
+
   // The room is never stuck: there's a move to make, and either a clock is running or the race is
   // waiting for anyone to take the seat.
   claim @stage.board.winner() is none
@@ -98,6 +107,7 @@ pub fn Room.join(edit self, name: Str, now: MonotonicTime) -> List<Message> {
       and (old @stage.turn is :champion or old @stage.champion is not none))
   claim if succeeds { @voices.get(name) == Voice {} } else { identical(self, old self) }
   claim keeps_other_voices(old self, self, name) and keeps_turn(old @stage, @stage)
+  claim @stage.seat_wait == old @stage.seat_wait
 
   if @stage.people.has(name) { fail Refusal.name_taken }
   if @stage.people.size >= max_people { fail Refusal.room_full }
@@ -142,8 +152,13 @@ pub fn Room.leave(edit self, name: Str, now: MonotonicTime) -> List<Message> {
     keeps_turn(old @stage, @stage)
   }
 
+  // Their own wait for the seat goes with them, and nobody else's changes.
+  claim @stage.seat_wait
+    == if (old @stage).seat_wait?.name == name { none } else { old @stage.seat_wait }
+
   @stage.people.swap_remove(name)
   @voices.swap_remove(name)
+  if @stage.seat_wait?.name == name { @stage.seat_wait = none }
   followers = @voices.keys().filter(other => @voices[other].trusts.has(name))
   strike_from_lists(edit @voices, name)
 
@@ -192,9 +207,12 @@ pub fn Room.obey(edit self, name: Str, command: Command, now: MonotonicTime) -> 
     @voices.has(owner) or (owner == name and command is :play and @stage.champion == name)
   }
 
-  // The champion can always make a legal move or resign, and anyone can take a free seat. No other
-  // command touches the board, the seat or the clock.
-  claim obeys_on_stage(old @stage, name, command, @stage)
+  // The champion can always make a legal move or resign, and anyone who needn't wait can take a
+  // free seat. No other command touches the board, the seat or the clock.
+  claim obeys_on_stage(old @stage, name, command, now, @stage)
+
+  // No command starts a wait for the seat or lengthens one, and taking the seat ends it.
+  claim @stage.seat_wait == if @stage.champion is none { old @stage.seat_wait } else { none }
 
   // While a ballot is open, nobody takes the seat.
   claim if (old @stage).is_ballot_open() and old @stage.champion != name {
@@ -255,8 +273,13 @@ fn Room.take_seat(edit self, name: Str, now: MonotonicTime) -> List<Message> {
 
   if @stage.champion is not none { fail Refusal.seat_taken }
   if @stage.is_ballot_open() { fail Refusal.ballot_open }
+  if @stage.seat_wait is some(wait) and wait.name == name and not wait.countdown.is_over(now) {
+    fail Refusal.out_of_time(wait.countdown.seconds_left(now))
+  }
+
   @voices.swap_remove(name)
   @stage.champion = name
+  @stage.seat_wait = none
   @stage.restart_clock(now)
   [@to_everyone("{name} takes the champion's seat.\n{@stage.show(now)}")]
 }
@@ -355,9 +378,19 @@ pub fn Room.advance(edit self, now: MonotonicTime) -> List<Message> {
     }
   }
 
+  // A champion who runs out of time has to wait 10 seconds for the seat, and nobody else does.
+  claim if not (old @stage).is_ballot_open() and is_time_up(old @stage, now) {
+    @stage.seat_wait is some(wait)
+      and old @stage.champion == wait.name
+      and wait.countdown.ends == now + 10s
+  } else {
+    @stage.seat_wait == old @stage.seat_wait
+  }
+
   is_late = @stage.countdown is some(countdown) and countdown.is_over(now)
   if @stage.is_ballot_open() and (is_late or @has_everyone_voted()) { return @close_ballot(now) }
-  if is_late {
+  if is_late and @stage.champion is some(name) {
+    @stage.seat_wait = SeatWait { name, countdown: Countdown(now, seat_wait_time) }
     free_seat(edit @stage, edit @voices)
     @stage.restart_clock(now)
     return [
@@ -375,6 +408,7 @@ fn Room.has_everyone_voted(self) -> Bool {
 }
 
 fn Room.close_ballot(edit self, now: MonotonicTime) -> List<Message> {
+  proved require @stage.is_ballot_open()
   claim keeps_trust(old self, self) and not @stage.is_ballot_open()
   claim plays_winner(old self, self) and announces_winner(old self, result)
   claim credits_advisers(old self, self)
@@ -425,6 +459,7 @@ fn record_advice(edit people: Map<Text, Record>, voices: Map<Text, Voice>, winne
 
 // Puts the board that a move led to on the stage, and announces it along with the news of the move.
 fn Room.pass_turn(edit self, news: Str, board: Board, next: Side, now: MonotonicTime) -> Message {
+  proved require @stage.seat_wait is none
   claim keeps_trust(old self, self) and has_no_votes(self)
   claim goes_on_from(board, next, @stage)
   claim result.text == turn_text(news, board, @stage, now) and result.to == @stage.people.keys()
@@ -470,6 +505,8 @@ fn Room.end_race(edit self, winner: Side, now: MonotonicTime) {
 }
 
 fn Room.clear_votes(edit self) {
+  claim keeps_trust(old self, self) and has_no_votes(self)
+
   for _, edit voice in @voices { voice.vote = none }
 }
 

@@ -12,7 +12,12 @@ pub data Stage {
   board: Board = Board(),
   turn: Side = :champion,
   countdown: Countdown? = none,  // There's none while the race waits for a champion.
+  seat_wait: SeatWait? = none,
 }
+
+// Who ran out of time, and how long others have to take the seat first. Nothing is announced when
+// the countdown is over, so this stays until they leave or someone sits down.
+pub data SeatWait { name: Text, countdown: Countdown }
 
 pub fn Stage.is_ballot_open(self) -> Bool { @turn is :gallery }
 
