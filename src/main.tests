@@ -1,6 +1,7 @@
 // These tests run the real main on a simulated network and clock.
 import tasks
 import server/scenarios { checkpoint, close, send_sigterm, wait, write_bytes }
+import ./help
 
 with scenarios
 
@@ -725,6 +726,28 @@ test "help gives the rules, and quit gives up a place" {
     reply = write_bytes("ann", "quit\n", 1s)
     expect reply.bytes() == "Good night.\n" and reply.is_closed()
     expect hear("bob") == "ann leaves.\n"
+  })
+}
+
+test "help and quit work at the name prompt, even while newcomers are being turned away" {
+  is_turning_away = each(false, true)
+  with_server(() => {
+    if is_turning_away { abandon_ballot() } else { seat_ann() }
+    _ = hear("di")
+    for line in [" HELP, ", "?"] {
+      expect enter("di", line) == "{help.text}\nWhat's your name?\n"
+    }
+
+    reply = write_bytes("di", "Quit\n", 1s)
+    expect reply.bytes() == "Good night.\n" and reply.is_closed()
+    expect hear("bob") == "" and hear("cy") == ""
+    if not is_turning_away { expect hear("ann") == "" }
+  })
+}
+
+test "other command words are good names, and so are words that only start like help or quit" {
+  with_server(() => {
+    gather(["look", "helper", "quit2", "who", "play", "resign", "say", "unvote", "untrust"])
   })
 }
 
