@@ -745,6 +745,33 @@ test "help and quit work at the name prompt, even while newcomers are being turn
   })
 }
 
+type Separator = u8 where it is ' ' | '\t' | ','
+type Separators = List<Separator> where it.size <= 4
+
+test "however help or quit is typed, a newcomer is answered as a spectator is, and nobody is told" (
+  before: Separators,
+  after: Separators,
+  capitals: [Bool; 4],
+) {
+  var word = copy each("quit", "help", "?").bytes
+  for at, edit letter in word {
+    if capitals[at] { letter = letter.upper_ascii() }
+  }
+
+  line = concat([before, word, after, "\n"])
+  with_server(() => {
+    gather(["ann"])
+    _ = hear("di")
+    at_prompt = write_bytes("di", line, 1s)
+    expect hear("ann") == ""
+
+    in_room = write_bytes("ann", line, 1s)
+    prompt = if in_room.is_closed() { "" } else { "What's your name?\n" }
+    expect at_prompt.bytes() == concat([in_room.bytes(), prompt])
+    expect at_prompt.is_closed() == in_room.is_closed()
+  })
+}
+
 test "other command words are good names, and so are words that only start like help or quit" {
   with_server(() => {
     gather(["look", "helper", "quit2", "who", "play", "resign", "say", "unvote", "untrust"])
