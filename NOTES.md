@@ -13,8 +13,6 @@
 - **What is "advising well"?** The server doesn't judge moves. It shows how often each person's
   advice was played, and how often that was in a race that the gallery won. So an adviser can make
   their own advice count as winning, by taking a free seat and resigning.
-- **Are `quit` and `help` names?** Here they are, so a newcomer who types `quit` joins under that
-  name. They could be commands at the name prompt too.
 
 ## Rules that must always hold
 1. My vote counts at most once.
@@ -56,6 +54,8 @@
 - A turn of 20 seconds or more has a warning when 10 are left. A turn is at least a second long.
 - A name is up to 16 of a-z, 0-9, _ and -, and starts with a letter. Case is ignored in names and
   commands. A newcomer who is silent for 5 minutes before giving one is disconnected.
+- At the name prompt, `quit` ends the connection, and `help` or `?` prints the help and asks again.
+  They're read as they are in the room, which is told nothing. Other command words are good names.
 - A comma or a tab separates a command's words as a space does.
 - A line is up to 512 bytes, and talk can't have control characters. A line that's refused gets a
   reply that starts with `!`, and the connection stays open. A line that's too long is read to its

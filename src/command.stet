@@ -69,6 +69,10 @@ fn normalize(line: [u8]) -> Text { line.utf8_lossy().lower_ascii().replace(",", 
 
 pub fn is_quit(line: [u8]) -> Bool { normalize(line).trim() == "quit" }
 
+pub fn is_help(line: [u8]) -> Bool {
+  (parse(line) == :help) catch Mistake(_) { false }
+}
+
 pub fn parse(line: [u8]) -> Command {
   text = normalize(line)
   words = text.words().list()
@@ -107,6 +111,8 @@ expect parse(concat(["say ", [0xff]])) fails Mistake { .. }
 expect parse("1") == :choose(1)
 expect is_quit(each("quit", " QUIT ", "quit,"))
 expect not is_quit(each("", "quit now", "say quit"))
+expect is_help(each("help", " HELP, ", "?"))
+expect not is_help(each("", "helper", "help me", "say help", "look"))
 
 expect parse(
   each("who else", "vote", "vote 0", "move 13", "move x", "9".repeat(30))

@@ -4,10 +4,12 @@ import rate_limit { Bucket, BucketLimit }
 import tasks
 import server/listener
 import ./command { Mistake }
+import ./help
 import ./hub { Member }
 import ./room { Refusal }
 
 const max_line_size = 512
+const farewell = "Good night.\n"
 
 // Many lines are passed on to the whole room, so a client that sends faster than this is slowed.
 const typing_pace = BucketLimit { n: 5, per: 1s, burst: 20 }
@@ -23,7 +25,7 @@ pub const options: listener.Options = listener.Options {
 pub fn handle_connection(edit connection: listener.Connection) {
   connection.send("The Gallery Plays Back\n")
   var allowance = Bucket.full(typing_pace, Clock.monotonic())
-  member = admit(edit connection, edit allowance)
+  member = admit(edit connection, edit allowance) else return connection.send(farewell)
   connection.idle_timeout = forever  // A spectator may only watch. TCP keepalive drops a dead one.
   loop {
     output = member.take_output()
@@ -32,7 +34,7 @@ pub fn handle_connection(edit connection: listener.Connection) {
 
     typed = next_line(edit connection, edit allowance, member) else continue
     if typed.trim().is_empty() { continue }
-    if command.is_quit(typed) { return connection.send("Good night.\n") }
+    if command.is_quit(typed) { return connection.send(farewell) }
 
     // People make typing mistakes, so one doesn't end the connection.
     member.submit(command.parse(typed)) catch Mistake(mistake) {
@@ -41,11 +43,17 @@ pub fn handle_connection(edit connection: listener.Connection) {
   }
 }
 
-// Asks for a name until the room accepts one.
-fn admit(edit connection: listener.Connection, edit allowance: Bucket) -> Member {
+// Asks for a name until the room accepts one. It returns none if the newcomer quits instead.
+fn admit(edit connection: listener.Connection, edit allowance: Bucket) -> Member? {
   loop {
     connection.send("What's your name?\n")
     line = next_line(edit connection, edit allowance, none) else continue
+    if command.is_quit(line) { return none }
+    if command.is_help(line) {
+      connection.send("{help.text}\n")
+      continue
+    }
+
     return hub.join(command.parse_name(line)) catch e {
       match e {
         Mistake(mistake) => connection.send("! {mistake.hint}\n")
