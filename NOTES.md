@@ -1,18 +1,7 @@
 # Notes
 
 ## Open questions
-- **How is a person recognized?** SPEC.md has no accounts, so a person is a connection with a name.
-  Someone who connects twice has two votes, and one person can fill the room. Each new
-  connection may also talk at once, so someone who keeps reconnecting can flood the room until a
-  slow reader is dropped. One place for each address would shut out a club behind one router, so
-  all of this is left to the club.
-- **Whose "next names" does a circle fall back to?** Here it's first those of the person who would
-  close the circle. If ann trusts bob and then cy, and bob trusts ann and then di, ann's vote goes
-  through bob to di, and bob's goes through ann to cy. If each fell back to their own next name,
-  those who follow ann or bob would change sides too, and another move could win.
-- **What is "advising well"?** The server doesn't judge moves. It shows how often each person's
-  advice was played, and how often that was in a race that the gallery won. So an adviser can make
-  their own advice count as winning, by taking a free seat and resigning.
+There are none.
 
 ## Rules that must always hold
 1. My vote counts at most once.
@@ -37,6 +26,12 @@
 - Spectators see the open ballot and each other's trust lists. While in the seat, the champion sees
   neither those nor the spectators' talk, but sees each ballot's result once it has closed.
 - A trust list has up to 8 people, who have to be in the room. It lasts across ballots and races.
+- A circle of trust falls back first to the next names of the person who would close it. If ann
+  trusts bob and then cy, and bob trusts ann and then di, ann's vote goes through bob to di, and
+  bob's goes through ann to cy.
+- The server doesn't judge moves. `who` shows how often each person's advice was played, and how
+  often that was in a race that the gallery won, resignations included. So an adviser can make their
+  own advice count as winning, by taking a free seat and resigning.
 - Leaving ends a person's vote, their record, their wait for the seat and all trust in them, so that
   nobody inherits those by taking the name.
 - Taking the seat clears a person's own trust list. Trust in them is passed over until they're back

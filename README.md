@@ -44,10 +44,19 @@ Say that cy trusts bob, and bob trusts cy and then ann. Ann votes for 12 and di 
     Your vote: 12, lent through bob > ann.
     The gallery plays 12 to 10, making 3.
 
+## Limits
+
+The server is for a club's own network. A person is one connection, with no accounts and no limit
+by address. So it doesn't stop someone who:
+- holds a second connection, to vote twice, fill the room, or watch a ballot that they're the
+  champion of. A dropped connection is still held until the server notices that it has gone.
+- leaves and joins again, to skip the 10-second wait for the seat after running out of time.
+- floods it, by reconnecting to get round the limit on talk, or with an endless line. The first can
+  get a slow reader dropped, and the second keeps the server busy.
+
 ## What's proved
 
-A person here is one connection, and the champion is whoever is in the seat. Nothing stops someone
-from connecting twice to vote twice, or to watch a ballot that they're the champion of.
+A person here is one connection, and the champion is whoever is in the seat.
 
 Votes and trust
 - A spectator's vote and trust list are what they last validly asked for, and changing one leaves
@@ -81,11 +90,12 @@ Secrecy
   the move is only tested.
 
 Never getting stuck
-- Anyone with a free name gets in while there's room, except during a ballot whose champion has left.
+- Anyone with a free name gets in while there's room, except during a ballot whose champion has
+  left. Being refused changes nothing in the room.
 - The champion's legal move on their turn is always played.
 - Between ballots any spectator can take a free seat, except a champion who has just run out of
-  time. They can't until 10 seconds have passed, someone else has taken it, or they've left the room.
-  Nothing else starts that wait, and nothing lengthens it.
+  time. They can't until 10 seconds have passed, someone else has taken it, or they've left the
+  room. Nothing else starts that wait, and nothing lengthens it.
 - There's always a move to make, and a clock runs unless the race is waiting for a champion. Nobody
   can put off a ballot's deadline, and a turn whose time is up ends when the room is next moved on.
 - No arrival, departure, command or alarm makes the room's rules panic or loop forever, short of one
@@ -96,7 +106,9 @@ come out. They trust the standard library's sorting, and the one about departure
 model of Maps. That a command's speaker is in the room is checked at run time.
 
 These are only tested:
-- reading commands, delivering each message to those it's addressed to, and limits on connections
+- reading commands, including `help` and `quit` at the name prompt
+- delivering each message to those it's addressed to, and limits on connections
+- which reason a refusal gives, and the seconds that it says are left
 - the wording of messages, where a plain model checks a ballot's standings, tie and credit
 - the opening position, the order of `who`, and changes to records other than at a ballot's close
 - that the champion keeps the seat from one move to the next
