@@ -16,6 +16,10 @@ There are none.
    out of time. Neither can be lengthened, or leaves the room stuck.
 8. Apart from those, anyone with a free name gets in while there's room, and between ballots any
    spectator can take a free seat.
+9. Nobody gets a hint. Until a race ends, nothing that anyone is told depends on how its moves are
+   judged.
+10. A move is called right just when the gallery can force a win with it.
+11. Each piece of advice is judged at most once, and only for the person who gave it.
 
 ## Other rules
 - A ballot closes when its time is up, or as soon as every spectator has voted directly. So the
@@ -29,11 +33,32 @@ There are none.
 - A circle of trust falls back first to the next names of the person who would close it. If ann
   trusts bob and then cy, and bob trusts ann and then di, ann's vote goes through bob to di, and
   bob's goes through ann to cy.
-- The server doesn't judge moves. `who` shows how often each person's advice was played, and how
-  often that was in a race that the gallery won, resignations included. So an adviser can make their
-  own advice count as winning, by taking a free seat and resigning.
-- Leaving ends a person's vote, their record, their wait for the seat and all trust in them, so that
-  nobody inherits those by taking the name.
+- A move is right if, after it, the gallery has won or can win whatever the champion plays, leaving
+  resigning and clocks aside. Otherwise it's wrong. A ballot mattered if it offered both kinds.
+  Judging never holds the room up for more than a second.
+- A race's closed ballots are numbered from 1, with or without votes, and across changes of
+  champion. A ballot that's thrown away by resigning is never judged, counted or shown.
+- When a race ends, each direct vote that stood at the close of a ballot that mattered adds one
+  right or one wrong to its voter's record, whether or not it was played, whoever won, and even if
+  the voter has since taken the seat. Lending adds nothing.
+- `who` shows a person's right and wrong once either is above 0. It also shows how often their
+  advice was played, and how often that was in a race that the gallery won, resignations included.
+  So an adviser can make their own advice count as winning, by taking a free seat and resigning.
+- `who` sorts by right minus wrong, then by right, then by advice played in winning races, then by
+  advice played, all highest first, and then by name.
+- After the lines that end a race, everyone gets its summary, with the move that was played in each
+  ballot that mattered. Its last line covers those of them in which the reader's vote was counted,
+  direct or lent, and is left out if there are none. A race with no closed ballot has no summary,
+  and leaves the earlier one to review.
+- `review` shows the latest summary, and `review 3` shows that race's ballot 3, whether or not it
+  mattered: the board, every legal move with its verdict and its direct voters by name, and the move
+  that was played. Anyone in the room may ask at any time, even the champion, and even if the
+  position has come up again in the next race. Nobody else is told.
+- Before there's a summary, both forms of `review` are told that there's no race to review. After
+  that, a whole number that names no ballot, however large or negative, is told so.
+- Leaving ends a person's vote, their record, their advice that isn't judged yet, their wait for the
+  seat and all trust in them, and takes their name out of reviews, so that nobody inherits those by
+  taking the name. Votes that were lent to them still count in the lenders' summaries.
 - Taking the seat clears a person's own trust list. Trust in them is passed over until they're back
   in the gallery.
 - If the champion leaves or runs out of time, the race waits, and any spectator may take it over. An
