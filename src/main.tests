@@ -687,7 +687,8 @@ test "the champion wins a race, and the seat is free for the next" {
     expect play_out("ann", [8, 1, 7, 3, 9, 6, 8, 11]).ends_with(
       "The champion wins the race!\nThe champion's seat is free. Type play to take it.\n"
     )
-    expect enter("champ", "who") == "ann: advice played 4 of 4, 0 in winning races\nchamp\n"
+    expect enter("champ", "who")
+      == "champ\nann: right 0, wrong 1; advice played 4 of 4, 0 in winning races\n"
     expect enter("ann", "play").contains("  C  C  C  C  C        G  G  G  G  G\n")
   })
 }
@@ -863,5 +864,101 @@ test "someone who falls too far behind is told so, and disconnected" {
     backlog = write_bytes("slow", "", 1s)
     expect backlog.bytes().ends_with("! You fell too far behind.\n") and backlog.is_closed()
     expect enter("ann", "who").ends_with("slow leaves.\nann\nbob\ncy\ndi\n")
+  })
+}
+
+const four: [Str; 4] = ["ann", "bob", "cy", "di"]
+
+// The four join, ann takes the seat, and all is read.
+fn seat_ann_among_four() {
+  gather(four)
+  _ = enter("ann", "play")
+  for name in four { _ = hear(name) }
+}
+
+// Ann moves, and then bob, cy and di vote in that order, for as long as there are votes.
+fn play_round(move: Int, votes: [Int]) {
+  expect enter("ann", "{move}").contains("ann plays {move} to")
+  for at, square in votes { _ = enter(four[at + 1], "vote {square}") }
+}
+
+fn who(asker: Str) -> List<Text> {
+  _ = hear(asker)
+  enter(asker, "who").lines().map(line => "{line}")
+}
+
+// The gallery starts out lost, is let back in, and goes wrong in its third ballot. Ann's winning
+// move, 3, is left to play.
+fn lose_in_three_ballots() {
+  seat_ann_among_four()
+  play_round(5, [12, 12, 12])
+  play_round(1, [8, 10, 10])
+  play_round(6, [8, 9, 9])
+  expect enter("ann", "7").contains("The gallery's only move is")
+  for name in four { _ = hear(name) }
+}
+
+test "the adviser who was right tops the list, though the crowd went the other way" {
+  with_server(() => {
+    lose_in_three_ballots()
+    expect enter("ann", "3").contains("The champion wins the race!")
+    expect who("ann") == [
+      "bob: right 2, wrong 0; advice played 1 of 3, 0 in winning races",
+      "cy: right 1, wrong 1; advice played 3 of 3, 0 in winning races",
+      "di: right 1, wrong 1; advice played 3 of 3, 0 in winning races",
+      "ann",
+    ]
+  })
+}
+
+const after_one_wrong_ballot: List<Text> = [
+  "bob: right 1, wrong 0; advice played 0 of 1, 0 in winning races",
+  "ann",
+  "cy: right 0, wrong 1; advice played 1 of 1, 1 in winning races",
+  "di: right 0, wrong 1; advice played 1 of 1, 1 in winning races",
+]
+
+test "advice isn't judged until its race ends, and then only once" {
+  with_server(() => {
+    seat_ann_among_four()
+    play_round(1, [8, 12, 12])
+    expect who("bob") == [
+      "cy: advice played 1 of 1, 0 in winning races",
+      "di: advice played 1 of 1, 0 in winning races",
+      "ann (champion)",
+      "bob: advice played 0 of 1, 0 in winning races",
+    ]
+
+    _ = enter("ann", "resign")
+    expect who("bob") == after_one_wrong_ballot
+    _ = enter("bob", "play\nresign")
+    expect who("bob") == after_one_wrong_ballot
+    _ = enter("bob", "play\n1")
+    wait(30s)
+    expect enter("bob", "resign").contains("The gallery plays 8 to 7.")
+    expect who("bob") == after_one_wrong_ballot
+  })
+}
+
+// Bob and cy are right in a ballot, and di is wrong. Then a new bob comes, on the connection
+// "again", ann quits and cy takes the seat.
+fn change_bob_and_champion() {
+  seat_ann_among_four()
+  play_round(1, [8, 8, 12])
+  _ = enter("bob", "quit")
+  expect enter("again", "bob").contains("Welcome, bob.")
+  _ = enter("ann", "quit")
+  expect enter("cy", "play").contains("cy takes the champion's seat.")
+}
+
+test "advice follows its giver into the seat, and doesn't pass to whoever takes their name" {
+  with_server(() => {
+    change_bob_and_champion()
+    _ = enter("cy", "resign")
+    expect who("cy") == [
+      "cy: right 1, wrong 0; advice played 1 of 1, 1 in winning races",
+      "bob",
+      "di: right 0, wrong 1; advice played 0 of 1, 0 in winning races",
+    ]
   })
 }

@@ -1,44 +1,55 @@
 // How a person's advice has fared, to help others choose whom to trust. It only counts ballots that
 // have closed, so the champion may see it.
+import ./race { Board, Square }
+import ./review { Ballot, Judgment, Vote }
 
 pub type Record {
-  pub readonly advised: Int = 0,    // the ballots in which they voted directly
-  pub readonly played: Int = 0,     // those in which their move was played
-  pub readonly winning: Int = 0,    // those of them in a race that the gallery went on to win
+  pub readonly advised: Int = 0,  // the ballots in which they voted directly
+  pub readonly played: Int = 0,  // those in which their move was played
+  pub readonly winning: Int = 0,  // those of them in a race that the gallery went on to win
   pub readonly this_race: Int = 0,  // their moves that have been played in the current race
+  pub readonly right: Int = 0,  // their right advice in ballots that mattered, in past races
+  pub readonly wrong: Int = 0,  // their wrong advice in those
+  pub readonly votes: List<Vote> = [],  // their votes in the current race, which aren't judged yet
 }
   claim @winning >= 0 and @this_race >= 0 and @winning + @this_race <= @played <= @advised
 
 pub fn Record.new() -> Record { Record {} }
 
-pub fn Record.add_advice(edit self, was_played: Bool) {
+pub fn Record.add_advice(edit self, ballot: Size, square: Square, was_played: Bool) {
   @advised += 1
+  @votes.push(Vote { ballot, square, is_direct: true })
   if not was_played { return }
   @played += 1
   @this_race += 1
 }
 
-pub fn Record.end_race(edit self, has_gallery_won: Bool) {
+pub fn Record.end_race(edit self, has_gallery_won: Bool, review: [Judgment]) {
   if has_gallery_won { @winning += @this_race }
   @this_race = 0
+  @right += @votes.count(vote => vote.is_direct and vote.verdict(review) == true)
+  @wrong += @votes.count(vote => vote.is_direct and vote.verdict(review) == false)
+  @votes.clear()
 }
 
 // Sorting by this puts the best adviser first.
-pub fn Record.rank(self) -> (Int, Int) { (-@winning, -@played) }
+pub fn Record.rank(self) -> (Int, Int, Int, Int) { (@wrong - @right, -@right, -@winning, -@played) }
 
 // This is none for someone who has never advised.
 pub fn Record.show(self) -> Text? {
   if @advised == 0 { return none }
-  "advice played {@played} of {@advised}, {@winning} in winning races"
+  advice = "advice played {@played} of {@advised}, {@winning} in winning races"
+  if @right > 0 or @wrong > 0 { "right {@right}, wrong {@wrong}; {advice}" } else { advice }
 }
 
 test "only advice that was played in a race that the gallery won counts as winning" {
+  hopeless = Judgment(Ballot { board: Board().after(:champion, 5), played: 8 })
   var record = Record()
-  record.add_advice(true)
-  record.end_race(false)
-  for was_played in [true, false, true] { record.add_advice(was_played) }
-  record.end_race(true)
-  record.end_race(true)
+  record.add_advice(0, 8, true)
+  record.end_race(false, [hopeless])
+  for ballot, was_played in [true, false, true] { record.add_advice(ballot, 8, was_played) }
+  record.end_race(true, List.filled(3, hopeless))
+  record.end_race(true, [])
   expect record.show() == "advice played 3 of 4, 2 in winning races"
 }
 
@@ -47,4 +58,12 @@ test "advice that won ranks first, and then advice that was played" {
   played = Record { advised: 2, played: 2 }
   ignored = Record { advised: 3, played: 1 }
   expect won.rank() < played.rank() < ignored.rank()
+}
+
+test "right minus wrong ranks ahead of all that, and then more right does" {
+  sound = Record { advised: 2, right: 2 }
+  busy = Record { advised: 5, right: 3, wrong: 2 }
+  popular = Record { advised: 9, played: 9, winning: 9, right: 1 }
+  mistaken = Record { advised: 9, played: 9, winning: 9, right: 4, wrong: 5 }
+  expect sound.rank() < busy.rank() < popular.rank() < Record().rank() < mistaken.rank()
 }

@@ -8,6 +8,7 @@ import ./picture
 import ./race { Board, Side, Square }
 import ./record { Record }
 import ./report
+import ./review { Ballot }
 import ./stage { SeatWait, Stage }
 import ./tally
 import ./trust { Voice }
@@ -435,13 +436,19 @@ fn Room.close_ballot(edit self, now: MonotonicTime) -> List<Message> {
     if voice.vote is none { messages.push(to_one(name, report.route(counted, name))) }
   }
 
-  record_advice(edit @stage.people, @voices, winner)
+  record_advice(edit @stage.people, @voices, @stage.ballots.size, winner)
+  @stage.ballots.push(Ballot { board, played: winner })
   news = "The gallery plays {picture.describe_move(board, winner)}."
   messages.push(@pass_turn(news, board.after(:gallery, winner), :champion, now))
   messages
 }
 
-fn record_advice(edit people: Map<Text, Record>, voices: Map<Text, Voice>, winner: Square) {
+fn record_advice(
+  edit people: Map<Text, Record>,
+  voices: Map<Text, Voice>,
+  ballot: Size,
+  winner: Square,
+) {
   claim every name: Text { people.has(name) == (old people).has(name) }
   claim every name, record in people {
     has_advice_added((old people)[name], record, voices.get(name)?.vote, winner, none)
@@ -453,7 +460,9 @@ fn record_advice(edit people: Map<Text, Record>, voices: Map<Text, Voice>, winne
       has_advice_added((old people)[other], current, vote, winner, none)
     }
 
-    if voices.get(name)?.vote is some(square) { record.add_advice(square == winner) }
+    if voices.get(name)?.vote is some(square) {
+      record.add_advice(ballot, square, square == winner)
+    }
   }
 }
 

@@ -4,6 +4,7 @@ import ./countdown { Countdown, Pace }
 import ./picture
 import ./race { Board, Side }
 import ./record { Record }
+import ./review { Ballot, Judgment }
 
 pub data Stage {
   pace: Pace,
@@ -13,6 +14,7 @@ pub data Stage {
   turn: Side = :champion,
   countdown: Countdown? = none,  // There's none while the race waits for a champion.
   seat_wait: SeatWait? = none,
+  ballots: List<Ballot> = [],  // those that have closed in the current race
 }
 
 // Who ran out of time, and how long others have to take the seat first. Nothing is announced when
@@ -35,9 +37,12 @@ pub fn Stage.restart_clock(edit self, now: MonotonicTime) {
   }
 }
 
-// Settles everyone's record for the race that has been won, and sets up a new one.
+// Judges the race that has been won, settles everyone's record for it, and sets up a new one.
+// Nothing is judged any sooner, so not even the time that it takes can give a hint.
 pub fn Stage.start_next_race(edit self, winner: Side, now: MonotonicTime) {
-  for _, edit record in @people { record.end_race(winner is :gallery) }
+  judgments = @ballots.map(ballot => Judgment(ballot))
+  for _, edit record in @people { record.end_race(winner is :gallery, judgments) }
+  @ballots.clear()
   @board = Board()
   @turn = :champion
   @restart_clock(now)
