@@ -685,7 +685,7 @@ test "the champion wins a race, and the seat is free for the next" {
   with_server(() => {
     open_ballot(["ann"])
     expect play_out("ann", [8, 1, 7, 3, 9, 6, 8, 11]).ends_with(
-      "The champion wins the race!\nThe champion's seat is free. Type play to take it.\n"
+      "The champion wins the race!\n{free_seat}{heading(1, 4)}  Ballot 2 was wrong: 7 to 6, capturing 1\n"
     )
     expect enter("champ", "who")
       == "champ\nann: right 0, wrong 1; advice played 4 of 4, 0 in winning races\n"
@@ -960,5 +960,123 @@ test "advice follows its giver into the seat, and doesn't pass to whoever takes 
       "bob",
       "di: right 0, wrong 1; advice played 0 of 1, 0 in winning races",
     ]
+  })
+}
+
+const free_seat = "The champion's seat is free. Type play to take it.\n"
+
+fn heading(mattered: Int, closed: Int) -> Text {
+  "Ballots that mattered: {mattered} of {closed}. Type review and a number to see one.\n"
+}
+
+// Returns what comes after the lines that end a race.
+fn summary_in(heard: Str) -> Text {
+  (_, after) = heard.cut_text("wins the race!\n{free_seat}")
+  after else panic("no race ended in: {heard}")
+}
+
+const three_ballots = """
+  Ballots that mattered: 2 of 3. Type review and a number to see one.
+    Ballot 2 was right: 10 to 7
+    Ballot 3 was wrong: 9 to 8, making 2
+  """
+
+test "everyone learns where the race was lost, and how their own vote did" {
+  with_server(() => {
+    lose_in_three_ballots()
+    expect summary_in(enter("ann", "3")) == "{three_ballots}\n"
+    expect summary_in(hear("bob")) == "{three_ballots}\nYour vote was right in 2 of 2.\n"
+    for name in ["cy", "di"] {
+      expect summary_in(hear(name)) == "{three_ballots}\nYour vote was right in 1 of 2.\n"
+    }
+  })
+}
+
+test "a race that a ballot wins is summed up with that ballot in it" {
+  with_server(() => {
+    open_ballot(["zed"])
+    expect summary_in(play_out("zed", [9, 1, 8, 2, 6, 4, 3])) == heading(0, 4)
+    expect summary_in(hear("champ")) == heading(0, 4)
+  })
+}
+
+test "a resigned race has a summary, unless none of its ballots closed" {
+  with_server(() => {
+    seat_ann_among_four()
+    play_round(1, [8, 12, 12])
+    expect summary_in(enter("ann", "resign"))
+      == "{heading(1, 1)}  Ballot 1 was wrong: 12 to 10, making 3\n"
+    for name in four { _ = hear(name) }
+
+    expect summary_in(enter("bob", each("play\nresign", "play\n1\nresign"))) == ""
+    for name in ["ann", "cy", "di"] { expect summary_in(hear(name)) == "" }
+  })
+}
+
+// Di's vote and cy's go to bob, who changes his to a right one and quits once the ballot has
+// closed.
+fn lend_to_bob() {
+  seat_ann_among_four()
+  _ = enter("di", "trust cy bob")
+  _ = enter("cy", "trust di")
+  play_round(3, [9])
+  _ = enter("bob", "vote 12")
+  wait(2s)
+  _ = enter("bob", "quit")
+  _ = enter("ann", "resign")
+}
+
+test "a lent vote counts in its lender's summary, even once the adviser has left, but in no record" {
+  with_flags(["--ballot-time", "2s"], () => {
+    lend_to_bob()
+    for name in ["cy", "di"] {
+      expect summary_in(hear(name))
+        == "{heading(1, 1)}  Ballot 1 was right: 12 to 10, making 3\nYour vote was right in 1 of 1.\n"
+    }
+
+    expect who("cy") == ["ann", "cy; trusts di", "di; trusts cy"]
+  })
+}
+
+test "a ballot that's thrown away by resigning is never judged or counted" {
+  with_server(() => {
+    seat_ann_among_four()
+    play_round(1, [8, 8, 8])
+    play_round(2, [11])
+    expect summary_in(enter("ann", "resign")) == "{heading(1, 1)}  Ballot 1 was right: 8 to 7\n"
+    expect summary_in(hear("bob")).ends_with("\nYour vote was right in 1 of 1.\n")
+    expect who("bob")[0] == "bob: right 1, wrong 0; advice played 1 of 1, 1 in winning races"
+  })
+}
+
+test "a summary covers the votes of whoever reads it, and not of whoever had their name" {
+  with_server(() => {
+    change_bob_and_champion()
+    shared = "{heading(1, 1)}  Ballot 1 was right: 8 to 7\n"
+    expect summary_in(enter("cy", "resign")) == "{shared}Your vote was right in 1 of 1.\n"
+    expect summary_in(hear("di")) == "{shared}Your vote was right in 0 of 1.\n"
+    expect summary_in(hear("again")) == shared
+  })
+}
+
+test "a ballot in which every move loses doesn't count for or against anyone" {
+  with_server(() => {
+    seat_ann_among_four()
+    play_round(5, [8, 12, 12])
+    expect summary_in(enter("ann", "resign")) == heading(0, 1)
+    for name in four[1..] { expect summary_in(hear(name)) == heading(0, 1) }
+    expect who("ann").all(line => not line.contains("right") and not line.contains("wrong"))
+  })
+}
+
+test "a ballot with no votes is judged, and adds to nobody's record" {
+  with_flags(["--ballot-time", "1s"], () => {
+    seat_ann_among_four()
+    play_round(2, [])
+    wait(1s)
+    expected = "{heading(1, 1)}  Ballot 1 was right: 8 to 7\n"
+    expect summary_in(enter("ann", "resign")) == expected
+    for name in four[1..] { expect summary_in(hear(name)) == expected }
+    expect who("ann") == ["ann", "bob", "cy", "di"]
   })
 }

@@ -163,6 +163,10 @@ spec fn is_credited(
     and after.this_race == if victor is none { this_race } else { 0 }
 }
 
+spec fn advice_in(counted: Tally, name: Text) -> Square? {
+  if counted.casts.get(name) is some(cast) and cast.chain.size == 1 { cast.square } else { none }
+}
+
 // Only a direct vote is advice, and it was played if it was for the winning move.
 spec fn has_advice_added(
   before: Record,

@@ -1,16 +1,23 @@
 // How a person's advice has fared, to help others choose whom to trust. It only counts ballots that
-// have closed, so the champion may see it.
+// have closed, so the champion may see it. A vote that they lent is only shown in their own
+// summary.
 import ./race { Board, Square }
 import ./review { Ballot, Judgment, Vote }
 
 pub type Record {
-  pub readonly advised: Int = 0,  // the ballots in which they voted directly
-  pub readonly played: Int = 0,  // those in which their move was played
-  pub readonly winning: Int = 0,  // those of them in a race that the gallery went on to win
+  pub readonly advised: Int = 0,    // the ballots in which they voted directly
+  pub readonly played: Int = 0,     // those in which their move was played
+  pub readonly winning: Int = 0,    // those of them in a race that the gallery went on to win
   pub readonly this_race: Int = 0,  // their moves that have been played in the current race
-  pub readonly right: Int = 0,  // their right advice in ballots that mattered, in past races
-  pub readonly wrong: Int = 0,  // their wrong advice in those
-  pub readonly votes: List<Vote> = [],  // their votes in the current race, which aren't judged yet
+
+  // Their advice in the ballots that mattered, of races that have ended.
+  pub readonly right: Int = 0,
+  pub readonly wrong: Int = 0,
+
+  // Their counted votes in the current race, and in the one that's under review. These are kept
+  // here so that they leave with their owner.
+  pub readonly votes: List<Vote> = [],
+  pub readonly reviewed: List<Vote> = [],
 }
   claim @winning >= 0 and @this_race >= 0 and @winning + @this_race <= @played <= @advised
 
@@ -24,12 +31,16 @@ pub fn Record.add_advice(edit self, ballot: Size, square: Square, was_played: Bo
   @this_race += 1
 }
 
+pub fn Record.add_lent_vote(edit self, ballot: Size, square: Square) {
+  @votes.push(Vote { ballot, square, is_direct: false })
+}
+
 pub fn Record.end_race(edit self, has_gallery_won: Bool, review: [Judgment]) {
   if has_gallery_won { @winning += @this_race }
   @this_race = 0
   @right += @votes.count(vote => vote.is_direct and vote.verdict(review) == true)
   @wrong += @votes.count(vote => vote.is_direct and vote.verdict(review) == false)
-  @votes.clear()
+  if not review.is_empty() { @reviewed = replace(edit @votes, []) }
 }
 
 // Sorting by this puts the best adviser first.

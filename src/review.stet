@@ -1,5 +1,6 @@
 // A race's closed ballots, and what's made of them once it has ended.
 import ./judge
+import ./picture
 import ./race { Board, Square }
 
 // A ballot that has closed: the board as it stood, and the move that was played.
@@ -27,4 +28,26 @@ pub fn Judgment.mattered(self) -> Bool {
 pub fn Vote.verdict(self, review: [Judgment]) -> Bool? {
   judgment = review[@ballot]
   if judgment.mattered() { judgment.is_right(@square) } else { none }
+}
+
+fn Judgment.word_for(self, square: Square) -> Str {
+  if @is_right(square) { "right" } else { "wrong" }
+}
+
+// Sums a race up for one reader, whose votes in it these were.
+pub fn summarize(review: [Judgment], votes: [Vote]) -> Text {
+  mattered = review.count(judgment => judgment.mattered())
+  var text =
+    "Ballots that mattered: {mattered} of {review.size}. Type review and a number to see one."
+  for at, judgment in review {
+    if not judgment.mattered() { continue }
+    Ballot { board, played } = judgment.ballot
+    move = picture.describe_move(board, played)
+    text.add("\n  Ballot {at + 1} was {judgment.word_for(played)}: {move}")
+  }
+
+  counted = votes.count(vote => vote.verdict(review) is not none)
+  right = votes.count(vote => vote.verdict(review) == true)
+  if counted > 0 { text.add("\nYour vote was right in {right} of {counted}.") }
+  text
 }

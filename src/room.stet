@@ -10,7 +10,7 @@ import ./record { Record }
 import ./report
 import ./review { Ballot }
 import ./stage { SeatWait, Stage }
-import ./tally
+import ./tally { Tally }
 import ./trust { Voice }
 
 pub const max_people = 100
@@ -288,8 +288,8 @@ fn Room.take_seat(edit self, name: Str, now: MonotonicTime) -> List<Message> {
 // An open ballot is thrown away unseen.
 fn Room.resign(edit self, name: Str, now: MonotonicTime) -> List<Message> {
   if @stage.champion != name { fail Refusal.not_champion }
-  @end_race(:gallery, now)
-  [@to_everyone("{name} resigns.\n{cheer(:gallery)}\n{@stage.prompt(now)}")]
+  summaries = @end_race(:gallery, now)
+  [@to_everyone("{name} resigns.\n{cheer(:gallery)}\n{@stage.prompt(now)}")] + summaries
 }
 
 fn Room.move(edit self, name: Str, square: Square, now: MonotonicTime) -> List<Message> {
@@ -298,7 +298,7 @@ fn Room.move(edit self, name: Str, square: Square, now: MonotonicTime) -> List<M
   if not @stage.board.is_legal(:champion, square) { fail Refusal.illegal_move }
 
   (news, board, next) = play_champion(@stage.board, name, square)
-  [@pass_turn(news, board, next, now)]
+  @pass_turn(news, board, next, now)
 }
 
 // Plays the champion's move, and the gallery's reply if it has only one. It returns the news of
@@ -436,48 +436,55 @@ fn Room.close_ballot(edit self, now: MonotonicTime) -> List<Message> {
     if voice.vote is none { messages.push(to_one(name, report.route(counted, name))) }
   }
 
-  record_advice(edit @stage.people, @voices, @stage.ballots.size, winner)
+  record_votes(edit @stage.people, counted, @stage.ballots.size, winner)
   @stage.ballots.push(Ballot { board, played: winner })
   news = "The gallery plays {picture.describe_move(board, winner)}."
-  messages.push(@pass_turn(news, board.after(:gallery, winner), :champion, now))
+  messages.append(@pass_turn(news, board.after(:gallery, winner), :champion, now))
   messages
 }
 
-fn record_advice(
-  edit people: Map<Text, Record>,
-  voices: Map<Text, Voice>,
-  ballot: Size,
-  winner: Square,
-) {
+fn record_votes(edit people: Map<Text, Record>, counted: Tally, ballot: Size, winner: Square) {
   claim every name: Text { people.has(name) == (old people).has(name) }
   claim every name, record in people {
-    has_advice_added((old people)[name], record, voices.get(name)?.vote, winner, none)
+    has_advice_added((old people)[name], record, advice_in(counted, name), winner, none)
   }
 
   for name, edit record in people {
     invariant every other, current in people {
-      vote = if _rest.has(other) { none } else { voices.get(other)?.vote }
+      vote = if _rest.has(other) { none } else { advice_in(counted, other) }
       has_advice_added((old people)[other], current, vote, winner, none)
     }
 
-    if voices.get(name)?.vote is some(square) {
-      record.add_advice(ballot, square, square == winner)
+    cast = counted.casts.get(name) else continue
+    if cast.is_direct() {
+      record.add_advice(ballot, cast.square, cast.square == winner)
+    } else {
+      record.add_lent_vote(ballot, cast.square)
     }
   }
 }
 
 // Puts the board that a move led to on the stage, and announces it along with the news of the move.
-fn Room.pass_turn(edit self, news: Str, board: Board, next: Side, now: MonotonicTime) -> Message {
+fn Room.pass_turn(
+  edit self,
+  news: Str,
+  board: Board,
+  next: Side,
+  now: MonotonicTime,
+) -> List<Message> {
   proved require @stage.seat_wait is none
   claim keeps_trust(old self, self) and has_no_votes(self)
   claim goes_on_from(board, next, @stage)
-  claim result.text == turn_text(news, board, @stage, now) and result.to == @stage.people.keys()
+  claim result.first() is some(first)
+    and first.text == turn_text(news, board, @stage, now)
+    and first.to == @stage.people.keys()
   claim every name, record in old @stage.people {
     @stage.people.get(name) is some(after) and is_credited(record, after, 0, 0, board.winner())
   }
 
+  var summaries = List<Message>()
   if board.winner() is some(winner) {
-    @end_race(winner, now)
+    summaries = @end_race(winner, now)
   } else {
     @clear_votes()
     @stage.board = board
@@ -485,7 +492,7 @@ fn Room.pass_turn(edit self, news: Str, board: Board, next: Side, now: Monotonic
     @stage.restart_clock(now)
   }
 
-  @to_everyone(turn_text(news, board, @stage, now))
+  [@to_everyone(turn_text(news, board, @stage, now))] + summaries
 }
 
 // The champion hears this, so it's made from the stage alone.
@@ -501,7 +508,8 @@ table cheer(winner: Side) -> Str {
   :gallery  => "The gallery wins the race!"
 }
 
-fn Room.end_race(edit self, winner: Side, now: MonotonicTime) {
+// Returns everyone's summary of the race, unless it had no closed ballot.
+fn Room.end_race(edit self, winner: Side, now: MonotonicTime) -> List<Message> {
   claim keeps_trust(old self, self) and has_no_votes(self)
   claim is_new_race(@stage)
   claim every name, record in old @stage.people {
@@ -510,7 +518,13 @@ fn Room.end_race(edit self, winner: Side, now: MonotonicTime) {
 
   @clear_votes()
   free_seat(edit @stage, edit @voices)
+  has_summary = not @stage.ballots.is_empty()
   @stage.start_next_race(winner, now)
+  if has_summary { summaries_for(@stage) } else { [] }
+}
+
+fn summaries_for(stage: Stage) -> List<Message> {
+  stage.people.keys().map(name => to_one(name, stage.summary(name)))
 }
 
 fn Room.clear_votes(edit self) {

@@ -1,5 +1,5 @@
-// All that the champion may know. Votes and trust are kept out of it, so anything that's shown from
-// a Stage alone is safe to show to anyone.
+// All that the champion may know. An open ballot's votes and all trust are kept out of it, so
+// nothing that's shown from a Stage alone gives them away.
 import ./countdown { Countdown, Pace }
 import ./picture
 import ./race { Board, Side }
@@ -14,7 +14,8 @@ pub data Stage {
   turn: Side = :champion,
   countdown: Countdown? = none,  // There's none while the race waits for a champion.
   seat_wait: SeatWait? = none,
-  ballots: List<Ballot> = [],  // those that have closed in the current race
+  ballots: List<Ballot> = [],   // those that have closed in the current race
+  review: List<Judgment> = [],  // those of the latest race that ended with any
 }
 
 // Who ran out of time, and how long others have to take the seat first. Nothing is announced when
@@ -42,6 +43,7 @@ pub fn Stage.restart_clock(edit self, now: MonotonicTime) {
 pub fn Stage.start_next_race(edit self, winner: Side, now: MonotonicTime) {
   judgments = @ballots.map(ballot => Judgment(ballot))
   for _, edit record in @people { record.end_race(winner is :gallery, judgments) }
+  if not judgments.is_empty() { @review = judgments }
   @ballots.clear()
   @board = Board()
   @turn = :champion
@@ -83,3 +85,6 @@ pub fn Stage.introduce(self, name: Str) -> Text {
   record = @people[name].show() else return title
   "{title}: {record}"
 }
+
+// The summary of the race that's under review, as one person reads it.
+pub fn Stage.summary(self, name: Str) -> Text { review.summarize(@review, @people[name].reviewed) }
