@@ -3,12 +3,15 @@ import ./race { Square, track_length }
 
 const max_name_size = 16
 pub const max_trusted = 8
+const review_hint = "Type review by itself, or with one ballot's number."
 
 pub type Command =
   | help
   | say(Text)
   | look
   | who
+  | review
+  | review_ballot(Int?)  // This is none for a number that's too long for an Int.
   | play
   | resign
   | move(Square)
@@ -37,6 +40,16 @@ pub fn parse_name(word: [u8]) -> Text {
 fn parse_square(word: Str) -> Square {
   if word.to_int() is some(number) and Square.of(number) is some(square) { return square }
   fail Mistake { hint: "A square is a number from 1 to {track_length}." }
+}
+
+// Any whole number will do, since only the room knows which of them name a ballot.
+fn parse_ballot_number(word: Str) -> Int? {
+  digits = word.strip_prefix("-") else word.trim_prefix("+")
+  if digits.is_empty() or not digits.bytes.all(byte => byte.is_digit()) {
+    fail Mistake { hint: review_hint }
+  }
+
+  word.to_int()
 }
 
 fn parse_trusted(words: [Str]) -> List<Text> {
@@ -81,6 +94,9 @@ pub fn parse(line: [u8]) -> Command {
     ["say", ..] => :say(parse_remark(line))
     ["look"] => :look
     ["who"] => :who
+    ["review"] => :review
+    ["review", number] => :review_ballot(parse_ballot_number(number))
+    ["review", ..] => fail Mistake { hint: review_hint }
     ["play"] => :play
     ["resign"] => :resign
     ["move", square] => :move(parse_square(square))
@@ -109,6 +125,10 @@ expect parse(each("say\thi all", "say,hi all", "say, hi all", ", say hi all")) =
 expect parse(each("say", "say ", "say,", "say a\rb", "say \x1b[2J")) fails Mistake { .. }
 expect parse(concat(["say ", [0xff]])) fails Mistake { .. }
 expect parse("1") == :choose(1)
+expect parse("REVIEW") == :review
+expect parse(each("review 3", "review 03", "review +3")) == :review_ballot(3)
+expect parse("review {"9".repeat(30)}") == :review_ballot(none)
+expect parse("review {each("x", "1 1", "-", "1.5", "3rd", "-+1")}") fails Mistake { .. }
 expect is_quit(each("quit", " QUIT ", "quit,"))
 expect not is_quit(each("", "quit now", "say quit"))
 expect is_help(each("help", " HELP, ", "?"))
@@ -119,7 +139,7 @@ expect parse(
 ) fails Mistake { .. }
 
 test "no line makes the parser panic" (line: List<u8>) {
-  _ = parse(concat([each("", "say ", "trust ", "vote "), line])) catch _ { return }
+  _ = parse(concat([each("", "say ", "trust ", "vote ", "review "), line])) catch _ { return }
 }
 
 table Gap | text: Str {
@@ -129,7 +149,19 @@ table Gap | text: Str {
 }
 
 test "any spaces, tabs and commas around a command's words mean the same" (gap: List<Gap>) {
-  plain = each("quit", "help", "look", "who", "play", "resign", "5", "vote 8", "trust ann bob")
+  plain = each(
+    "quit",
+    "help",
+    "look",
+    "who",
+    "play",
+    "resign",
+    "5",
+    "vote 8",
+    "trust ann bob",
+    "review",
+    "review 3",
+  )
   padding = gap.map(part => part.text).join("")
   line = "{padding}{plain.replace(" ", "{padding},")}{padding}"
   expect is_quit(line) == is_quit(plain)

@@ -184,7 +184,7 @@ fn make_gesture(gesture: Gesture) {
     :unvotes(person) => enter(person.name, "unvote")
     :trusts(person, trusted) => enter(person.name, "trust {trusted.name} champ")
     :talks(person) => enter(person.name, "say Vote 12!")
-    :looks(person) => enter(person.name, "look\nwho")
+    :looks(person) => enter(person.name, "look\nwho\nreview")
   }
 }
 
@@ -196,12 +196,14 @@ fn pry_into_ballot(gestures: [Gesture]) -> Text {
   since = checkpoint()
   for gesture in gestures { make_gesture(gesture) }
   wait(10s - Duration.from_ms(checkpoint().at - since.at))
-  for line in ["look", "who", "vote 8", "8", "unvote", "trust ann", "play", "move 6"] {
+  for line in [
+    "look", "who", "review", "review 1", "vote 8", "8", "unvote", "trust ann", "play", "move 6",
+  ] {
     heard.add(enter("champ", line))
   }
 
   close("ann")
-  heard.add(enter("champ", "resign\nplay\nwho\nmove 5\nresign"))
+  heard.add(enter("champ", "resign\nplay\nwho\nreview\nreview 1\nmove 5\nresign"))
   heard
 }
 
@@ -1079,4 +1081,154 @@ test "a ballot with no votes is judged, and adds to nobody's record" {
     for name in four[1..] { expect summary_in(hear(name)) == expected }
     expect who("ann") == ["ann", "bob", "cy", "di"]
   })
+}
+
+const no_review = "! There's no race to review yet.\n"
+const no_such_ballot = "! That race had no such ballot.\n"
+
+// Types a line, and returns just what arrives after that.
+fn ask(connection: Str, line: Str) -> Text {
+  _ = hear(connection)
+  enter(connection, line)
+}
+
+test "review repeats the reader's summary, and shows any ballot, whether or not it mattered" {
+  with_server(() => {
+    lose_in_three_ballots()
+    _ = enter("ann", "3")
+    for name in four[1..] {
+      summary = summary_in(hear(name))
+      expect enter(name, "review") == summary
+    }
+
+    expect enter("ann", "review 3").ends_with("""
+      champion 0/6 >
+
+        8 to 7, capturing 4: right (bob)
+        9 to 8, making 2: wrong (cy, di)
+        11 to 10: wrong
+      The gallery played 9 to 8, making 2.
+
+      """)
+    first = enter("ann", "review 1")
+    expect first.count(": wrong") == 5 and not first.contains("right")
+    expect first.contains("  12 to 10, making 3: wrong (bob, cy, di)\n")
+    expect enter("ann", "review 4") == no_such_ballot
+  })
+}
+
+test "there's nothing to review until a race with a closed ballot has ended" {
+  with_server(() => {
+    seat_ann_among_four()
+    _ = enter("ann", "1\nresign\nplay")
+    play_round(1, [8, 12, 12])
+    for line in ["review", "review 1", "review 0", "review {"9".repeat(30)}"] {
+      expect ask("ann", line) == no_review and ask("bob", line) == no_review
+    }
+  })
+}
+
+test "the champion can review the last race in the same position, and nobody else is told" {
+  with_server(() => {
+    seat_ann_among_four()
+    play_round(1, [8, 12, 12])
+    _ = enter("ann", "resign")
+    summary = summary_in(hear("bob"))
+    _ = enter("bob", "play\nresign\nplay\n1")
+    _ = enter("cy", "vote 9")
+    for name in four { _ = hear(name) }
+
+    (board, _) = enter("bob", "look").cut_text("The ballot is open")
+    expect enter("bob", "review 1") == board + """
+        8 to 7: right (bob)
+        9 to 8, making 2: wrong
+        10 to 9, making 2: wrong
+        11 to 10, making 2: wrong
+        12 to 10, making 3: wrong (cy, di)
+      The gallery played 12 to 10, making 3.
+
+      """
+    expect enter("bob", "review") == summary
+    for number in ["0", "2", "-1", "{Int.min_value()}", "9".repeat(30)] {
+      expect enter("bob", "review {number}") == no_such_ballot
+    }
+
+    for line in ["review x", "review 1 1"] {
+      expect enter("bob", line) == "! Type review by itself, or with one ballot's number.\n"
+    }
+
+    for name in ["ann", "cy", "di"] { expect hear(name) == "" }
+  })
+}
+
+test "a review names nobody who only lent a vote, or who has left" {
+  with_flags(["--ballot-time", "2s"], () => {
+    lend_to_bob()
+    expect ask("cy", "review 1").ends_with("""
+        8 to 7: right
+        9 to 8, making 2: wrong
+        10 to 9, making 2: wrong
+        11 to 10, making 2: wrong
+        12 to 10, making 3: right
+      The gallery played 12 to 10, making 3.
+
+      """)
+  })
+}
+
+test "a ballot that's thrown away by resigning can't be reviewed" {
+  with_server(() => {
+    seat_ann_among_four()
+    play_round(1, [8, 8, 8])
+    play_round(2, [11])
+    _ = enter("ann", "resign")
+    expect ask("bob", "review 2") == no_such_ballot
+  })
+}
+
+test "leaving takes a name out of the review, before the race has ended or after" {
+  with_server(() => {
+    change_bob_and_champion()
+    _ = enter("cy", "resign")
+    expect ask("again", "review 1").contains("\n  8 to 7: right (cy)\n")
+
+    _ = enter("cy", "quit")
+    _ = enter("impostor", "cy")
+    expect ask("impostor", "review 1").contains("\n  8 to 7: right\n")
+    expect enter("impostor", "review") == "{heading(1, 1)}  Ballot 1 was right: 8 to 7\n"
+  })
+}
+
+test "review is a good name, and a newcomer can review a race that they missed" {
+  with_server(() => {
+    seat_ann_among_four()
+    play_round(5, [8, 12, 12])
+    _ = enter("ann", "resign")
+    expect enter("newcomer", "review").contains("Welcome, review.")
+    expect enter("newcomer", "REVIEW") == heading(0, 1)
+  })
+}
+
+test "a last vote, a resignation and a review at once judge the ballot wholly or not at all" {
+  with_server(() => {
+    seat_ann_among_four()
+    play_round(1, [8, 12])
+    lines: [(Str, Str); 3] = [("di", "vote 12"), ("ann", "resign"), ("cy", "review")]
+    simulate(only: [], () => {
+      replies = tasks.map(lines, ((name, line)) => enter(name, line))
+      if hear("bob").contains("The ballot closes.") {
+        expect who("bob") == after_one_wrong_ballot
+        expect replies[2].count(heading(1, 1)) + replies[2].count(no_review) == 2
+      } else {
+        expect who("bob") == ["ann", "bob", "cy", "di"]
+        expect replies[2].contains(no_review) and ask("bob", "review") == no_review
+      }
+    })
+  })
+}
+
+test "the help explains right, wrong and review" {
+  for words in ["A move is right if", "Otherwise it's wrong.", "  review  ", "  review N  "] {
+    expect help.text.contains(words)
+  }
 }

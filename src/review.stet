@@ -51,3 +51,16 @@ pub fn summarize(review: [Judgment], votes: [Vote]) -> Text {
   if counted > 0 { text.add("\nYour vote was right in {right} of {counted}.") }
   text
 }
+
+// Shows a ballot as it stood. `advisers` lists those who voted directly for a move, in order.
+pub fn Judgment.show(self, advisers: fn(Square) -> List<Text>) -> Text {
+  Ballot { board, played } = @ballot
+  var text = picture.draw(board)
+  for square in board.moves(:gallery) {
+    text.add("\n  {picture.describe_move(board, square)}: {@word_for(square)}")
+    names = advisers(square)
+    if not names.is_empty() { text.add(" ({names.join(", ")})") }
+  }
+
+  "{text}\nThe gallery played {picture.describe_move(board, played)}."
+}

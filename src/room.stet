@@ -32,6 +32,8 @@ pub type Refusal =
   | unknown_person
   | trusts_self
   | illegal_move
+  | nothing_to_review
+  | no_such_ballot
 
 pub fn Refusal.words(self) -> Text {
   match self {
@@ -50,6 +52,8 @@ pub fn Refusal.words(self) -> Text {
     :unknown_person => "You can only trust people who are here. Type who to list them."
     :trusts_self => "You can't lend your vote to yourself."
     :illegal_move => "Your side has no stack on that square."
+    :nothing_to_review => "There's no race to review yet."
+    :no_such_ballot => "That race had no such ballot."
   }
 }
 
@@ -230,6 +234,8 @@ pub fn Room.obey(edit self, name: Str, command: Command, now: MonotonicTime) -> 
     :say(remark) => [@say(name, remark)]
     :look => [to_one(name, @look(name, now))]
     :who => [to_one(name, @who(name))]
+    :review => [to_one(name, @review(name))]
+    :review_ballot(number) => [to_one(name, @review_ballot(number))]
     :play => @take_seat(name, now)
     :resign => @resign(name, now)
     :vote(square) => @vote(name, square)
@@ -266,6 +272,18 @@ fn Room.who(self, asker: Str) -> Text {
   })
 
   lines.join("\n")
+}
+
+fn Room.review(self, asker: Str) -> Text {
+  if @stage.review.is_empty() { fail Refusal.nothing_to_review }
+  @stage.summary(asker)
+}
+
+fn Room.review_ballot(self, wanted: Int?) -> Text {
+  if @stage.review.is_empty() { fail Refusal.nothing_to_review }
+  number = wanted else fail Refusal.no_such_ballot
+  if not 1 <= number <= @stage.review.size { fail Refusal.no_such_ballot }
+  @stage.show_ballot(number - 1)
 }
 
 // A spectator has seen the open ballot, so can't take the seat until it has closed.

@@ -4,7 +4,7 @@ import ./countdown { Countdown, Pace }
 import ./picture
 import ./race { Board, Side }
 import ./record { Record }
-import ./review { Ballot, Judgment }
+import ./review { Ballot, Judgment, Vote }
 
 pub data Stage {
   pace: Pace,
@@ -88,3 +88,13 @@ pub fn Stage.introduce(self, name: Str) -> Text {
 
 // The summary of the race that's under review, as one person reads it.
 pub fn Stage.summary(self, name: Str) -> Text { review.summarize(@review, @people[name].reviewed) }
+
+// One ballot of the race that's under review. It only names voters who are still here.
+pub fn Stage.show_ballot(self, ballot: Size) -> Text {
+  proved require ballot < @review.size
+
+  names = @people.keys().sorted()
+  @review[ballot].show(square => {
+    names.filter(name => @people[name].reviewed.has(Vote { ballot, square, is_direct: true }))
+  })
+}
