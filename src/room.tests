@@ -1,3 +1,5 @@
+import ./judge
+
 type Person = ann | bob | cy | di
 
 // A choice picks among the legal moves, so that random play gets somewhere.
@@ -97,5 +99,158 @@ test "a free seat is open to all, except for 10 seconds to whoever has just run 
       has_to_wait = latecomer == name and now - ran_out_at < 10s
       expect room.would_seat(name, now) == (is_free and not has_to_wait)
     }
+  }
+}
+
+// The plain model of judging keeps a diary of the evening, and never forgets anything. A visit is
+// numbered, so that someone who takes a name isn't whoever had it before.
+data Entry { visit: Int, square: Square, is_direct: Bool }
+data Page { board: Board, played: Square, entries: List<Entry>, right_moves: List<Square> }
+
+data Diary {
+  visits: Map<Text, Int> = Map(),
+  visit_count: Int = 0,
+  current: List<Page> = [],
+  finished: List<List<Page>> = [],
+}
+
+fn Page.mattered(self) -> Bool { 0 < @right_moves.size < @board.moves(:gallery).size }
+
+fn Page.word(self, square: Square) -> Str {
+  if @right_moves.has(square) { "right" } else { "wrong" }
+}
+
+// Notes who is here, and the ballot if it's about to close.
+fn Diary.watch(edit self, room: Room, now: MonotonicTime) {
+  @visits.retain((name, _) => room.stage.people.has(name))
+  for name, _ in room.stage.people {
+    @visit_count += 1
+    if not @visits.has(name) { @visits[name] = @visit_count }
+  }
+
+  is_late = room.stage.countdown is some(countdown) and now >= countdown.ends
+  if not room.stage.is_ballot_open() or not (is_late or room.has_everyone_voted()) { return }
+  board = room.stage.board
+  entries = tally.count(room.voices).casts.map((name, cast) => {
+    Entry {
+      visit: @visits[name],
+      square: cast.square,
+      is_direct: room.voices[name].vote is not none,
+    }
+  })
+
+  right_moves = board.moves(:gallery).filter(square => judge.is_right(board, square))
+  @current.push(Page { board, played: winning_move(room), entries, right_moves })
+}
+
+// Ends the race if the messages say so, and checks that just then everyone gets its summary.
+fn Diary.hear(edit self, messages: [Message]) {
+  has_summary =
+    not @current.is_empty() and messages.any(message => message.text.contains("wins the race!"))
+  if has_summary { @finished.push(replace(edit @current, [])) }
+  for name, _ in @visits {
+    summaries = messages.filter(message => {
+      message.to.has(name) and message.text.starts_with("Ballots that mattered")
+    })
+
+    expect summaries.map(message => message.text) == if has_summary { [@summary(name)] } else { [] }
+  }
+}
+
+// The word for each of the person's votes in those of the ballots that mattered.
+fn Diary.verdicts(self, name: Str, pages: [Page], needs_direct: Bool) -> List<Text> {
+  pages.filter_map(page => {
+    entry = try page.entries.first_where(entry => entry.visit == @visits[name])
+    if page.mattered() and (entry.is_direct or not needs_direct) {
+      "{page.word(entry.square)}"
+    } else {
+      none
+    }
+  })
+}
+
+fn Diary.summary(self, name: Str) -> Text {
+  pages = @finished.last() else return "! There's no race to review yet."
+  mattered = pages.count(page => page.mattered())
+  var lines: List<Text> = [
+    "Ballots that mattered: {mattered} of {pages.size}. Type review and a number to see one.",
+  ]
+  for at, page in pages {
+    move = picture.describe_move(page.board, page.played)
+    if page.mattered() {
+      lines.push("  Ballot {at + 1} was {page.word(page.played)}: {move}")
+    }
+  }
+
+  verdicts = @verdicts(name, pages, false)
+  if not verdicts.is_empty() {
+    lines.push(
+      "Your vote was right in {verdicts.count(word => word == "right")} of {verdicts.size}."
+    )
+  }
+
+  lines.join("\n")
+}
+
+fn Diary.ballot(self, page: Page) -> Text {
+  var lines: List<Text> = [picture.draw(page.board)]
+  for square in page.board.moves(:gallery) {
+    voters = Person.all.map(person => "{person.name}").filter(name => {
+      @visits.get(name) is some(visit)
+        and page.entries.has(Entry { visit, square, is_direct: true })
+    })
+
+    names = if voters.is_empty() { "" } else { " ({voters.join(", ")})" }
+    lines.push("  {picture.describe_move(page.board, square)}: {page.word(square)}{names}")
+  }
+
+  lines.push("The gallery played {picture.describe_move(page.board, page.played)}.")
+  lines.join("\n")
+}
+
+fn Diary.expect_agreement(self, edit room: Room, now: MonotonicTime) {
+  for name, _ in @visits {
+    verdicts = @finished.flat_map(pages => @verdicts(name, pages, true))
+    expect room.stage.people[name].right == verdicts.count(word => word == "right")
+    expect room.stage.people[name].wrong == verdicts.count(word => word == "wrong")
+    expect room.obey(name, :review, now) == [to_one(name, @summary(name))]
+  }
+
+  if @finished.last() is some(pages) and @visits.keys().first() is some(name) {
+    for at, page in pages {
+      expect room.obey(name, :review_ballot(at + 1), now) == [to_one(name, @ballot(page))]
+    }
+  }
+}
+
+// Several steps at once, so that races get further, and end more often, than by steps alone.
+type Spell = steps([Step; 3]) | round(Person, [u8?; 4]) | resignation | returns(Person)
+
+fn Spell.step_list(self) -> List<Step> {
+  match self {
+    :steps(steps) => copy steps[..]
+    :round(sitter, choices) => {
+      var steps: List<Step> = [:sits(sitter)]
+      for person in Person.all[..] + Person.all {
+        if choices[Int(person)] is some(choice) { steps.push(:chooses(person, choice)) }
+      }
+
+      steps + [:alarm_rings, :alarm_rings]
+    }
+    :resignation => Person.all.map(person => Step.types(person, :resign))
+    :returns(person) => [:departs(person), :arrives(person)]
+  }
+}
+
+test "records, summaries and reviews are as a diary of the evening has them" (spells: [Spell; 24]) {
+  var room = Room(Pace { champion: 2m, ballot: 30s }), now = Clock.monotonic(), diary = Diary {}
+  for person in Person.all.reversed() { _ = room.join(person.name, now) }
+  _ = room.take_step(:trusts(:di, :cy, :bob), edit now)
+  for step in spells[..].flat_map(spell => spell.step_list()) {
+    messages = room.take_step(step, edit now)
+    diary.watch(room, now)
+    if step is not :types(_, :review) { diary.hear(messages) }
+    diary.hear(room.advance(now))
+    diary.expect_agreement(edit room, now)
   }
 }
