@@ -3,6 +3,7 @@
 import exec
 import net
 import settings
+import tasks
 import unix
 
 const spectator_count = 99
@@ -32,6 +33,38 @@ fn connect(port: net.Port, name: Str, reply: Str) -> Client {
 }
 
 fn spectator_name(number: Int) -> Text { "spectator-{(number % spectator_count).zero_pad(6)}" }
+
+const slowest_race =
+  "5 8 4 9 5 10 6 11 8 9 3 7 1 8 11 6 3 10 5 7 4 6 8 9 2 12 3 5 4 10 5 8 6 5 7 3 8 2 11"
+
+const longest_race = """
+  5 8 6 9 4 10 5 12 3 8 4 10 1 7 6 11 5 4 6 8 3 9 7 8 9 6
+  2 7 5 4 3 10 4 9 7 8 5 2 6 7 11 6 9 5 11 4 8 3 10 2 12
+  """
+
+// The race's moves are the champion's and the gallery's in turn, and the champion's last one wins.
+fn play_and_review(edit champion: Client, edit gallery: List<Client>, race: Str) {
+  moves = race.words().list()
+  champion.enter("play")
+  for at in 0..moves.size - 1 by 2 {
+    champion.enter("move {moves[at]}")
+    _ = champion.wait_for("The ballot is open")
+    for spectator in gallery { spectator.enter("vote {moves[at + 1]}") }
+    _ = champion.wait_for(": 99 votes")
+    for edit spectator in gallery { _ = spectator.wait_for(": 99 votes") }
+  }
+
+  _ = tasks.sleep(200ms)  // Otherwise the last move would wait for the limit on lines.
+  started = Clock.monotonic()
+  champion.enter("move {moves[moves.size - 1]}")
+  _ = champion.wait_for("of {moves.size / 2}. Type review")
+  taken = Clock.monotonic() - started
+  if taken > 1s { panic("judging held the room up for {taken}") }
+
+  everyone = List.filled_by(spectator_count, spectator_name).join(", ")
+  for spectator in gallery { spectator.enter("review {moves.size / 2}") }
+  for edit spectator in gallery { _ = spectator.wait_for(" ({everyone})\n") }
+}
 
 fn main() {
   program = Env.get("PROGRAM") else panic("PROGRAM isn't set")
@@ -73,6 +106,10 @@ fn main() {
   }
 
   for edit spectator in gallery { _ = spectator.wait_for("The gallery wins the race!") }
+
+  // No race takes longer to judge than the first of these, or has more ballots than the second.
+  // They were found by going through every race that there can be.
+  for race in [slowest_race, longest_race] { play_and_review(edit champion, edit gallery, race) }
 
   // On Windows, :term is a kill.
   stopped = exec.stop(server, :term, 10s)
