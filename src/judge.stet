@@ -23,6 +23,10 @@ spec fn can_gallery_win(board: Board, side: Side) -> Bool {
 
 // Whether the gallery has this move, and can force a win with it.
 pub spec fn forces_win(board: Board, square: Square) -> Bool {
+  opaque
+
+  claim if result { board.is_legal(:gallery, square) }
+
   board.is_legal(:gallery, square) and can_gallery_win(board.after(:gallery, square), :champion)
 }
 

@@ -8,7 +8,12 @@ import tasks
 import server/listener
 import ./countdown { Pace, TurnTime }
 import ./hub { Hub }
+import ./judge
+import ./room { Room }
 import ./talk
+
+// Nobody gets a hint, since moves are only judged by the call that ends their race.
+claim never uses judge.is_right except [Room.end_race]
 
 data Options is cli.Cli {
   listen: net.Address,          // where players connect

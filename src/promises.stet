@@ -141,26 +141,20 @@ spec fn plays_winner(before: Room, after: Room) -> Bool {
   goes_on_from(before.stage.board.after(:gallery, winning_move(before)), :champion, after.stage)
 }
 
+// Whether the race goes on from this move, which is legal, and no legal move had more votes.
+spec fn plays_unbeaten(before: Room, played: Square, after: Stage) -> Bool {
+  board = before.stage.board
+  counted = tally.count(before.voices)
+  board.is_legal(:gallery, played)
+    and goes_on_from(board.after(:gallery, played), :champion, after)
+    and every other in board.moves(:gallery) { counted.votes(other) <= counted.votes(played) }
+}
+
 // Whether the first message tells everyone the outcome of the room's ballot.
 spec fn announces_winner(room: Room, messages: [Message]) -> Bool {
   messages.first() is some(first)
     and first.to == room.stage.people.keys()
     and first.text == report.outcome(room.stage.board, tally.count(room.voices), winning_move(room))
-}
-
-// Whether a record has gained just this much advice, and has been settled if the race was won.
-spec fn is_credited(
-  before: Record,
-  after: Record,
-  advised: Int,
-  played: Int,
-  victor: Side?,
-) -> Bool {
-  this_race = before.this_race + played
-  after.advised == before.advised + advised
-    and after.played == before.played + played
-    and after.winning == before.winning + (if victor == :gallery { this_race } else { 0 })
-    and after.this_race == if victor is none { this_race } else { 0 }
 }
 
 spec fn advice_in(counted: Tally, name: Text) -> Square? {
@@ -185,4 +179,76 @@ spec fn credits_advisers(before: Room, after: Room) -> Bool {
     after.stage.people.get(name) is some(credited)
       and has_advice_added(record, credited, before.voices.get(name)?.vote, winner, victor)
   }
+}
+
+// Whether the open ballot's winning move ends the race.
+spec fn closes_race(room: Room) -> Bool {
+  room.stage.board.after(:gallery, winning_move(room)).winner() is not none
+}
+
+// Whether the messages are one for each person, with their own summary, or none if none are due.
+spec fn are_summaries(messages: [Message], are_due: Bool, stage: Stage) -> Bool {
+  if not are_due { return messages.is_empty() }
+  names = stage.people.keys()
+  stage.has_ballots_for_votes() and messages.size == names.size and every at, name in names {
+    messages[at].to == [name] and messages[at].text == stage.summary(name)
+  }
+}
+
+// Whether the champion gets just the first message and the last, apart from the summaries that
+// follow those at the end of a race.
+spec fn tells_only_result(
+  champion: Text,
+  has_ended: Bool,
+  stage: Stage,
+  messages: [Message],
+) -> Bool {
+  end = messages.size - (if has_ended { stage.people.size } else { 0 })
+  end >= 0
+    and are_summaries(messages[end..], has_ended, stage)
+    and every i in 1..end - 1 { not messages[i].to.has(champion) }
+}
+
+// Whether the command is the champion's resignation, or their move and the race is won by it or by
+// the gallery's only reply.
+spec fn ends_race(stage: Stage, speaker: Str, command: Command) -> Bool {
+  if stage.champion != speaker { return false }
+  match command {
+    :resign => true
+    :move(square) | :choose(square)
+        if stage.turn is :champion and stage.board.is_legal(:champion, square) => {
+      board = stage.board.after(:champion, square)
+      board.winner() is not none
+        or (board.moves(:gallery) is [only] and board.after(:gallery, only).winner() is not none)
+    }
+    else => false
+  }
+}
+
+// A person's votes once a ballot has closed, in which theirs may have been counted.
+spec fn votes_after(record: Record, counted: Cast?, ballot: Size) -> [Vote] {
+  cast = counted else return record.votes
+  record.votes + [Vote { ballot, square: cast.square, is_direct: cast.chain.size == 1 }]
+}
+
+spec fn has_vote_added(before: Record, after: Record, counted: Cast?, ballot: Size) -> Bool {
+  holds_votes(before, votes_after(before, counted, ballot), false, [], after)
+}
+
+// Whether the open ballot has joined the closed ones, and each counted vote has joined its own
+// owner's. If it ended the race, they've all been judged.
+spec fn keeps_ballot(before: Room, after: Stage) -> Bool {
+  stage = before.stage
+  ballot = Ballot { board: stage.board, played: winning_move(before) }
+  holds_ballots(stage, stage.ballots + [ballot], closes_race(before), after)
+    and every name, record in after.people {
+      stage.people.get(name) is some(earlier)
+        and holds_votes(
+          earlier,
+          votes_after(earlier, tally.count(before.voices).casts.get(name), stage.ballots.size),
+          closes_race(before),
+          after.review,
+          record,
+        )
+    }
 }

@@ -1,8 +1,8 @@
 // How a person's advice has fared, to help others choose whom to trust. It only counts ballots that
 // have closed, so the champion may see it. A vote that they lent is only shown in their own
 // summary.
-import ./race { Board, Square }
-import ./review { Ballot, Judgment, Vote }
+import ./race { Board, Side, Square }
+import ./review { Ballot, Judgment, Vote, are_within, count_advice }
 
 pub type Record {
   pub readonly advised: Int = 0,    // the ballots in which they voted directly
@@ -21,6 +21,47 @@ pub type Record {
 }
   claim @winning >= 0 and @this_race >= 0 and @winning + @this_race <= @played <= @advised
 
+  // There are never more verdicts, given and to come, than the person has given advice.
+  claim @right >= 0 and @wrong >= 0
+  claim @right + @wrong + @votes.count(vote => vote.is_direct) <= @advised
+
+// Whether a record has gained just this much advice, and has been settled if the race was won.
+pub spec fn is_credited(
+  before: Record,
+  after: Record,
+  advised: Int,
+  played: Int,
+  victor: Side?,
+) -> Bool {
+  this_race = before.this_race + played
+  after.advised == before.advised + advised
+    and after.played == before.played + played
+    and after.winning == before.winning + (if victor == :gallery { this_race } else { 0 })
+    and after.this_race == if victor is none { this_race } else { 0 }
+}
+
+// Whether the record has just these votes still to be judged, with its verdicts as they were, or
+// else has had each of them judged once, by this review.
+pub spec fn holds_votes(
+  before: Record,
+  votes: [Vote],
+  are_judged: Bool,
+  review: [Judgment],
+  after: Record,
+) -> Bool {
+  if are_judged {
+    after.votes.is_empty()
+      and after.reviewed == votes
+      and after.right == before.right + count_advice(after.reviewed, review, true)
+      and after.wrong == before.wrong + count_advice(after.reviewed, review, false)
+  } else {
+    after.votes == votes
+      and after.reviewed == before.reviewed
+      and after.right == before.right
+      and after.wrong == before.wrong
+  }
+}
+
 pub fn Record.new() -> Record { Record {} }
 
 pub fn Record.add_advice(edit self, ballot: Size, square: Square, was_played: Bool) {
@@ -36,6 +77,10 @@ pub fn Record.add_lent_vote(edit self, ballot: Size, square: Square) {
 }
 
 pub fn Record.end_race(edit self, has_gallery_won: Bool, review: [Judgment]) {
+  proved require are_within(@votes, review.size)
+  claim never panics
+  claim holds_votes(old self, old @votes, not review.is_empty(), review, self)
+
   if has_gallery_won { @winning += @this_race }
   @this_race = 0
   @right += @votes.count(vote => vote.is_direct and vote.verdict(review) == true)

@@ -6,11 +6,11 @@ import ./countdown { Countdown, Pace }
 import ./help
 import ./picture
 import ./race { Board, Side, Square }
-import ./record { Record }
+import ./record { Record, holds_votes, is_credited }
 import ./report
-import ./review { Ballot }
-import ./stage { SeatWait, Stage }
-import ./tally { Tally }
+import ./review { Ballot, Vote }
+import ./stage { SeatWait, Stage, carries_history, holds_ballots }
+import ./tally { Cast, Tally }
 import ./trust { Voice }
 
 pub const max_people = 100
@@ -84,6 +84,9 @@ pub type Room { stage: Stage, voices: Map<Text, Voice> = Map() }
     @voices.has(wait.name) and @stage.champion is none and not @stage.is_ballot_open()
   }
 
+  // No vote is left over from another race, to be judged by a ballot that it wasn't in.
+  claim @stage.has_ballots_for_votes()
+
   // The room is never stuck: there's a move to make, and either a clock is running or the race is
   // waiting for anyone to take the seat.
   claim @stage.board.winner() is none
@@ -113,6 +116,9 @@ pub fn Room.join(edit self, name: Str, now: MonotonicTime) -> List<Message> {
   claim if succeeds { @voices.get(name) == Voice {} } else { identical(self, old self) }
   claim keeps_other_voices(old self, self, name) and keeps_turn(old @stage, @stage)
   claim @stage.seat_wait == old @stage.seat_wait
+
+  // They inherit no votes or verdicts.
+  claim carries_history(old @stage, false, @stage)
 
   if @stage.people.has(name) { fail Refusal.name_taken }
   if @stage.people.size >= max_people { fail Refusal.room_full }
@@ -160,6 +166,9 @@ pub fn Room.leave(edit self, name: Str, now: MonotonicTime) -> List<Message> {
   // Their own wait for the seat goes with them, and nobody else's changes.
   claim @stage.seat_wait
     == if (old @stage).seat_wait?.name == name { none } else { old @stage.seat_wait }
+
+  // Those who stay keep their votes in closed ballots, even lent ones.
+  claim carries_history(old @stage, false, @stage)
 
   @stage.people.swap_remove(name)
   @voices.swap_remove(name)
@@ -228,6 +237,10 @@ pub fn Room.obey(edit self, name: Str, command: Command, now: MonotonicTime) -> 
   claim if old @stage.champion is some(champion) and champion != name {
     identical(@stage, old @stage) and every message in result { not message.to.has(champion) }
   }
+
+  // A race is judged just when it ends, and without any ballot that's still open.
+  spec is_ending = ends_race(old @stage, name, command)
+  claim carries_history(old @stage, is_ending and not (old @stage).ballots.is_empty(), @stage)
 
   match command {
     :help => [to_one(name, help.text)]
@@ -406,6 +419,15 @@ pub fn Room.advance(edit self, now: MonotonicTime) -> List<Message> {
     @stage.seat_wait == old @stage.seat_wait
   }
 
+  // A ballot that closes is kept, with each counted vote. Nothing is judged unless it ends the
+  // race.
+  spec is_closing = (old @stage).is_ballot_open() and is_due_to_close(old self, now)
+  claim if is_closing {
+    keeps_ballot(old self, @stage)
+  } else {
+    carries_history(old @stage, false, @stage)
+  }
+
   is_late = @stage.countdown is some(countdown) and countdown.is_over(now)
   if @stage.is_ballot_open() and (is_late or @has_everyone_voted()) { return @close_ballot(now) }
   if is_late and @stage.champion is some(name) {
@@ -431,19 +453,17 @@ fn Room.close_ballot(edit self, now: MonotonicTime) -> List<Message> {
   claim keeps_trust(old self, self) and not @stage.is_ballot_open()
   claim plays_winner(old self, self) and announces_winner(old self, result)
   claim credits_advisers(old self, self)
+  claim keeps_ballot(old self, @stage)
   claim can_deliver(self, result)
 
-  // The champion hears the outcome and the move, but not whom each vote was lent through.
+  // The champion hears the outcome, the move and any summary, but not whom each vote was lent
+  // through.
   claim if old @stage.champion is some(champion) {
-    every i in 1..result.size - 1 { not result[i].to.has(champion) }
+    tells_only_result(champion, closes_race(old self), @stage, result)
   }
 
   // The move that's played is one that no legal move beat.
-  claim before Board.play(_, side, played) {
-    side is :gallery and every other in (old @stage.board).moves(:gallery) {
-      tally.count(old @voices).votes(other) <= tally.count(old @voices).votes(played)
-    }
-  }
+  claim any played: Square { plays_unbeaten(old self, played, @stage) }
 
   board = @stage.board
   counted = tally.count(@voices)
@@ -454,10 +474,37 @@ fn Room.close_ballot(edit self, now: MonotonicTime) -> List<Message> {
     if voice.vote is none { messages.push(to_one(name, report.route(counted, name))) }
   }
 
+  prove every name: Text { advice_in(counted, name) == @voices.get(name)?.vote }
+  prove if @stage.champion is some(champion) {
+    every i in 1..messages.size { not messages[i].to.has(champion) }
+  }
+
+  prove can_deliver(self, messages)
   record_votes(edit @stage.people, counted, @stage.ballots.size, winner)
   @stage.ballots.push(Ballot { board, played: winner })
   news = "The gallery plays {picture.describe_move(board, winner)}."
-  messages.append(@pass_turn(news, board.after(:gallery, winner), :champion, now))
+  spec kept = @stage
+  prove every name, record in (old @stage).people {
+    kept.people.get(name) is some(added)
+      and has_advice_added(record, added, (old @voices).get(name)?.vote, winner, none)
+      and has_vote_added(record, added, counted.casts.get(name), (old @stage).ballots.size)
+  }
+
+  prove winner == winning_move(old self)
+  next_board = board.after(:gallery, winner)
+  prove closes_race(old self) == (next_board.winner() is not none)
+  last = @pass_turn(news, next_board, :champion, now)
+  prove carries_history(kept, closes_race(old self), @stage)
+  prove every name, record in @stage.people {
+    kept.people.get(name) is some(added)
+      and holds_votes(added, added.votes, closes_race(old self), @stage.review, record)
+  }
+
+  spec routes = messages
+  spec turn = last
+  messages.append(last)
+  prove messages[routes.size + 1..] == turn[1..]
+  prove plays_unbeaten(old self, winner, @stage)
   messages
 }
 
@@ -465,12 +512,15 @@ fn record_votes(edit people: Map<Text, Record>, counted: Tally, ballot: Size, wi
   claim every name: Text { people.has(name) == (old people).has(name) }
   claim every name, record in people {
     has_advice_added((old people)[name], record, advice_in(counted, name), winner, none)
+      and has_vote_added((old people)[name], record, counted.casts.get(name), ballot)
   }
 
   for name, edit record in people {
     invariant every other, current in people {
       vote = if _rest.has(other) { none } else { advice_in(counted, other) }
+      cast = if _rest.has(other) { none } else { counted.casts.get(other) }
       has_advice_added((old people)[other], current, vote, winner, none)
+        and has_vote_added((old people)[other], current, cast, ballot)
     }
 
     cast = counted.casts.get(name) else continue
@@ -493,9 +543,16 @@ fn Room.pass_turn(
   proved require @stage.seat_wait is none
   claim keeps_trust(old self, self) and has_no_votes(self)
   claim goes_on_from(board, next, @stage)
+  claim identical(@stage, stage_after(old @stage, board, next, now))
+  claim can_deliver(self, result)
+  claim every name: Text { @stage.people.has(name) == (old @stage).people.has(name) }
+  claim if board.winner() is none { @stage.champion == old @stage.champion }
+  spec is_judged = board.winner() is not none and not (old @stage).ballots.is_empty()
+  claim carries_history(old @stage, is_judged, @stage)
   claim result.first() is some(first)
     and first.text == turn_text(news, board, @stage, now)
     and first.to == @stage.people.keys()
+  claim are_summaries(result[1..], is_judged, @stage)
   claim every name, record in old @stage.people {
     @stage.people.get(name) is some(after) and is_credited(record, after, 0, 0, board.winner())
   }
@@ -530,6 +587,11 @@ table cheer(winner: Side) -> Str {
 fn Room.end_race(edit self, winner: Side, now: MonotonicTime) -> List<Message> {
   claim keeps_trust(old self, self) and has_no_votes(self)
   claim is_new_race(@stage)
+  claim identical(@stage, stage_after_race(old @stage, winner, now))
+  claim can_deliver(self, result)
+  claim every name: Text { @stage.people.has(name) == (old @stage).people.has(name) }
+  claim carries_history(old @stage, not (old @stage).ballots.is_empty(), @stage)
+  claim are_summaries(result, not (old @stage).ballots.is_empty(), @stage)
   claim every name, record in old @stage.people {
     @stage.people.get(name) is some(after) and is_credited(record, after, 0, 0, winner)
   }
@@ -542,6 +604,9 @@ fn Room.end_race(edit self, winner: Side, now: MonotonicTime) -> List<Message> {
 }
 
 fn summaries_for(stage: Stage) -> List<Message> {
+  proved require stage.has_ballots_for_votes()
+  claim are_summaries(result, true, stage)
+
   stage.people.keys().map(name => to_one(name, stage.summary(name)))
 }
 

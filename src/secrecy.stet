@@ -66,10 +66,50 @@ fn moving_tells_nothing(
   claim result
 
   prove not one.voices.has(champion) and not other.voices.has(champion)
+  expected = stage_after_try(one.stage, champion, command, now)
   in_one = one.obey(champion, command, now)
+  prove identical(one.stage, expected)
   in_other = other.obey(champion, command, now)
-  prove are_twins(one, other)
+  prove identical(other.stage, expected)
   proof_only(sound_alike(champion, in_one, in_other) and are_twins(one, other))
+}
+
+// The stage once the champion has tried a move, whether or not it's allowed.
+fn stage_after_try(before: Stage, champion: Text, command: Command, now: MonotonicTime) -> Stage {
+  proved require before.has_ballots_for_votes()
+  claim never panics
+  claim terminates
+
+  if command is :move(square) | :choose(square)
+      and not before.is_ballot_open()
+      and before.board.is_legal(:champion, square) {
+    (_, board, next) = play_champion(before.board, champion, square)
+    return stage_after(before, board, next, now)
+  }
+
+  before
+}
+
+// What a move leaves on the stage, which can't depend on votes or trust since it isn't given them.
+fn stage_after(before: Stage, board: Board, next: Side, now: MonotonicTime) -> Stage {
+  proved require before.has_ballots_for_votes()
+  claim never panics
+  claim terminates
+
+  if board.winner() is some(winner) { return stage_after_race(before, winner, now) }
+  var stage = Stage { ..before, board, turn: next }
+  stage.restart_clock(now)
+  stage
+}
+
+fn stage_after_race(before: Stage, winner: Side, now: MonotonicTime) -> Stage {
+  proved require before.has_ballots_for_votes()
+  claim never panics
+  claim terminates
+
+  var stage = Stage { ..before, champion: none }
+  stage.start_next_race(winner, now)
+  stage
 }
 
 pub fn arrivals_tell_nothing(

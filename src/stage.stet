@@ -3,8 +3,8 @@
 import ./countdown { Countdown, Pace }
 import ./picture
 import ./race { Board, Side }
-import ./record { Record }
-import ./review { Ballot, Judgment, Vote }
+import ./record { Record, holds_votes, is_credited }
+import ./review { Ballot, Judgment, Vote, are_within }
 
 pub data Stage {
   pace: Pace,
@@ -29,6 +29,39 @@ pub spec fn Stage.times_someone(self) -> Bool {
   @countdown is none or @is_ballot_open() or @champion is not none
 }
 
+// Whether everyone's votes are in ballots that the stage holds.
+pub spec fn Stage.has_ballots_for_votes(self) -> Bool {
+  every _, record in @people {
+    are_within(record.votes, @ballots.size) and are_within(record.reviewed, @review.size)
+  }
+}
+
+// Whether the stage has just these ballots still to be judged, with its review as it was, or else
+// has a review of just those.
+pub spec fn holds_ballots(
+  before: Stage,
+  ballots: [Ballot],
+  are_judged: Bool,
+  after: Stage,
+) -> Bool {
+  if not are_judged {
+    return after.ballots == ballots and after.review == before.review
+  }
+
+  after.ballots.is_empty()
+    and after.review.size == ballots.size
+    and every at, judgment in after.review { judgment.ballot == ballots[at] }
+}
+
+// Whether the closed ballots and everyone's votes in them are as they were, and so are all
+// verdicts, or else have been judged. A newcomer has no votes and no verdicts.
+pub spec fn carries_history(before: Stage, is_judged: Bool, after: Stage) -> Bool {
+  holds_ballots(before, before.ballots, is_judged, after) and every name, record in after.people {
+    earlier = before.people.get(name) else Record()
+    holds_votes(earlier, earlier.votes, is_judged, after.review, record)
+  }
+}
+
 // Starts the clock for whoever is to move, or stops it if there's nobody.
 pub fn Stage.restart_clock(edit self, now: MonotonicTime) {
   @countdown = match @turn {
@@ -41,13 +74,50 @@ pub fn Stage.restart_clock(edit self, now: MonotonicTime) {
 // Judges the race that has been won, settles everyone's record for it, and sets up a new one.
 // Nothing is judged any sooner, so not even the time that it takes can give a hint.
 pub fn Stage.start_next_race(edit self, winner: Side, now: MonotonicTime) {
+  proved require @has_ballots_for_votes()
+  claim never panics
+  claim terminates
+  claim @has_ballots_for_votes()
+  claim carries_history(old self, not (old @ballots).is_empty(), self)
+  claim every name: Text { @people.has(name) == (old @people).has(name) }
+  claim every name, record in @people { is_credited((old @people)[name], record, 0, 0, winner) }
+  claim @board == Board()
+    and @turn is :champion
+    and @champion == old @champion
+    and @seat_wait == old @seat_wait
+  claim if @champion is none { @countdown is none }
+
   judgments = @ballots.map(ballot => Judgment(ballot))
-  for _, edit record in @people { record.end_race(winner is :gallery, judgments) }
+  settle_records(edit @people, winner, judgments)
   if not judgments.is_empty() { @review = judgments }
   @ballots.clear()
   @board = Board()
   @turn = :champion
   @restart_clock(now)
+}
+
+fn settle_records(edit people: Map<Text, Record>, winner: Side, review: [Judgment]) {
+  proved require every _, record in people { are_within(record.votes, review.size) }
+  claim never panics
+  claim every name: Text { people.has(name) == (old people).has(name) }
+  claim every name, record in people { is_settled((old people)[name], record, winner, review) }
+
+  for _, edit record in people {
+    invariant every name, current in people {
+      if _rest.has(name) {
+        current == (old people)[name]
+      } else {
+        is_settled((old people)[name], current, winner, review)
+      }
+    }
+
+    record.end_race(winner is :gallery, review)
+  }
+}
+
+spec fn is_settled(before: Record, after: Record, winner: Side, review: [Judgment]) -> Bool {
+  is_credited(before, after, 0, 0, winner)
+    and holds_votes(before, before.votes, not review.is_empty(), review, after)
 }
 
 // The board, and what happens next.
@@ -87,7 +157,11 @@ pub fn Stage.introduce(self, name: Str) -> Text {
 }
 
 // The summary of the race that's under review, as one person reads it.
-pub fn Stage.summary(self, name: Str) -> Text { review.summarize(@review, @people[name].reviewed) }
+pub fn Stage.summary(self, name: Str) -> Text {
+  proved require @has_ballots_for_votes()
+
+  review.summarize(@review, @people[name].reviewed)
+}
 
 // One ballot of the race that's under review. It only names voters who are still here.
 pub fn Stage.show_ballot(self, ballot: Size) -> Text {
