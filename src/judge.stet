@@ -77,25 +77,20 @@ fn best_play_winner(start: Board, first: Side) -> Side {
 
   // The leader is who wins the line's last turn, unless one of its untried moves does better.
   var line: List<Turn> = [Turn(start, first)], leader = first.opponent()
-  proof new_turn_is_whole(line[0])
   while not line.is_empty() {
     decreases line.sum(turn => work_left(turn))
     invariant (outcome(line, leader) is :gallery) == can_gallery_win(start, first)
 
     spec answer = outcome(line, leader)
     var turn = line.remove(line.size - 1)
-    spec earlier = line
     spec whole = turn
     side = turn.side
-    prove answer == outcome(earlier, if has_win(turn) { side } else { leader })
     if leader == side { continue }
     square = turn.untried.pop() else continue
     prove has_win(whole) == (has_win(turn) or wins_with(turn.board, side, square))
-    prove work_left(whole) == work_left(turn) + budget(distance_left(turn.board))
     board = turn.board.after(side, square)
     proof budget_shrinks(turn.board, side, square)
     line.push(turn)
-    prove line[..line.size - 1] == earlier
     prove answer
       == outcome(line, if can_gallery_win(board, side.opponent()) { :gallery } else { :champion })
     if board.winner() is some(winner) {

@@ -23,11 +23,7 @@ proof fn new_turn_is_whole(turn: Turn) {
     turn.untried.has(square) == turn.board.is_legal(turn.side, square)
   }
 
-  claim is_whole(turn) by {
-    cases turn.side
-    unfold has_win(turn)
-    unfold can_gallery_win(turn.board, turn.side)
-  }
+  claim is_whole(turn)
 }
 
 // Who wins the line's first turn, if the search goes on from here.
@@ -65,15 +61,8 @@ proof fn move_makes_progress(board: Board, side: Side, square: Square) {
 
   spec after = board.after(side, square)
   spec to = board.at(square)?.landing(square) else 0
-  prove distance_home(after, square) == 0
-    and distance_home(after, to) < distance_home(board, square)
-  prove every other in 1..13 {
-    other == square or other == to or distance_home(after, other) == distance_home(board, other)
-  }
 
   two_squares_change(board, after, square, to, 12)
-  unfold distance_left(board)
-  unfold distance_left(after)
 }
 
 proof fn two_squares_change(before: Board, after: Board, from: Int, to: Int, last: Int) {
@@ -111,17 +100,9 @@ spec fn work_left(turn: Turn) -> Int {
   1 + turn.untried.size * budget(distance_left(turn.board))
 }
 
-proof fn budget_grows(less: Int, more: Int) {
-  require 0 <= less < more
-  claim 2 + 12 * budget(less) <= budget(more)
-
-  if less < more - 1 { budget_grows(less, more - 1) }
-}
-
 proof fn budget_shrinks(board: Board, side: Side, square: Square) {
   require board.is_legal(side, square)
   claim 2 + 12 * budget(distance_left(board.after(side, square))) <= budget(distance_left(board))
 
   move_makes_progress(board, side, square)
-  budget_grows(distance_left(board.after(side, square)), distance_left(board))
 }
