@@ -34,6 +34,7 @@ counters off the far end wins, and a side with no stack left loses. A race takes
 | The champion | `move 5`, or just `5` | move the stack on square 5 |
 | | `resign` | give the race to the gallery |
 | Anyone | `look`, `who`, `say TEXT`, `help`, `quit` | see the board, see the advisers' records, talk, read the rules, leave |
+| | `review`, `review 3` | see the latest race's summary, or its third ballot |
 
 Say that cy trusts bob, and bob trusts cy and then ann. Ann votes for 12 and di for 8. Cy sees:
 
@@ -43,6 +44,31 @@ Say that cy trusts bob, and bob trusts cy and then ann. Ann votes for 12 and di 
     ann's advice carried the room, with 3 of 4 votes.
     Your vote: 12, lent through bob > ann.
     The gallery plays 12 to 10, making 3.
+
+## Right and wrong
+
+A move is *right* if, after it, the gallery has won or can win whatever the champion plays.
+Otherwise it's *wrong*. A ballot *mattered* if it offered both. Nothing is judged until the race
+ends. Then each direct vote in a ballot that mattered adds a right or a wrong to its voter's record,
+whether or not it was played, and `who` puts the best right minus wrong first:
+
+    bob: right 2, wrong 0; advice played 1 of 3, 0 in winning races; trusts cy
+
+If any of the race's ballots closed, everyone gets a summary, which `review` shows again. Its last
+line counts lent votes too.
+
+    Ballots that mattered: 2 of 3. Type review and a number to see one.
+      Ballot 2 was right: 10 to 7
+      Ballot 3 was wrong: 9 to 8, making 2
+    Your vote was right in 1 of 2.
+
+`review 3` draws the board as it stood in that ballot, and names the direct voters who are still
+here. Anyone may ask at any time, even during the next race.
+
+      8 to 7, capturing 4: right (bob)
+      9 to 8, making 2: wrong (cy, di)
+      11 to 10: wrong
+    The gallery played 9 to 8, making 2.
 
 ## Limits
 
@@ -79,15 +105,25 @@ Ballots and the race
 - Only legal moves are played, each moves its stack by the rules above, and no counter is made or
   lost. A race is won just when those rules say, unless the champion resigns.
 
+Judging
+- A move is judged right just when the gallery can force a win with it, and a ballot mattered just
+  when it offered both kinds.
+- Moves are only judged by the call that ends their race, so nothing before that can give a hint.
+- Each ballot that closes is kept, and each vote that it counted is kept for its owner alone. A
+  newcomer has none, and someone else's leaving takes none away.
+- When a race ends, its closed ballots become the review, unless there are none. Each direct vote in
+  one that mattered then adds one right or one wrong to its voter's record, and is never judged
+  again. Nothing else changes those figures, so lent votes and a thrown-away ballot don't.
+
 Secrecy
 - The champion is sent nothing when a spectator votes, lends a vote or talks, unless that vote
   closes the ballot. Nobody takes the seat during a ballot.
 - Once the champion has left during a ballot, nobody is in the room until it closes but those who
   were already its spectators. So the champion can't come back under any name to see it or vote.
-- Until a ballot closes, all that the champion is told is the same whatever the votes and the trust
+- Until a ballot closes, all that the champion is told is the same whatever its votes and the trust
   are. That holds even if they resign.
-- When a ballot closes, the champion gets at most two messages. That those hold just the result and
-  the move is only tested.
+- When a ballot closes, the champion gets at most two messages, and their own summary if it ends the
+  race. That those two hold just the result and the move is only tested.
 
 Never getting stuck
 - Anyone with a free name gets in while there's room, except during a ballot whose champion has
@@ -110,19 +146,24 @@ These are only tested:
 - delivering each message to those it's addressed to, and limits on connections
 - which reason a refusal gives, and the seconds that it says are left
 - the wording of messages, where a plain model checks a ballot's standings, tie and credit
-- the opening position, the order of `who`, and changes to records other than at a ballot's close
+- what a summary or a review says and who gets it, which a plain model checks along with the records
+- the opening position, the order of `who`, and changes to the figures for advice played other than
+  at a ballot's close
 - that the champion keeps the seat from one move to the next
 - how long a turn is, its warning, and that the server moves the room on after each change and alarm
 
 On the whole server, a test checks that the champion hears the same from a busy gallery as from a
-silent one. Nothing checks how long a reply takes. test/run.stet takes 100 people through a whole
-race on real sockets.
+silent one. test/run.stet takes 100 people through three races on real sockets, including the
+longest and the slowest to judge, and checks that judging takes under a second. It takes about a
+tenth of that. Nothing checks how long other replies take.
 
 ## The code
 
 | In src/ | What it has |
 |-|-|
 | race, trust, tally | the board, chains of trust, and the count |
+| judge, search_proof | the search that says whether a move is right, and its proof |
+| review | a race's closed ballots, their verdicts, and the words for them |
 | room, stage, countdown, record | the room's rules, and the part of it that the champion may know |
 | promises | the terms that the room's claims are written in |
 | secrecy | the proof that the champion can't see an open ballot or a trust list |
