@@ -154,8 +154,8 @@ These are only tested:
 
 On the whole server, a test checks that the champion hears the same from a busy gallery as from a
 silent one. test/run.stet takes 100 people through three races on real sockets, including the
-longest and the slowest to judge, and checks that judging takes under a second. It takes about a
-tenth of that. Nothing checks how long other replies take.
+longest and the slowest to judge, and checks that judging takes under a second. It takes a tenth
+of that, or less. Nothing checks how long other replies take.
 
 ## The code
 
