@@ -1,7 +1,12 @@
 # Notes
 
 ## Open questions
-There are none.
+- The ticket on the line says that the first in line takes the seat at once, whatever freed it. If
+  the champion leaves during a ballot, that would seat someone who has seen it, against rule 5. So
+  they stay a spectator, and take the seat when the ballot closes. Is that what's wanted?
+- For the rest of such a ballot the seat isn't taken, so `queue` does what `play` does, and is told
+  to wait until the ballot closes. Those already in line keep their places. Should it put people in
+  line instead?
 
 ## Rules that must always hold
 1. My vote counts at most once.
@@ -12,14 +17,16 @@ There are none.
 5. The champion never sees an open ballot. One who leaves during a ballot can't come back, under any
    name, to see it or vote in it.
 6. People joining, leaving or going quiet never leaves the room stuck.
-7. There are two waits: to join a ballot whose champion has left, and to take the seat after running
-   out of time. Neither can be lengthened, or leaves the room stuck.
+7. Besides the line, there are two waits: to join a ballot whose champion has left, and to take the
+   seat after running out of time. Neither can be lengthened, or leaves the room stuck.
 8. Apart from those, anyone with a free name gets in while there's room, and between ballots any
-   spectator can take a free seat.
+   spectator can take a free seat. It never stays free between ballots while anyone is in line.
 9. Nobody gets a hint. Until a race ends, nothing that anyone is told depends on how its moves are
    judged.
 10. A move is called right just when the gallery can force a win with it.
 11. Each piece of advice is judged at most once, and only for the person who gave it.
+12. People in line get the seat in the order they asked, and nobody gets it ahead of them.
+13. Nobody has two places in line, inherits a place by taking a name, or is seated without asking.
 
 ## Other rules
 - A ballot closes when its time is up, or as soon as every spectator has voted directly. So the
@@ -57,12 +64,21 @@ There are none.
 - Before there's a summary, both forms of `review` are told that there's no race to review. After
   that, a whole number that names no ballot, however large or negative, is told so.
 - Leaving ends a person's vote, their record, their advice that isn't judged yet, their wait for the
-  seat and all trust in them, and takes their name out of reviews, so that nobody inherits those by
-  taking the name. Votes that were lent to them still count in the lenders' summaries.
+  seat, their place in line and all trust in them, and takes their name out of reviews, so that
+  nobody inherits those by taking the name. Votes that were lent to them still count in the lenders'
+  summaries.
 - Taking the seat clears a person's own trust list. Trust in them is passed over until they're back
   in the gallery.
-- If the champion leaves or runs out of time, the race waits, and any spectator may take it over. An
-  open ballot runs to its end first.
+- If the champion leaves or runs out of time, the first in line takes the race over. With nobody in
+  line it waits, and any spectator may take it over. An open ballot runs to its end first.
+- While the seat is taken, `queue` puts a spectator at the end of the line, or keeps their place,
+  and gives their number. Otherwise it does just what `play` does, refusals included. `play` puts
+  nobody in line. Nobody else hears of a place taken or given up, and the champion is refused both
+  `queue` and `unqueue`.
+- A place in line lasts across ballots and races, until its owner gives it up, takes the seat or
+  leaves. A spectator's `who` ends with the line, if anyone is in it, and the champion's doesn't.
+- When the first in line is seated, nobody is told that the seat is free. Everyone gets the lines
+  that `play` gives, after all the others, including any summary.
 - A champion who runs out of time can't take the seat for 10 seconds from when the room is told, or
   until someone else takes it. Their `play` is refused with the seconds left, rounded up, and in
   every other way they're a spectator. Nobody waits after resigning or finishing a race.
