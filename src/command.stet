@@ -13,6 +13,8 @@ pub type Command =
   | review
   | review_ballot(Int?)  // This is none for a number that's too long for an Int.
   | play
+  | queue
+  | unqueue
   | resign
   | move(Square)
   | vote(Square)
@@ -98,6 +100,8 @@ pub fn parse(line: [u8]) -> Command {
     ["review", number] => :review_ballot(parse_ballot_number(number))
     ["review", ..] => fail Mistake { hint: review_hint }
     ["play"] => :play
+    ["queue"] => :queue
+    ["unqueue"] => :unqueue
     ["resign"] => :resign
     ["move", square] => :move(parse_square(square))
     ["vote", square] => :vote(parse_square(square))
@@ -155,6 +159,8 @@ test "any spaces, tabs and commas around a command's words mean the same" (gap: 
     "look",
     "who",
     "play",
+    "queue",
+    "unqueue",
     "resign",
     "5",
     "vote 8",

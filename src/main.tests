@@ -778,6 +778,7 @@ test "however help or quit is typed, a newcomer is answered as a spectator is, a
 test "other command words are good names, and so are words that only start like help or quit" {
   with_server(() => {
     gather(["look", "helper", "quit2", "who", "play", "resign", "say", "unvote", "untrust"])
+    gather(["queue", "unqueue"])
   })
 }
 
@@ -1231,4 +1232,82 @@ test "the help explains right, wrong and review" {
   for words in ["A move is right if", "Otherwise it's wrong.", "  review  ", "  review N  "] {
     expect help.text.contains(words)
   }
+}
+
+fn place(number: Int) -> Text { "You're number {number} in line for the seat.\n" }
+
+// Puts these people in an empty line, in this order.
+fn line_up(names: [Str]) {
+  for at, name in names { expect ask(name, "queue") == place(at + 1) }
+}
+
+test "spectators get places in the order they ask, and only spectators see the line" {
+  with_server(() => {
+    seat_ann_among_four()
+    line_up(["cy", "bob"])
+    expect enter("cy", "queue") == place(1)
+    for name in four { expect hear(name) == "" }
+
+    expect enter("di", "play") == "! The champion's seat is taken.\n"
+    expect who("di") == ["ann (champion)", "bob", "cy", "di", "In line for the seat: cy, bob"]
+    expect who("ann") == ["ann (champion)", "bob", "cy", "di"]
+    for line in ["queue", "unqueue"] {
+      expect enter("ann", line) == "! Only a spectator can do that.\n"
+    }
+  })
+}
+
+test "a place ends with unqueue or by leaving, and doesn't pass to whoever takes the name" {
+  with_server(() => {
+    seat_ann_among_four()
+    line_up(["bob", "cy", "di"])
+    expect enter("bob", "unqueue") == "You're out of the line.\n"
+    expect enter("bob", "unqueue") == "! You aren't in line.\n"
+    for name in four { expect hear(name) == "" }
+
+    _ = enter("cy", "quit")
+    expect enter("again", "cy").contains("Welcome, cy.")
+    expect ask("bob", "queue") == place(2)
+    expect who("again").last() == "In line for the seat: di, bob"
+  })
+}
+
+test "while the seat is free, queue does just what play does" {
+  var heard = List<Text>()
+  for line in ["queue", "play"] {
+    with_server(() => {
+      seat_ann_among_four()
+      _ = enter("ann", "resign")
+      for name in four {
+        expect name == "ann" or hear(name) == "{ann_resigns}{free_seat}"
+      }
+
+      heard.push(enter("bob", line) + hear("cy"))
+      expect ask("ann", "queue") == place(1)
+    })
+  }
+
+  expect heard[0] == heard[1] and heard[0].starts_with("bob takes the champion's seat.\n")
+}
+
+const ann_resigns = "ann resigns.\nThe gallery wins the race!\n"
+
+test "queue is no way round the wait after running out of time" {
+  with_flags(["--move-time", "2s"], () => {
+    time_ann_out()
+    expect enter("ann", "queue") == told_to_wait(10)
+    expect who("bob") == ["ann", "bob", "cy"]
+  })
+}
+
+test "people in line vote and lend their votes, and keep their places from ballot to ballot" {
+  with_server(() => {
+    seat_ann_among_four()
+    _ = enter("cy", "trust bob")
+    play_round(1, [8])
+    line_up(["cy", "bob"])
+    wait(30s)
+    expect hear("ann").contains("  8 to 7: 2 votes (bob 2)\n")
+    expect who("di").last() == "In line for the seat: cy, bob"
+  })
 }

@@ -27,6 +27,7 @@ pub type Refusal =
   | ballot_open
   | no_ballot
   | no_vote
+  | not_in_line
   | not_champion
   | not_spectator
   | unknown_person
@@ -47,6 +48,7 @@ pub fn Refusal.words(self) -> Text {
     :ballot_open => "Wait until the ballot closes."
     :no_ballot => "No ballot is open."
     :no_vote => "You have no vote to take back."
+    :not_in_line => "You aren't in line."
     :not_champion => "Only the champion can do that."
     :not_spectator => "Only a spectator can do that."
     :unknown_person => "You can only trust people who are here. Type who to list them."
@@ -57,7 +59,11 @@ pub fn Refusal.words(self) -> Text {
   }
 }
 
-pub type Room { stage: Stage, voices: Map<Text, Voice> = Map() }
+pub type Room {
+  stage: Stage,
+  voices: Map<Text, Voice> = Map(),
+  line: List<Text> = [],  // those who are waiting for the seat, first to last
+}
   // Everyone on the stage but the champion has a voice, and nobody else does.
   claim if @stage.champion is some(name) { @stage.people.has(name) and not @voices.has(name) }
   claim every name: Text {
@@ -172,6 +178,7 @@ pub fn Room.leave(edit self, name: Str, now: MonotonicTime) -> List<Message> {
 
   @stage.people.swap_remove(name)
   @voices.swap_remove(name)
+  @line.retain(other => other != name)
   if @stage.seat_wait?.name == name { @stage.seat_wait = none }
   followers = @voices.keys().filter(other => @voices[other].trusts.has(name))
   strike_from_lists(edit @voices, name)
@@ -250,6 +257,8 @@ pub fn Room.obey(edit self, name: Str, command: Command, now: MonotonicTime) -> 
     :review => [to_one(name, @review(name))]
     :review_ballot(number) => [to_one(name, @review_ballot(number))]
     :play => @take_seat(name, now)
+    :queue => @queue(name, now)
+    :unqueue => @unqueue(name)
     :resign => @resign(name, now)
     :vote(square) => @vote(name, square)
     :choose(square) if @voices.has(name) => @vote(name, square)
@@ -274,16 +283,17 @@ fn Room.look(self, name: Str, now: MonotonicTime) -> Text {
   "{@stage.show(now)}\nSo far:\n{standings}\n{report.route(counted, name)}"
 }
 
-// Trust decides ballots, so only spectators see it.
+// Trust decides ballots, so only spectators see it. Only they see the line, too.
 fn Room.who(self, asker: Str) -> Text {
   names = @stage.ranking()
   if not @voices.has(asker) { return names.map(name => @stage.introduce(name)).join("\n") }
-  lines = names.map(name => match @voices.get(name) {
+  var lines = names.map(name => match @voices.get(name) {
     some(voice) if not voice.trusts.is_empty() =>
       "{@stage.introduce(name)}; trusts {voice.trusts.join(", ")}"
     else => @stage.introduce(name)
   })
 
+  if not @line.is_empty() { lines.push("In line for the seat: {@line.join(", ")}") }
   lines.join("\n")
 }
 
@@ -314,6 +324,23 @@ fn Room.take_seat(edit self, name: Str, now: MonotonicTime) -> List<Message> {
   @stage.seat_wait = none
   @stage.restart_clock(now)
   [@to_everyone("{name} takes the champion's seat.\n{@stage.show(now)}")]
+}
+
+fn Room.queue(edit self, name: Str, now: MonotonicTime) -> List<Message> {
+  require @stage.people.has(name)
+
+  if @stage.champion is none { return @take_seat(name, now) }
+  if not @voices.has(name) { fail Refusal.not_spectator }
+  ahead = @line.find(name) else @line.size
+  @line.push_unique(name)
+  [to_one(name, "You're number {ahead + 1} in line for the seat.")]
+}
+
+fn Room.unqueue(edit self, name: Str) -> List<Message> {
+  if not @voices.has(name) { fail Refusal.not_spectator }
+  if not @line.has(name) { fail Refusal.not_in_line }
+  @line.retain(other => other != name)
+  [to_one(name, "You're out of the line.")]
 }
 
 // An open ballot is thrown away unseen.
