@@ -1311,3 +1311,155 @@ test "people in line vote and lend their votes, and keep their places from ballo
     expect who("di").last() == "In line for the seat: cy, bob"
   })
 }
+
+const opening_row = "  C  C  C  C  C        G  G  G  G  G"
+const row_after_one_ballot = "     C  C  C  C     G     G  G  G  G"
+
+// Checks that what was heard ends with the lines that `play` gives, on a board with this bottom
+// row, and returns what came before them.
+fn before_seating(heard: Str, name: Str, row: Str, seconds: Int = 120) -> Text {
+  (before, after) = heard.cut_text("{name} takes the champion's seat.\n")
+  seating = after else panic("{name} wasn't seated in: {heard}")
+  expect seating.contains("\n{row}\n")
+  expect seating.contains("\nIt's {name}'s turn, with {seconds}s left.")
+  expect heard.count("seat") == 1
+  before
+}
+
+test "after a resignation and its summary, the first in line takes the seat" {
+  with_server(() => {
+    seat_ann_among_four()
+    line_up(["cy", "bob"])
+    play_round(1, [8, 8, 8])
+    _ = hear("cy")
+    _ = enter("ann", "resign")
+    heard = hear("cy")
+    expect heard == """
+      ann resigns.
+      The gallery wins the race!
+      Ballots that mattered: 1 of 1. Type review and a number to see one.
+        Ballot 1 was right: 8 to 7
+      Your vote was right in 1 of 1.
+      cy takes the champion's seat.
+      {enter("cy", "look")}
+      """
+    _ = before_seating(heard, "cy", opening_row)
+    expect enter("ann", "queue") == place(2)
+  })
+}
+
+test "when the champion quits, the first in line takes the race over, and loses their trust list" {
+  with_server(() => {
+    seat_ann_among_four()
+    _ = enter("bob", "trust cy")
+    line_up(["bob"])
+    play_round(1, [8, 8, 8])
+    wait(1m)
+    for name in four { _ = hear(name) }
+    _ = enter("ann", "quit")
+    for name in four[1..] {
+      expect before_seating(hear(name), "bob", row_after_one_ballot) == "ann leaves.\n"
+    }
+
+    expect enter("bob", "resign").contains(free_seat)
+    expect who("cy").all(line => not line.contains("trusts") and not line.contains("In line"))
+  })
+}
+
+test "champions who run out of time hand the seat down the line, until it's free" {
+  with_flags(["--move-time", "2s"], () => {
+    gather(four)
+    since = checkpoint()
+    _ = enter("ann", "play")
+    for at, name in ["bob", "cy"] { expect enter(name, "queue").ends_with(place(at + 1)) }
+    for name in four { _ = hear(name) }
+
+    out_of_time = "The champion is out of time, and joins the gallery.\n"
+    for turn, next in ["bob", "cy", "nobody"] {
+      wait(2s * turn + 1700ms - Duration.from_ms(checkpoint().at - since.at))
+      expect hear("di") == ""
+      wait(200ms)
+      for name in four {
+        if next == "nobody" {
+          expect hear(name) == "{out_of_time}{free_seat}"
+        } else {
+          expect before_seating(hear(name), next, opening_row, 2) == out_of_time
+        }
+      }
+    }
+
+    expect enter("cy", "play").starts_with("! You ran out of time")
+    expect enter("bob", "play").starts_with("bob takes the champion's seat.")
+  })
+}
+
+test "when a ballot wins the race, the first in line takes the seat after the summaries" {
+  with_server(() => {
+    seat_ann_among_four()
+    play_round(1, [])
+    line_up(["di"])
+    for name in four[1..] { _ = enter(name, "vote 8") }
+    play_round(2, [10, 10, 10])
+    play_round(3, [9, 9, 9])
+    play_round(4, [7, 7])
+    last = enter("di", "vote 7")
+    for name in four {
+      heard = if name == "di" { last } else { hear(name) }
+      expect before_seating(heard, "di", opening_row)
+        .ends_with("\n\nThe gallery wins the race!\n{enter(name, "review")}")
+    }
+  })
+}
+
+test "when the champion wins the race, the first in line takes the seat, and the next moves up" {
+  with_server(() => {
+    lose_in_three_ballots()
+    line_up(["di", "bob"])
+    expect before_seating(enter("ann", "3"), "di", opening_row)
+      .ends_with("The champion wins the race!\n{three_ballots}\n")
+    expect ask("bob", "queue") == place(1)
+    expect before_seating(ask("di", "resign"), "bob", opening_row)
+      == "di resigns.\nThe gallery wins the race!\n"
+  })
+}
+
+type Ending = last_vote | departure | deadline
+
+test "if the champion quits during a ballot, the first in line is only seated once it closes" {
+  with_server(() => {
+    seat_ann_among_four()
+    line_up(["bob", "cy"])
+    play_round(1, [8])
+    _ = enter("ann", "quit")
+    expect hear("di").ends_with("bob proposes 8 to 7.\nann leaves. The ballot goes on.\n")
+    for name in ["bob", "di"] {
+      for line in ["play", "queue"] {
+        expect ask(name, line) == "! Wait until the ballot closes.\n"
+      }
+    }
+
+    expect who("bob") == ["bob", "cy", "di", "In line for the seat: bob, cy"]
+    _ = enter("cy", "vote 8")
+    _ = hear("bob")
+    match each(Ending.all) {
+      :last_vote => { _ = enter("di", "vote 8") }
+      :departure => close("di")
+      :deadline => wait(30s)
+    }
+
+    earlier = before_seating(hear("bob"), "bob", row_after_one_ballot)
+    expect earlier.contains("(bob 1, cy 1") and earlier.contains("The gallery plays 8 to 7.\n")
+    expect earlier.ends_with("champion 0/6 >\n\n")
+  })
+}
+
+test "resigning during a ballot seats the first in line at once, with the ballot thrown away" {
+  with_server(() => {
+    seat_ann_among_four()
+    line_up(["bob"])
+    play_round(1, [12, 12])
+    expect before_seating(enter("ann", "resign"), "bob", opening_row) == ann_resigns
+    _ = enter("bob", "1")
+    expect ask("di", "look").ends_with("Nobody has voted.\n{no_vote}")
+  })
+}

@@ -106,6 +106,15 @@ fn Room.to_gallery(self, text: Str) -> Message { Message { to: @voices.keys(), t
 
 fn to_one(name: Str, text: Str) -> Message { Message { to: [name], text } }
 
+// Ends the news with what happens next, unless that's the first in line taking the seat, which
+// `advance` announces.
+fn with_prompt(news: Str, stage: Stage, line: [Text], now: MonotonicTime) -> Text {
+  proved require stage.times_someone()
+
+  if stage.is_seat_open() and not line.is_empty() { return news }
+  "{news}\n{stage.prompt(now)}"
+}
+
 // Coming and going
 
 pub fn Room.join(edit self, name: Str, now: MonotonicTime) -> List<Message> {
@@ -191,7 +200,7 @@ pub fn Room.leave(edit self, name: Str, now: MonotonicTime) -> List<Message> {
       news.add(" The ballot goes on.")
     } else {
       @stage.restart_clock(now)
-      news.add("\n{@stage.prompt(now)}")
+      news = with_prompt(news, @stage, @line, now)
     }
   }
 
@@ -315,10 +324,15 @@ fn Room.take_seat(edit self, name: Str, now: MonotonicTime) -> List<Message> {
 
   if @stage.champion is not none { fail Refusal.seat_taken }
   if @stage.is_ballot_open() { fail Refusal.ballot_open }
+  if not @line.is_empty() { fail Refusal.seat_taken }  // `advance` is about to fill it.
   if @stage.seat_wait is some(wait) and wait.name == name and not wait.countdown.is_over(now) {
     fail Refusal.out_of_time(wait.countdown.seconds_left(now))
   }
 
+  @seat(name, now)
+}
+
+fn Room.seat(edit self, name: Str, now: MonotonicTime) -> List<Message> {
   @voices.swap_remove(name)
   @stage.champion = name
   @stage.seat_wait = none
@@ -347,7 +361,8 @@ fn Room.unqueue(edit self, name: Str) -> List<Message> {
 fn Room.resign(edit self, name: Str, now: MonotonicTime) -> List<Message> {
   if @stage.champion != name { fail Refusal.not_champion }
   summaries = @end_race(:gallery, now)
-  [@to_everyone("{name} resigns.\n{cheer(:gallery)}\n{@stage.prompt(now)}")] + summaries
+  news = "{name} resigns.\n{cheer(:gallery)}"
+  [@to_everyone(with_prompt(news, @stage, @line, now))] + summaries
 }
 
 fn Room.move(edit self, name: Str, square: Square, now: MonotonicTime) -> List<Message> {
@@ -455,15 +470,26 @@ pub fn Room.advance(edit self, now: MonotonicTime) -> List<Message> {
     carries_history(old @stage, false, @stage)
   }
 
+  messages = @end_turn_or_warn(now)
+  messages + @seat_first_in_line(now)
+}
+
+// Those in line have seen an open ballot, so if its champion has left, they wait until it closes.
+fn Room.seat_first_in_line(edit self, now: MonotonicTime) -> List<Message> {
+  if @line.is_empty() or not @stage.is_seat_open() { return [] }
+  first = @line.remove(0)
+  @seat(first, now)
+}
+
+fn Room.end_turn_or_warn(edit self, now: MonotonicTime) -> List<Message> {
   is_late = @stage.countdown is some(countdown) and countdown.is_over(now)
   if @stage.is_ballot_open() and (is_late or @has_everyone_voted()) { return @close_ballot(now) }
   if is_late and @stage.champion is some(name) {
     @stage.seat_wait = SeatWait { name, countdown: Countdown(now, seat_wait_time) }
     free_seat(edit @stage, edit @voices)
     @stage.restart_clock(now)
-    return [
-      @to_everyone("The champion is out of time, and joins the gallery.\n{@stage.prompt(now)}"),
-    ]
+    news = "The champion is out of time, and joins the gallery."
+    return [@to_everyone(with_prompt(news, @stage, @line, now))]
   }
 
   edit running = @stage.countdown else return []
@@ -577,7 +603,7 @@ fn Room.pass_turn(
   spec is_judged = board.winner() is not none and not (old @stage).ballots.is_empty()
   claim carries_history(old @stage, is_judged, @stage)
   claim result.first() is some(first)
-    and first.text == turn_text(news, board, @stage, now)
+    and first.text == turn_text(news, board, @stage, @line, now)
     and first.to == @stage.people.keys()
   claim are_summaries(result[1..], is_judged, @stage)
   claim every name, record in old @stage.people {
@@ -594,15 +620,16 @@ fn Room.pass_turn(
     @stage.restart_clock(now)
   }
 
-  [@to_everyone(turn_text(news, board, @stage, now))] + summaries
+  [@to_everyone(turn_text(news, board, @stage, @line, now))] + summaries
 }
 
-// The champion hears this, so it's made from the stage alone.
-fn turn_text(news: Str, board: Board, stage: Stage, now: MonotonicTime) -> Text {
+// The champion hears this, so it's made without the votes and the trust.
+fn turn_text(news: Str, board: Board, stage: Stage, line: [Text], now: MonotonicTime) -> Text {
   proved require stage.times_someone()
 
-  winner = board.winner() else return "{news}\n{stage.show(now)}"
-  "{news}\n{picture.draw(board)}\n{cheer(winner)}\n{stage.prompt(now)}"
+  var text = "{news}\n{picture.draw(board)}"
+  if board.winner() is some(winner) { text.add("\n{cheer(winner)}") }
+  with_prompt(text, stage, line, now)
 }
 
 table cheer(winner: Side) -> Str {

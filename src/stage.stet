@@ -24,6 +24,9 @@ pub data SeatWait { name: Text, countdown: Countdown }
 
 pub fn Stage.is_ballot_open(self) -> Bool { @turn is :gallery }
 
+// Whether the race is waiting for a champion. It isn't while a ballot goes on without one.
+pub fn Stage.is_seat_open(self) -> Bool { @champion is none and not @is_ballot_open() }
+
 // Whether the clock, if it's running, is the gallery's or a seated champion's.
 pub spec fn Stage.times_someone(self) -> Bool {
   @countdown is none or @is_ballot_open() or @champion is not none
