@@ -1463,3 +1463,38 @@ test "resigning during a ballot seats the first in line at once, with the ballot
     expect ask("di", "look").ends_with("Nobody has voted.\n{no_vote}")
   })
 }
+
+test "of those who queue at once, one takes the free seat and the rest get it in their order" {
+  with_server(() => {
+    names: [Str; 3] = ["ann", "bob", "cy"]
+    gather(names)
+    simulate(only: [], () => {
+      replies = tasks.map(names, name => enter(name, "queue"))
+      seated = replies.find_where(reply => not reply.contains("in line")) else panic("none sat")
+      var champion = names[seated]
+      for number in 1..=2 {
+        next = replies.find_where(reply => reply.contains(place(number))) else panic("no {number}")
+        _ = before_seating(ask(champion, "resign"), names[next], opening_row)
+        champion = names[next]
+      }
+
+      expect ask(champion, "resign").ends_with(free_seat)
+    })
+  })
+}
+
+test "a quick play doesn't get ahead of the line, whoever resigns or leaves at the same time" {
+  with_server(() => {
+    seat_ann_among_four()
+    line_up(["bob", "cy"])
+    lines: [(Str, Str); 3] = [("ann", "resign\nplay"), ("bob", "quit"), ("di", "play")]
+    simulate(only: [], () => {
+      replies = tasks.map(lines, ((name, line)) => enter(name, line))
+      for at in [0, 2] {
+        expect replies[at].contains("! The champion's seat is taken.\n")
+      }
+
+      expect who("di") == ["ann", "cy (champion)", "di"]
+    })
+  })
+}

@@ -7,6 +7,7 @@ type Step =
   | arrives(Person)
   | departs(Person)
   | sits(Person)
+  | queues(Person)
   | chooses(Person, u8)
   | trusts(Person, Person, Person)
   | types(Person, Command)
@@ -26,6 +27,7 @@ fn Room.take_step(edit self, step: Step, edit now: MonotonicTime) -> List<Messag
     :arrives(person) => @join(person.name, now) catch :name_taken | :champion_left(_) { [] }
     :departs(person) => if @stage.people.has(person.name) { @leave(person.name, now) } else { [] }
     :sits(person) => @command_by(person, :play, now)
+    :queues(person) => @command_by(person, :queue, now)
     :chooses(person, choice) => {
       moves = @stage.board.moves(@stage.turn)
       @command_by(person, :choose(moves[Int(choice) % moves.size]), now)
@@ -55,7 +57,7 @@ fn Room.expect_in_order(self, messages: [Message], now: MonotonicTime) {
   match @alarm() {
     some(alarm) => { expect now < alarm <= now + 2m }
     none => {
-      expect @stage.champion is none and not @stage.is_ballot_open()
+      expect @stage.champion is none and not @stage.is_ballot_open() and @line.is_empty()
     }
   }
 }
@@ -252,5 +254,97 @@ test "records, summaries and reviews are as a diary of the evening has them" (sp
     if step is not :types(_, :review) { diary.hear(messages) }
     diary.hear(room.advance(now))
     diary.expect_agreement(edit room, now)
+  }
+}
+
+// The plain model of the line gives out numbered tickets, and serves the lowest.
+data Counter { tickets: Map<Text, Int> = Map(), issued: Int = 0 }
+
+fn Counter.order(self) -> List<Text> { @tickets.keys().sorted_by(name => @tickets[name]) }
+
+// Returns the answer that the command should get, or none if it's a try for the seat.
+fn Counter.answer(edit self, name: Str, command: Command, champion: Text?) -> Text? {
+  if command is :queue and champion is none { return none }
+  if champion == name { return "! Only a spectator can do that." }
+  if command is :unqueue {
+    had_ticket = @tickets.swap_remove(name) is not none
+    return if had_ticket { "You're out of the line." } else { "! You aren't in line." }
+  }
+
+  @issued += 1
+  if not @tickets.has(name) { @tickets[name] = @issued }
+  "You're number {@tickets.count((_, ticket) => ticket <= @tickets[name])} in line for the seat."
+}
+
+// Checks who was seated, and that the room was told of it last and wasn't offered the seat.
+fn Counter.expect_fair_seating(edit self, room: Room, was_free: Bool, messages: [Message]) {
+  first = @order().first() else return
+  expect not messages.any(message => message.text.contains("seat is free"))
+  expect messages.count(message => message.text.contains("takes the champion's")) == Int(was_free)
+  if not was_free { return }
+
+  expect room.stage.champion == first and not room.stage.is_ballot_open()
+  expect messages.last() is some(last)
+    and last.to == room.stage.people.keys()
+    and last.text.starts_with("{first} takes the champion's seat.")
+  @tickets.swap_remove(first)
+}
+
+type Turn = spell(Spell) | lines_up(Person, Person) | drops_out(Person)
+
+fn Turn.step_list(self) -> List<Step> {
+  match self {
+    :spell(spell) => spell.step_list()
+    :lines_up(first, second) => [:queues(first), :queues(second)]
+    :drops_out(person) => [:types(person, :unqueue)]
+  }
+}
+
+test "the seat goes to whoever has waited longest, and never to one who didn't ask" (
+  turns: [Turn; 40],
+) {
+  var room = Room(Pace { champion: 2m, ballot: 30s }), now = Clock.monotonic()
+  var counter = Counter {}
+  for person in Person.all { _ = room.join(person.name, now) }
+  for step in turns[..].flat_map(turn => turn.step_list()) {
+    before = copy room
+    var messages = room.take_step(step, edit now)
+    if step is :departs(person) { counter.tickets.swap_remove(person.name) }
+    request = step.request()
+    if request is some((person, command))
+        and command is :queue | :unqueue
+        and before.stage.people.has(person.name) {
+      if counter.answer(person.name, command, before.stage.champion) is some(answer) {
+        expect messages == [to_one(person.name, answer)]
+      } else {
+        var trial = copy before
+        expect messages == trial.obey(person.name, :play, now)
+      }
+    }
+
+    if step is :types(_, :say(_)) { messages.clear() }  // Talk may quote the server.
+    messages.append(room.advance(now))
+    has_gone = messages.any(message => {
+      ["wins the race!", "is out of time"].any(words => message.text.contains(words))
+    })
+      or before.stage.champion is not some(name)
+      or not room.stage.people.has(name)
+    was_free = has_gone and not room.stage.is_ballot_open()
+    if counter.tickets.is_empty() and room.stage.champion is some(seated) {
+      expect before.stage.champion == seated
+        or (request is some((asker, :play | :queue)) and asker.name == seated)
+    }
+
+    counter.expect_fair_seating(room, was_free, messages)
+    expect room.line == counter.order()
+  }
+}
+
+fn Step.request(self) -> (Person, Command)? {
+  match self {
+    :sits(person) => (person, :play)
+    :queues(person) => (person, :queue)
+    :types(person, command) => (person, command)
+    else => none
   }
 }

@@ -66,6 +66,30 @@ fn play_and_review(edit champion: Client, edit gallery: List<Client>, race: Str)
   for edit spectator in gallery { _ = spectator.wait_for(" ({everyone})\n") }
 }
 
+// The whole gallery lines up, last to first, and each resigns to the next.
+fn pass_the_seat_down(edit champion: Client, edit gallery: List<Client>) {
+  champion.enter("play")
+  _ = champion.wait_for("champ takes the champion's seat.")
+  for number in reverse 0..spectator_count {
+    gallery[number].enter("queue")
+    _ = gallery[number].wait_for("You're number {spectator_count - number} in line")
+  }
+
+  line = List.filled_by(spectator_count, spectator_name).reversed().join(", ")
+  for spectator in gallery { spectator.enter("who") }
+  for edit spectator in gallery { _ = spectator.wait_for("\nIn line for the seat: {line}\n") }
+
+  champion.enter("resign")
+  for number in reverse 0..spectator_count {
+    seating = "wins the race!\n{spectator_name(number)} takes the champion's seat.\n"
+    _ = champion.wait_for(seating)
+    for edit spectator in gallery { _ = spectator.wait_for(seating) }
+    gallery[number].enter("resign")
+  }
+
+  _ = champion.wait_for("The champion's seat is free.")
+}
+
 fn main() {
   program = Env.get("PROGRAM") else panic("PROGRAM isn't set")
   port = settings.port("PORT") else panic("PORT isn't set")
@@ -110,6 +134,7 @@ fn main() {
   // No race takes longer to judge than the first of these, or has more ballots than the second.
   // They were found by going through every race that there can be.
   for race in [slowest_race, longest_race] { play_and_review(edit champion, edit gallery, race) }
+  pass_the_seat_down(edit champion, edit gallery)
 
   // On Windows, :term is a kill.
   stopped = exec.stop(server, :term, 10s)
