@@ -31,6 +31,7 @@ counters off the far end wins, and a side with no stack left loses. A race takes
 | | `trust bob ann` | follow bob when they don't vote, or ann if bob leads nowhere |
 | | `unvote`, `untrust` | take either back |
 | | `play` | take the champion's seat, if it's free |
+| | `queue`, `unqueue` | wait in line for the seat, or give up their place |
 | The champion | `move 5`, or just `5` | move the stack on square 5 |
 | | `resign` | give the race to the gallery |
 | Anyone | `look`, `who`, `say TEXT`, `help`, `quit` | see the board, see the advisers' records, talk, read the rules, leave |
@@ -44,6 +45,19 @@ Say that cy trusts bob, and bob trusts cy and then ann. Ann votes for 12 and di 
     ann's advice carried the room, with 3 of 4 votes.
     Your vote: 12, lent through bob > ann.
     The gallery plays 12 to 10, making 3.
+
+## The line for the seat
+
+While the seat is taken, `queue` puts a spectator at the end of the line and tells them their
+number, or just tells them if they already have one. While it's free, `queue` does what `play` does.
+People in line vote and lend their votes as usual, and keep their places from race to race, until
+they take the seat, type `unqueue` or leave. A spectator's `who` ends with them, first to last:
+
+    In line for the seat: cy, bob
+
+When the seat comes free, the first in line takes it at once, as if they had typed `play`. But if
+the champion leaves during a ballot, the seat stays empty until that ballot closes, since the
+gallery has seen it. Until then the line keeps its order, and `queue` is refused as `play` is.
 
 ## Right and wrong
 

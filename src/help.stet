@@ -16,6 +16,8 @@ pub const text: Text = """
     trust A B C   when you don't vote, follow A; if that leads nowhere, B; then C
     untrust       stop lending your vote
     play          take the champion's seat, if it's free
+    queue         wait in line for the seat, or take it now if it's free
+    unqueue       give up your place in line
   The champion
     move N        move the stack on square N (a bare N works too)
     resign        give the race to the gallery

@@ -1498,3 +1498,7 @@ test "a quick play doesn't get ahead of the line, whoever resigns or leaves at t
     })
   })
 }
+
+test "the help explains queue and unqueue" {
+  for words in ["  queue  ", "  unqueue  "] { expect help.text.contains(words) }
+}
