@@ -129,23 +129,34 @@ Judging
   one that mattered then adds one right or one wrong to its voter's record, and is never judged
   again. Nothing else changes those figures, so lent votes and a thrown-away ballot don't.
 
+The line for the seat
+- A spectator who asks while the seat is taken goes to the end of the line, unless they have a
+  place. Nobody gets a place in any other way, or has two. A newcomer has none.
+- A place only ends when its owner gives it up, leaves or is seated, and the rest keep their order.
+- When the room is moved on, a seat that's free between ballots goes to the first in line, with a
+  full turn, no trust list, and an unfinished race as it stood.
+- Anyone else only gets the seat by their own `play` or `queue`, with nobody in line.
+
 Secrecy
-- The champion is sent nothing when a spectator votes, lends a vote or talks, unless that vote
-  closes the ballot. Nobody takes the seat during a ballot.
+- The champion is sent nothing when a spectator votes, lends a vote, talks, or joins or leaves the
+  line, unless that vote closes the ballot. Nobody takes the seat during a ballot, even from the
+  line.
 - Once the champion has left during a ballot, nobody is in the room until it closes but those who
   were already its spectators. So the champion can't come back under any name to see it or vote.
 - Until a ballot closes, all that the champion is told is the same whatever its votes and the trust
   are. That holds even if they resign.
-- When a ballot closes, the champion gets at most two messages, and their own summary if it ends the
-  race. That those two hold just the result and the move is only tested.
+- Closing a ballot sends the champion at most two messages, and their own summary if it ends the
+  race. That those two hold just the result and the move is only tested, and so is the announcement
+  that follows if someone is then seated from the line.
 
 Never getting stuck
 - Anyone with a free name gets in while there's room, except during a ballot whose champion has
   left. Being refused changes nothing in the room.
 - The champion's legal move on their turn is always played.
-- Between ballots any spectator can take a free seat, except a champion who has just run out of
-  time. They can't until 10 seconds have passed, someone else has taken it, or they've left the
-  room. Nothing else starts that wait, and nothing lengthens it.
+- Between ballots, with nobody in line, any spectator can take a free seat by `play` or `queue`,
+  except a champion who has just run out of time. They can't until 10 seconds have passed, someone
+  else has taken it, or they've left the room. Nothing else starts that wait, and nothing lengthens
+  it.
 - There's always a move to make, and a clock runs unless the race is waiting for a champion. Nobody
   can put off a ballot's deadline, and a turn whose time is up ends when the room is next moved on.
 - No arrival, departure, command or alarm makes the room's rules panic or loop forever, short of one
@@ -161,15 +172,19 @@ These are only tested:
 - which reason a refusal gives, and the seconds that it says are left
 - the wording of messages, where a plain model checks a ballot's standings, tie and credit
 - what a summary or a review says and who gets it, which a plain model checks along with the records
+- the answers to `queue` and `unqueue`, the line in `who`, and what the room is told when the first
+  in line is seated, where a plain model checks the answers and the announcement
 - the opening position, the order of `who`, and changes to the figures for advice played other than
   at a ballot's close
 - that the champion keeps the seat from one move to the next
-- how long a turn is, its warning, and that the server moves the room on after each change and alarm
+- how long a turn is, unless it's for someone seated from the line, and its warning
+- that the server moves the room on after each change and alarm
 
 On the whole server, a test checks that the champion hears the same from a busy gallery as from a
 silent one. test/run.stet takes 100 people through three races on real sockets, including the
 longest and the slowest to judge, and checks that judging takes under a second. It takes a tenth
-of that, or less. Nothing checks how long other replies take.
+of that, or less. Then it passes the seat down a line of 99. Nothing checks how long other replies
+take.
 
 ## The code
 

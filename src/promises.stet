@@ -28,10 +28,12 @@ spec fn has_no_votes(room: Room) -> Bool {
   every _, voice in room.voices { voice.vote is none }
 }
 
-// Whether every spectator is still one and has the same list, and a returning champion has none.
-spec fn keeps_trust(before: Room, after: Room) -> Bool {
+// Whether every spectator is still one and has the same list, apart from any who has been seated,
+// and a returning champion has none.
+spec fn keeps_trust(before: Room, after: Room, seated: Text?) -> Bool {
   every owner: Text {
     match before.voices.get(owner) {
+      some(_) if seated == owner => not after.voices.has(owner)
       some(voice) => after.voices.get(owner) is some(kept) and kept.trusts == voice.trusts
       none => after.voices.get(owner) is not some(added) or added.trusts.is_empty()
     }
@@ -62,6 +64,18 @@ spec fn trusts_after(room: Room, speaker: Str, command: Command, owner: Text) ->
   if room.voices.get(owner) is some(voice) { voice.trusts } else { [] }
 }
 
+// Whether the line is as it should be once `speaker` has given the command.
+spec fn is_line_after(room: Room, speaker: Text, command: Command, line: [Text]) -> Bool {
+  match command {
+    :queue
+      if room.stage.champion is some(champion)
+        and champion != speaker
+        and not room.line.has(speaker) => line == room.line + [speaker]
+    :unqueue => line == room.line.filter(name => name != speaker)
+    else => line == room.line
+  }
+}
+
 // Whether it's the same side's turn, on the same board, with the same champion and deadline.
 spec fn keeps_turn(before: Stage, after: Stage) -> Bool {
   after.board == before.board
@@ -80,16 +94,24 @@ spec fn is_due_to_close(room: Room, now: MonotonicTime) -> Bool {
     or (room.voices.size > 0 and every _, voice in room.voices { voice.vote is not none })
 }
 
-spec fn is_new_race(stage: Stage) -> Bool {
-  stage.board == Board() and stage.turn is :champion and stage.champion is none
+// Whether there's no champion and no open ballot, once any turn or ballot that's due has ended.
+spec fn is_seat_due_to_be_free(room: Room, now: MonotonicTime) -> Bool {
+  is_empty = room.stage.champion is none
+  if room.stage.turn is :champion { return is_empty or is_time_up(room.stage, now) }
+  is_due_to_close(room, now) and (is_empty or closes_race(room))
 }
 
-// Whether the race goes on from this board, or else was won on it and a new one is waiting.
-spec fn goes_on_from(board: Board, next: Side, stage: Stage) -> Bool {
+// Its seat is free, unless someone has been seated from the line.
+spec fn is_new_race(stage: Stage, seated: Text?) -> Bool {
+  stage.board == Board() and stage.turn is :champion and stage.champion == seated
+}
+
+// Whether the race goes on from this board, or else was won on it and a new one is set up.
+spec fn goes_on_from(board: Board, next: Side, stage: Stage, seated: Text?) -> Bool {
   if board.winner() is none {
     stage.board == board and stage.turn == next
   } else {
-    is_new_race(stage)
+    is_new_race(stage, seated)
   }
 }
 
@@ -98,9 +120,9 @@ spec fn plays_move(before: Board, square: Square, stage: Stage) -> Bool {
   if not before.is_legal(:champion, square) { return false }
   board = before.after(:champion, square)
   if board.winner() is none and board.moves(:gallery) is [only] {
-    goes_on_from(board.after(:gallery, only), :champion, stage)
+    goes_on_from(board.after(:gallery, only), :champion, stage, none)
   } else {
-    goes_on_from(board, :gallery, stage)
+    goes_on_from(board, :gallery, stage, none)
   }
 }
 
@@ -115,6 +137,7 @@ spec fn is_seat_open_to(stage: Stage, name: Str, now: MonotonicTime) -> Bool {
 // Whether the stage has changed as it should once `speaker` has given the command.
 spec fn obeys_on_stage(
   before: Stage,
+  line: [Text],
   speaker: Str,
   command: Command,
   now: MonotonicTime,
@@ -125,8 +148,8 @@ spec fn obeys_on_stage(
     :move(square) | :choose(square)
       if is_champion and before.turn is :champion and before.board.is_legal(:champion, square) =>
         plays_move(before.board, square, after)
-    :resign if is_champion => is_new_race(after)
-    :play if is_seat_open_to(before, speaker, now) =>
+    :resign if is_champion => is_new_race(after, none)
+    :play | :queue if line.is_empty() and is_seat_open_to(before, speaker, now) =>
       after.champion == speaker and after.board == before.board and after.turn is :champion
     else => keeps_turn(before, after)
   }
@@ -137,8 +160,9 @@ fn winning_move(room: Room) -> Square {
   tally.count(room.voices).winner(room.stage.board.moves(:gallery))
 }
 
-spec fn plays_winner(before: Room, after: Room) -> Bool {
-  goes_on_from(before.stage.board.after(:gallery, winning_move(before)), :champion, after.stage)
+spec fn plays_winner(before: Room, after: Room, seated: Text?) -> Bool {
+  board = before.stage.board.after(:gallery, winning_move(before))
+  goes_on_from(board, :champion, after.stage, seated)
 }
 
 // Whether the race goes on from this move, which is legal, and no legal move had more votes.
@@ -146,7 +170,7 @@ spec fn plays_unbeaten(before: Room, played: Square, after: Stage) -> Bool {
   board = before.stage.board
   counted = tally.count(before.voices)
   board.is_legal(:gallery, played)
-    and goes_on_from(board.after(:gallery, played), :champion, after)
+    and goes_on_from(board.after(:gallery, played), :champion, after, none)
     and every other in board.moves(:gallery) { counted.votes(other) <= counted.votes(played) }
 }
 

@@ -90,6 +90,13 @@ pub type Room {
     @voices.has(wait.name) and @stage.champion is none and not @stage.is_ballot_open()
   }
 
+  // Only spectators are in line, so a newcomer has no place, and nobody has two.
+  claim every name in @line { @voices.has(name) }
+  claim every at, name in @line { not @line[..at].has(name) }
+
+  // The line is no way round the wait after running out of time.
+  claim if @stage.seat_wait is some(wait) { not @line.has(wait.name) }
+
   // No vote is left over from another race, to be judged by a ballot that it wasn't in.
   claim @stage.has_ballots_for_votes()
 
@@ -130,7 +137,7 @@ pub fn Room.join(edit self, name: Str, now: MonotonicTime) -> List<Message> {
       and (old @stage.turn is :champion or old @stage.champion is not none))
   claim if succeeds { @voices.get(name) == Voice {} } else { identical(self, old self) }
   claim keeps_other_voices(old self, self, name) and keeps_turn(old @stage, @stage)
-  claim @stage.seat_wait == old @stage.seat_wait
+  claim @stage.seat_wait == old @stage.seat_wait and @line == old @line
 
   // They inherit no votes or verdicts.
   claim carries_history(old @stage, false, @stage)
@@ -181,6 +188,9 @@ pub fn Room.leave(edit self, name: Str, now: MonotonicTime) -> List<Message> {
   // Their own wait for the seat goes with them, and nobody else's changes.
   claim @stage.seat_wait
     == if (old @stage).seat_wait?.name == name { none } else { old @stage.seat_wait }
+
+  // So does their place in line, and the rest keep their order.
+  claim @line == (old @line).filter(other => other != name)
 
   // Those who stay keep their votes in closed ballots, even lent ones.
   claim carries_history(old @stage, false, @stage)
@@ -234,12 +244,21 @@ pub fn Room.obey(edit self, name: Str, command: Command, now: MonotonicTime) -> 
 
   // A spectator only loses their voice by taking the seat.
   claim every owner, _ in old @voices {
-    @voices.has(owner) or (owner == name and command is :play and @stage.champion == name)
+    @voices.has(owner) or (owner == name and command is :play | :queue and @stage.champion == name)
   }
 
   // The champion can always make a legal move or resign, and anyone who needn't wait can take a
-  // free seat. No other command touches the board, the seat or the clock.
-  claim obeys_on_stage(old @stage, name, command, now, @stage)
+  // free seat that nobody is in line for. No other command touches the board, the seat or the
+  // clock.
+  claim obeys_on_stage(old @stage, old @line, name, command, now, @stage)
+
+  // A command only gives its own speaker a place, at the end of the line, or takes theirs away.
+  claim is_line_after(old self, name, command, @line)
+
+  // No command seats anyone but its speaker, or gets them ahead of someone who is in line.
+  claim if @stage.champion is some(champion) and old @stage.champion != champion {
+    champion == name and command is :play | :queue and (old @line).is_empty()
+  }
 
   // No command starts a wait for the seat or lengthens one, and taking the seat ends it.
   claim @stage.seat_wait == if @stage.champion is none { old @stage.seat_wait } else { none }
@@ -333,6 +352,9 @@ fn Room.take_seat(edit self, name: Str, now: MonotonicTime) -> List<Message> {
 }
 
 fn Room.seat(edit self, name: Str, now: MonotonicTime) -> List<Message> {
+  proved require @voices.has(name) and not @line.has(name)
+  proved require @stage.champion is none and @stage.turn is :champion
+
   @voices.swap_remove(name)
   @stage.champion = name
   @stage.seat_wait = none
@@ -428,14 +450,28 @@ pub fn Room.advance(edit self, now: MonotonicTime) -> List<Message> {
   claim terminates
   claim can_deliver(self, result)
 
+  // A seat that's free goes to the first in line, and those behind move up.
+  spec is_free = is_seat_due_to_be_free(old self, now)
+  spec seated = if is_free { (old @line).first() } else { none }
+  claim @stage.champion == if is_free { seated } else { old @stage.champion }
+  claim @line == if seated is none { old @line } else { (old @line)[1..] }
+
+  // They get a full turn, and never a ballot that they've seen.
+  claim if seated is not none {
+    @stage.turn is :champion and @stage.countdown?.ends == now + (old @stage).pace.champion
+  }
+
+  // Nobody is left waiting for an empty seat, unless a ballot has to close first.
+  claim @line.is_empty() or @stage.champion is not none or @stage.turn is :gallery
+
   // Trust outlasts ballots and races, and a vote lasts as long as its ballot.
-  claim keeps_trust(old self, self)
+  claim keeps_trust(old self, self, seated)
   claim if @stage.is_ballot_open() { identical(@voices, old @voices) }
 
   // A ballot closes just when it's due, and then the race goes on from its winner's move.
   claim if (old @stage).is_ballot_open() {
     if is_due_to_close(old self, now) {
-      plays_winner(old self, self)
+      plays_winner(old self, self, seated)
         and announces_winner(old self, result)
         and credits_advisers(old self, self)
     } else {
@@ -443,17 +479,20 @@ pub fn Room.advance(edit self, now: MonotonicTime) -> List<Message> {
     }
   }
 
-  // The champion loses the seat just when their time is up, and the race waits for the next.
+  // The champion loses the seat just when their time is up, and the race is kept for the next.
   claim if not (old @stage).is_ballot_open() {
-    if is_time_up(old @stage, now) {
-      @stage.champion is none and @stage.board == old @stage.board and @stage.turn is :champion
+    if is_time_up(old @stage, now) or seated is not none {
+      @stage.champion == seated and @stage.board == old @stage.board and @stage.turn is :champion
     } else {
       keeps_turn(old @stage, @stage)
     }
   }
 
-  // A champion who runs out of time has to wait 10 seconds for the seat, and nobody else does.
-  claim if not (old @stage).is_ballot_open() and is_time_up(old @stage, now) {
+  // A champion who runs out of time has to wait 10 seconds for the seat, and nobody else does. The
+  // wait is over once someone else is seated.
+  claim if seated is not none {
+    @stage.seat_wait is none
+  } else if not (old @stage).is_ballot_open() and is_time_up(old @stage, now) {
     @stage.seat_wait is some(wait)
       and old @stage.champion == wait.name
       and wait.countdown.ends == now + 10s
@@ -503,8 +542,8 @@ fn Room.has_everyone_voted(self) -> Bool {
 
 fn Room.close_ballot(edit self, now: MonotonicTime) -> List<Message> {
   proved require @stage.is_ballot_open()
-  claim keeps_trust(old self, self) and not @stage.is_ballot_open()
-  claim plays_winner(old self, self) and announces_winner(old self, result)
+  claim keeps_trust(old self, self, none) and not @stage.is_ballot_open()
+  claim plays_winner(old self, self, none) and announces_winner(old self, result)
   claim credits_advisers(old self, self)
   claim keeps_ballot(old self, @stage)
   claim can_deliver(self, result)
@@ -594,8 +633,8 @@ fn Room.pass_turn(
   now: MonotonicTime,
 ) -> List<Message> {
   proved require @stage.seat_wait is none
-  claim keeps_trust(old self, self) and has_no_votes(self)
-  claim goes_on_from(board, next, @stage)
+  claim keeps_trust(old self, self, none) and has_no_votes(self)
+  claim goes_on_from(board, next, @stage, none)
   claim identical(@stage, stage_after(old @stage, board, next, now))
   claim can_deliver(self, result)
   claim every name: Text { @stage.people.has(name) == (old @stage).people.has(name) }
@@ -639,8 +678,8 @@ table cheer(winner: Side) -> Str {
 
 // Returns everyone's summary of the race, unless it had no closed ballot.
 fn Room.end_race(edit self, winner: Side, now: MonotonicTime) -> List<Message> {
-  claim keeps_trust(old self, self) and has_no_votes(self)
-  claim is_new_race(@stage)
+  claim keeps_trust(old self, self, none) and has_no_votes(self)
+  claim is_new_race(@stage, none)
   claim identical(@stage, stage_after_race(old @stage, winner, now))
   claim can_deliver(self, result)
   claim every name: Text { @stage.people.has(name) == (old @stage).people.has(name) }
@@ -665,7 +704,7 @@ fn summaries_for(stage: Stage) -> List<Message> {
 }
 
 fn Room.clear_votes(edit self) {
-  claim keeps_trust(old self, self) and has_no_votes(self)
+  claim keeps_trust(old self, self, none) and has_no_votes(self)
 
   for _, edit voice in @voices { voice.vote = none }
 }

@@ -1,13 +1,15 @@
 // The proof that the champion never sees an open ballot or a trust list. Nothing here runs in the
 // server.
 //
-// Each function takes two rooms that may differ in any way in their votes and their trust, and
-// makes the same change to both. The champion hears the same in each, and they're still twins
-// afterward. `Room.obey` has a stronger claim for a spectator's command, of which the champion
-// hears nothing.
+// Each function takes two rooms that may differ in any way in their votes and their trust, but in
+// nothing else, and makes the same change to both. The champion hears the same in each, and they're
+// still twins afterward. `Room.obey` has a stronger claim for a spectator's command, of which the
+// champion hears nothing.
 part of room
 
-spec fn are_twins(one: Room, other: Room) -> Bool { identical(one.stage, other.stage) }
+spec fn are_twins(one: Room, other: Room) -> Bool {
+  identical(one.stage, other.stage) and one.line == other.line
+}
 
 spec fn sound_alike(name: Text, one: [Message], other: [Message]) -> Bool {
   one.size == other.size and every i in 0..one.size {
