@@ -96,7 +96,9 @@ by address. So it doesn't stop someone who:
 
 ## What's proved
 
-A person here is one connection, and the champion is whoever is in the seat.
+A person here is one connection, and the champion is whoever is in the seat. Ballots close, turns
+run out and the line moves up when the server checks what's due. That it checks after every change
+and at every deadline is only tested.
 
 Votes and trust
 - A spectator's vote and trust list are what they last validly asked for, and changing one leaves
@@ -122,19 +124,20 @@ Ballots and the race
 Judging
 - A move is judged right just when the gallery can force a win with it, and a ballot mattered just
   when it offered both kinds.
-- Moves are only judged by the call that ends their race, so nothing before that can give a hint.
+- No move is judged until its race ends. But if a position comes up again in the next race, `review`
+  still shows which moves were right in it.
 - Each ballot that closes is kept, and each vote that it counted is kept for its owner alone. A
-  newcomer has none, and someone else's leaving takes none away.
+  newcomer inherits no votes, and nobody loses one because someone else leaves.
 - When a race ends, its closed ballots become the review, unless there are none. Each direct vote in
   one that mattered then adds one right or one wrong to its voter's record, and is never judged
   again. Nothing else changes those figures, so lent votes and a thrown-away ballot don't.
 
 The line for the seat
-- A spectator who asks while the seat is taken goes to the end of the line, unless they have a
-  place. Nobody gets a place in any other way, or has two. A newcomer has none.
+- A spectator who types `queue` while the seat is taken goes to the end of the line, unless they're
+  already in it. Nobody gets a place in any other way, has two, or inherits one with a name.
 - A place only ends when its owner gives it up, leaves or is seated, and the rest keep their order.
-- When the room is moved on, a seat that's free between ballots goes to the first in line, with a
-  full turn, no trust list, and an unfinished race as it stood.
+- A seat that's free between ballots goes to the first in line. They get a full turn, their trust
+  list is cleared, and an unfinished race goes on from where it stood.
 - Anyone else only gets the seat by their own `play` or `queue`, with nobody in line.
 
 Secrecy
@@ -144,10 +147,9 @@ Secrecy
 - Once the champion has left during a ballot, nobody is in the room until it closes but those who
   were already its spectators. So the champion can't come back under any name to see it or vote.
 - Until a ballot closes, all that the champion is told is the same whatever its votes and the trust
-  are. That holds even if they resign.
-- Closing a ballot sends the champion at most two messages, and their own summary if it ends the
-  race. That those two hold just the result and the move is only tested, and so is the announcement
-  that follows if someone is then seated from the line.
+  are. That holds even if they resign. An early close does tell them that everyone voted.
+- When a ballot closes, the champion gets at most two messages about it, and their own summary if it
+  ends the race. It's only tested that the two give nothing but the result and the move.
 
 Never getting stuck
 - Anyone with a free name gets in while there's room, except during a ballot whose champion has
@@ -158,9 +160,9 @@ Never getting stuck
   else has taken it, or they've left the room. Nothing else starts that wait, and nothing lengthens
   it.
 - There's always a move to make, and a clock runs unless the race is waiting for a champion. Nobody
-  can put off a ballot's deadline, and a turn whose time is up ends when the room is next moved on.
-- No arrival, departure, command or alarm makes the room's rules panic or loop forever, short of one
-  person advising in 2^63 ballots. Their messages only name people who are in the room.
+  can put off a ballot's deadline, and a turn ends when its time is up.
+- No arrival, departure, command or deadline makes the room's rules panic or loop forever, short of
+  one person advising in 2^63 ballots. Messages are only addressed to people who are in the room.
 
 The proofs are about the room's rules, and stop at the commands that go in and the messages that
 come out. They trust the standard library's sorting, and the one about departures trusts Stet's
@@ -178,7 +180,6 @@ These are only tested:
   at a ballot's close
 - that the champion keeps the seat from one move to the next
 - how long a turn is, unless it's for someone seated from the line, and its warning
-- that the server moves the room on after each change and alarm
 
 On the whole server, a test checks that the champion hears the same from a busy gallery as from a
 silent one. test/run.stet takes 100 people through three races on real sockets, including the
