@@ -42,3 +42,42 @@ Each of these was seen, and follows README.md or NOTES.md, but could hurt a play
    champion who ran out of time rejoined and sat down at once, though only with nobody in line. One
    client that kept reconnecting sent 27,000 remarks in 0.4s, and got a slow reader dropped. An
    endless line didn't slow anyone else.
+
+## 2027-01-09, again, at 25fe4c3
+
+**No bug was found.** This review looked where the one above didn't, mostly at clocks and long runs.
+
+### What was tried
+It was on the built server, over real sockets, apart from the search of every race.
+- The clocks together with the line. With one-second turns and ballots, up to 6 people took 29,000
+  random steps, over 342 races, 808 champions out of time, 2,075 ballots that closed on time and
+  1,121 seatings from the line. What each was told of the seat, the line, refusals, moves and their
+  own lent vote matched a separate model. Each new champion also got their own 10-second warning.
+- Long runs. The same 100 connections played 344 races with 2,098 ballots. Nobody was dropped, and
+  memory stayed near 15 MB. On another server, 60,000 people came and went, and it ended under 6 MB.
+- All 4 million positions that a race can reach, with a separate solver. The slowest race to judge
+  takes 279,811 positions, as src/judge.stet says, and the longest has 52 moves.
+- Half a line followed by over five minutes of silence, from the champion, from people in line and
+  at the name prompt. Typing a byte at a time, telnet's opening bytes, names such as `GET` and
+  `POST`, Unicode spaces and joiners, and long pastes.
+- 100 people all sending a burst of the longest remarks at once, a server paused past a deadline,
+  Ctrl-C, IPv6, and a low limit on open files, where 256 is enough for a full room.
+
+### For the owner to decide
+These are besides the six above. Each was seen, and breaks no rule in README.md or NOTES.md.
+
+1. **The champion can always win, by opening with 5.** Against a random gallery, a champion who
+   followed a solver won 8 races of 8. Every summary said that no ballot mattered, so nobody gained
+   a right or a wrong. After each of the other four openings, the gallery can force a win. `review 1`
+   gives this away by calling all five replies to 5 wrong, so a club may soon see no other opening.
+   The champion still has to find the later moves. Should the opening position be fairer?
+2. **A late vote can count in the next ballot, and close it.** Bob is the only spectator. Ann plays
+   1, the ballot's time runs out, and she plays 3 at once. Bob's `9`, meant for `9 to 8, making 2`,
+   arrives just after. It closes ballot 2, so he can't take it back. It's also judged there, as
+   right, though it would have been wrong in the ballot that he meant.
+3. **Anyone can wipe a bad record.** Cy has `right 0, wrong 1`, and is last in `who`. She quits and
+   joins again, and has no record. She does lose the trust that was lent to her. By the same rule,
+   someone whose connection drops loses a good record, and their place in line.
+4. **A closed connection can hold the seat while its lines are read.** The champion pastes 300 blank
+   lines and disconnects. In a silent room, her name and seat were held for 56 seconds. With lines
+   that get a reply, they were free in under a second.
