@@ -136,11 +136,11 @@ test "a shutdown says good night, and doesn't wait for anyone" {
   })
 }
 
-// Seats "champ", who plays 5 to 6, so that the gallery's first ballot is open and all is read.
+// Seats "champ", who plays 1 to 3, so that the gallery's first ballot is open and all is read.
 fn open_ballot(spectators: [Str]) {
   gather(["champ"])
   gather(spectators)
-  expect enter("champ", "play\nmove 5").contains("The ballot is open")
+  expect enter("champ", "play\nmove 1").contains("The ballot is open")
   for name in spectators { _ = hear(name) }
 }
 
@@ -153,7 +153,7 @@ test "the champion moves, and hears nothing of the gallery's vote until it's ove
     expect enter("cy", "look")
       .ends_with("So far:\n  12 to 10, making 3: 2 votes (ann 1, bob 1)\n{no_vote}")
     seen = enter("champ", "look")
-    expect seen.starts_with("\n  C ") and seen.ends_with("\n  12 to 10, making 3\n")
+    expect seen.starts_with("\n        C\n") and seen.ends_with("\n  12 to 10, making 3\n")
     expect ["ann", "bob", "So far"].all(secret => not seen.contains(secret))
 
     _ = enter("cy", "vote 8")
@@ -197,13 +197,13 @@ fn pry_into_ballot(gestures: [Gesture]) -> Text {
   for gesture in gestures { make_gesture(gesture) }
   wait(10s - Duration.from_ms(checkpoint().at - since.at))
   for line in [
-    "look", "who", "review", "review 1", "vote 8", "8", "unvote", "trust ann", "play", "move 6",
+    "look", "who", "review", "review 1", "vote 8", "8", "unvote", "trust ann", "play", "move 5",
   ] {
     heard.add(enter("champ", line))
   }
 
   close("ann")
-  heard.add(enter("champ", "resign\nplay\nwho\nreview\nreview 1\nmove 5\nresign"))
+  heard.add(enter("champ", "resign\nplay\nwho\nreview\nreview 1\nmove 1\nresign"))
   heard
 }
 
@@ -219,11 +219,11 @@ test "the champion hears the same from a busy gallery as from a silent one" (
 test "nobody acts for the other side, out of turn or on the other side's stacks" {
   with_server(() => {
     open_ballot(["ann"])
-    expect enter("ann", "vote 6") == "! Your side has no stack on that square.\n"
-    expect enter("ann", "move 6") == "! Only the champion can do that.\n"
+    expect enter("ann", "vote 5") == "! Your side has no stack on that square.\n"
+    expect enter("ann", "move 5") == "! Only the champion can do that.\n"
     expect enter("ann", "play") == "! The champion's seat is taken.\n"
     expect enter("champ", "vote 8") == "! Only a spectator can do that.\n"
-    expect enter("champ", "6") == "! Wait until the ballot closes.\n"
+    expect enter("champ", "5") == "! Wait until the ballot closes.\n"
     expect enter("ann", "vote 8\nvote 7").ends_with("! No ballot is open.\n")
     expect enter("champ", "move 7").ends_with("! Your side has no stack on that square.\n")
   })
@@ -247,7 +247,7 @@ test "the race outlasts its champion, but nobody takes the seat during a ballot"
     close("champ")
     expect enter("ann", "play").ends_with("goes on.\n! Wait until the ballot closes.\n")
     expect enter("ann", "vote 8").ends_with("Type play to take it.\n")
-    expect enter("ann", "play").ends_with("  6 to 7, capturing 1\n")
+    expect enter("ann", "play").ends_with("  5 to 6\n")
   })
 }
 
@@ -258,10 +258,10 @@ fn seat_ann() {
   for name in ["bob", "cy"] { _ = hear(name) }
 }
 
-// Ann plays 5, bob votes 12, ann quits, and all is read.
+// Ann plays 1, bob votes 12, ann quits, and all is read.
 fn abandon_ballot() {
   seat_ann()
-  _ = enter("ann", "5")
+  _ = enter("ann", "1")
   _ = enter("bob", "vote 12")
   expect enter("ann", "quit") == "Good night.\n"
   for name in ["bob", "cy"] {
@@ -297,7 +297,7 @@ test "a champion who quits during a ballot can't come back until it closes" {
 test "a ballot that everyone has dropped out of keeps newcomers out only until its time is up" {
   with_flags(["--ballot-time", "2s"], () => {
     seat_ann()
-    _ = enter("ann", "5")
+    _ = enter("ann", "1")
     for name in ["ann", "bob", "cy"] { close(name) }
     _ = hear("di")
     expect enter("di", "di") == turned_away(2)
@@ -305,7 +305,7 @@ test "a ballot that everyone has dropped out of keeps newcomers out only until i
     wait(3s)
     welcome = enter("di", "di")
     expect welcome.starts_with("Welcome, di.")
-    expect welcome.contains("\n  C  C  C  C     C  G     G  G  G  G\n")
+    expect welcome.contains("\n{row_after_one_ballot}\n")
     expect welcome.ends_with("The champion's seat is free. Type play to take it.\n")
   })
 }
@@ -313,7 +313,7 @@ test "a ballot that everyone has dropped out of keeps newcomers out only until i
 test "those who arrive just as the champion quits are either in before that, or turned away" {
   with_server(() => {
     seat_ann()
-    _ = enter("ann", "5")
+    _ = enter("ann", "1")
     lines: [(Str, Str); 3] = [("di", "di"), ("ann", "quit"), ("ed", "ed")]
     simulate(only: [], () => {
       replies = tasks.map(lines, ((connection, line)) => enter(connection, line))
@@ -330,7 +330,7 @@ test "those who arrive just as the champion quits are either in before that, or 
 test "a newcomer joins a ballot whose champion is seated, and can vote in it" {
   with_server(() => {
     seat_ann()
-    _ = enter("ann", "5")
+    _ = enter("ann", "1")
     _ = enter("bob", "vote 12")
     expect enter("di", "di").contains("So far:\n  12 to 10, making 3: 1 vote (bob 1)\n")
     expect enter("di", "vote 8") == "di proposes 8 to 7.\n"
@@ -353,7 +353,7 @@ test "of those who want the seat at once, one gets it, and votes at once all cou
     simulate(only: [], () => {
       replies = tasks.map(names, name => enter(name, "play"))
       expect replies.count(reply => reply.contains("! The champion's seat is taken.")) == 2
-      _ = tasks.map(names, name => enter(name, "move 5"))
+      _ = tasks.map(names, name => enter(name, "move 1"))
       replies_to_votes = tasks.map(names, name => enter(name, "vote 8"))
       expect replies_to_votes.all(reply => reply.count("  8 to 7: 2 votes") == 1)
     })
@@ -432,7 +432,7 @@ test "a champion who goes quiet loses the seat, and the race waits for the next"
     expect hear("ann").starts_with("The champion is out of time")
     wait(1h)
     expect enter("ann", "play").starts_with("ann takes the champion's seat.")
-    expect enter("ann", "move 6").starts_with("ann plays 6 to 7, capturing 1.")
+    expect enter("ann", "move 5").starts_with("ann plays 5 to 6.")
     expect enter("champ", "vote 9").contains("champ's advice carried the room")
   })
 }
@@ -504,7 +504,7 @@ test "resigning throws the open ballot away, and sets up a new race" {
       "The gallery wins the race!",
       "The champion's seat is free. Type play to take it.",
     ]
-    expect enter("champ", "play\nmove 5").contains("champ plays 5 to 6.")
+    expect enter("champ", "play\nmove 1").contains("champ plays 1 to 3, making 3.")
     expect enter("bob", "look").ends_with("Nobody has voted.\n{no_vote}")
   })
 }
@@ -539,7 +539,7 @@ test "trust lasts from one ballot to the next, and applies again when a vote is 
     expect enter("bob", "unvote") == "! You have no vote to take back.\n"
     _ = enter("bob", "trust champ ann")
     wait(30s)
-    _ = enter("champ", "move 1")
+    _ = enter("champ", "move 5")
     _ = enter("ann", "vote 7")
     expect enter("bob", "vote 9\nlook").ends_with("Your vote: 9.\n")
     expect enter("bob", "unvote\nlook").ends_with("Your vote: 7, lent through ann.\n")
@@ -570,7 +570,7 @@ test "trust lasts from one race to the next" {
   with_server(() => {
     open_ballot(["ann", "bob"])
     _ = enter("bob", "trust champ ann")
-    expect enter("champ", "resign\nplay\nmove 5").contains("The ballot is open")
+    expect enter("champ", "resign\nplay\nmove 1").contains("The ballot is open")
     _ = enter("ann", "vote 12")
     expect enter("bob", "look").ends_with("Your vote: 12, lent through ann.\n")
     expect enter("bob", "who").contains("bob; trusts champ, ann\n")
@@ -612,7 +612,7 @@ test "the gallery sees a vote taken back, and sees no count between ballots" {
     _ = enter("ann", "vote 8\nunvote")
     expect hear("bob") == "ann proposes 8 to 7.\nann takes their vote back.\n"
     wait(30s)
-    expect enter("bob", "look").ends_with("  6 to 7, capturing 1\n")
+    expect enter("bob", "look").ends_with("  5 to 6\n")
   })
 }
 
@@ -642,18 +642,18 @@ fn play_out(spectator: Str, squares: [Int]) -> Text {
 test "the gallery wins a race, and its best adviser tops the list" {
   with_server(() => {
     open_ballot(["zed"])
-    _ = play_out("zed", [9, 1, 8, 2, 6, 4])
+    _ = play_out("zed", [8, 2, 10, 3, 9, 4])
     gather(["ann", "bob"])
     _ = enter("ann", "vote 12")
-    _ = enter("zed", "vote 3")
+    _ = enter("zed", "vote 7")
     wait(30s)
     expect hear("champ")
       .contains("< gallery 7/6         champion 0/6 >\n\nThe gallery wins the race!")
     expect enter("champ", "who").lines() == [
-      "zed: advice played 4 of 4, 4 in winning races",
-      "ann: advice played 0 of 1, 0 in winning races",
+      "zed: right 4, wrong 0; advice played 4 of 4, 4 in winning races",
       "bob",
       "champ",
+      "ann: right 0, wrong 1; advice played 0 of 1, 0 in winning races",
     ]
   })
 }
@@ -661,11 +661,11 @@ test "the gallery wins a race, and its best adviser tops the list" {
 test "a resignation is a win for the advice that was played, but not for the open ballot's" {
   with_server(() => {
     open_ballot(["ann"])
-    _ = play_out("ann", [8, 1])
+    _ = play_out("ann", [8, 5])
     gather(["bob"])
     _ = enter("bob", "vote 9")
     expect enter("champ", "resign\nwho")
-      .ends_with("\nann: advice played 1 of 1, 1 in winning races\nbob\nchamp\n")
+      .ends_with("\nann: right 1, wrong 0; advice played 1 of 1, 1 in winning races\nbob\nchamp\n")
   })
 }
 
@@ -675,7 +675,7 @@ test "taking the seat clears a person's trust but not their record, and leaving 
     _ = enter("ann", "trust champ\nvote 8")
     _ = enter("champ", "resign")
     expect enter("ann", "play\nresign\nwho")
-      .ends_with("\nann: advice played 1 of 1, 1 in winning races\nchamp\n")
+      .ends_with("\nann: right 1, wrong 0; advice played 1 of 1, 1 in winning races\nchamp\n")
 
     _ = enter("ann", "trust champ")
     close("ann")
@@ -686,11 +686,11 @@ test "taking the seat clears a person's trust but not their record, and leaving 
 test "the champion wins a race, and the seat is free for the next" {
   with_server(() => {
     open_ballot(["ann"])
-    expect play_out("ann", [8, 1, 7, 3, 9, 6, 8, 11]).ends_with(
-      "The champion wins the race!\n{free_seat}{heading(1, 4)}  Ballot 2 was wrong: 7 to 6, capturing 1\n"
-    )
+    verdicts = "  Ballot 1 was right: 8 to 7\n  Ballot 2 was wrong: 7 to 6, capturing 1\n"
+    expect play_out("ann", [8, 5, 7, 3, 9, 6, 8, 11])
+      .ends_with("The champion wins the race!\n{free_seat}{heading(2, 4)}{verdicts}")
     expect enter("champ", "who")
-      == "champ\nann: right 0, wrong 1; advice played 4 of 4, 0 in winning races\n"
+      == "ann: right 1, wrong 1; advice played 4 of 4, 0 in winning races\nchamp\n"
     expect enter("ann", "play").contains("  C  C  C  C  C        G  G  G  G  G\n")
   })
 }
@@ -698,7 +698,7 @@ test "the champion wins a race, and the seat is free for the next" {
 test "the gallery's only move is played without a ballot" {
   with_server(() => {
     open_ballot(["ann"])
-    heard = play_out("ann", [8, 1, 11, 6, 12, 7])
+    heard = play_out("ann", [8, 5, 11, 6, 12, 7])
     expect heard.contains("The gallery's only move is 10 to 6.\n")
     expect heard.ends_with("  9 to 12\n")
   })
@@ -890,13 +890,13 @@ fn who(asker: Str) -> List<Text> {
   enter(asker, "who").lines().map(line => "{line}")
 }
 
-// The gallery starts out lost, is let back in, and goes wrong in its third ballot. Ann's winning
+// The gallery starts well, goes wrong in its second ballot, and is lost in its third. Ann's winning
 // move, 3, is left to play.
 fn lose_in_three_ballots() {
   seat_ann_among_four()
-  play_round(5, [12, 12, 12])
-  play_round(1, [8, 10, 10])
-  play_round(6, [8, 9, 9])
+  play_round(1, [8, 8, 8])
+  play_round(5, [9, 11, 11])
+  play_round(6, [9, 12, 12])
   expect enter("ann", "7").contains("The gallery's only move is")
   for name in four { _ = hear(name) }
 }
@@ -980,8 +980,8 @@ fn summary_in(heard: Str) -> Text {
 
 const three_ballots = """
   Ballots that mattered: 2 of 3. Type review and a number to see one.
-    Ballot 2 was right: 10 to 7
-    Ballot 3 was wrong: 9 to 8, making 2
+    Ballot 1 was right: 8 to 7
+    Ballot 2 was wrong: 11 to 10, making 2
   """
 
 test "everyone learns where the race was lost, and how their own vote did" {
@@ -998,8 +998,10 @@ test "everyone learns where the race was lost, and how their own vote did" {
 test "a race that a ballot wins is summed up with that ballot in it" {
   with_server(() => {
     open_ballot(["zed"])
-    expect summary_in(play_out("zed", [9, 1, 8, 2, 6, 4, 3])) == heading(0, 4)
-    expect summary_in(hear("champ")) == heading(0, 4)
+    shared = "{heading(1, 4)}  Ballot 1 was wrong: 9 to 8, making 2\n"
+    expect summary_in(play_out("zed", [9, 5, 8, 2, 6, 4, 3]))
+      == "{shared}Your vote was right in 0 of 1.\n"
+    expect summary_in(hear("champ")) == shared
   })
 }
 
@@ -1065,10 +1067,15 @@ test "a summary covers the votes of whoever reads it, and not of whoever had the
 test "a ballot in which every move loses doesn't count for or against anyone" {
   with_server(() => {
     seat_ann_among_four()
-    play_round(5, [8, 12, 12])
-    expect summary_in(enter("ann", "resign")) == heading(0, 1)
-    for name in four[1..] { expect summary_in(hear(name)) == heading(0, 1) }
-    expect who("ann").all(line => not line.contains("right") and not line.contains("wrong"))
+    play_round(1, [9, 9, 9])
+    play_round(5, [8, 12, 12])  // The first ballot has already lost the race.
+    shared = "{heading(1, 2)}  Ballot 1 was wrong: 9 to 8, making 2\n"
+    expect summary_in(enter("ann", "resign")) == shared
+    for name in four[1..] {
+      expect summary_in(hear(name)) == "{shared}Your vote was right in 0 of 1.\n"
+    }
+
+    expect who("ann").count(line => line.contains(": right 0, wrong 1;")) == 3
   })
 }
 
@@ -1102,18 +1109,20 @@ test "review repeats the reader's summary, and shows any ballot, whether or not 
       expect enter(name, "review") == summary
     }
 
-    expect enter("ann", "review 3").ends_with("""
+    expect enter("ann", "review 2").ends_with("""
       champion 0/6 >
 
-        8 to 7, capturing 4: right (bob)
-        9 to 8, making 2: wrong (cy, di)
-        11 to 10: wrong
-      The gallery played 9 to 8, making 2.
+        7 to 6, capturing 1: wrong
+        9 to 8: right (bob)
+        10 to 9, making 2: right
+        11 to 10, making 2: wrong (cy, di)
+        12 to 10, making 3: right
+      The gallery played 11 to 10, making 2.
 
       """)
-    first = enter("ann", "review 1")
-    expect first.count(": wrong") == 5 and not first.contains("right")
-    expect first.contains("  12 to 10, making 3: wrong (bob, cy, di)\n")
+    last = enter("ann", "review 3")
+    expect last.count(": wrong") == 3 and not last.contains("right")
+    expect last.contains("  12 to 10, making 4: wrong (cy, di)\n")
     expect enter("ann", "review 4") == no_such_ballot
   })
 }
@@ -1203,10 +1212,10 @@ test "leaving takes a name out of the review, before the race has ended or after
 test "review is a good name, and a newcomer can review a race that they missed" {
   with_server(() => {
     seat_ann_among_four()
-    play_round(5, [8, 12, 12])
+    play_round(1, [8, 8, 12])
     _ = enter("ann", "resign")
     expect enter("newcomer", "review").contains("Welcome, review.")
-    expect enter("newcomer", "REVIEW") == heading(0, 1)
+    expect enter("newcomer", "REVIEW") == "{heading(1, 1)}  Ballot 1 was right: 8 to 7\n"
   })
 }
 

@@ -35,14 +35,15 @@ fn connect(port: net.Port, name: Str, reply: Str) -> Client {
 fn spectator_name(number: Int) -> Text { "spectator-{(number % spectator_count).zero_pad(6)}" }
 
 const slowest_race =
-  "5 8 4 9 5 10 6 11 8 9 3 7 1 8 11 6 3 10 5 7 4 6 8 9 2 12 3 5 4 10 5 8 6 5 7 3 8 2 11"
+  "4 9 3 10 5 8 4 9 7 11 9 6 2 4 3 10 5 8 4 9 6 8 1 7 5 4 6 12 7 2 8 10 3 8 9 6 5 4 7 1 9"
 
 const longest_race = """
-  5 8 6 9 4 10 5 12 3 8 4 10 1 7 6 11 5 4 6 8 3 9 7 8 9 6
-  2 7 5 4 3 10 4 9 7 8 5 2 6 7 11 6 9 5 11 4 8 3 10 2 12
+  4 8 3 9 5 10 7 8 1 7 3 9 2 8 10 7 5 11 4 6 5 4 3 10
+  4 9 7 2 6 8 5 7 6 5 7 3 9 12 8 10 9 8 11 6 10 4 11 1 12
   """
 
-// The race's moves are the champion's and the gallery's in turn, and the champion's last one wins.
+// The race's moves are the champion's and the gallery's in turn. The champion's last one ends it,
+// by winning or by leaving the gallery just a winning move.
 fn play_and_review(edit champion: Client, edit gallery: List<Client>, race: Str) {
   moves = race.words().list()
   champion.enter("play")
@@ -111,7 +112,7 @@ fn main() {
     _ = spectator.wait_for("you follow")
   }
 
-  champion.enter("play\nmove 5")
+  champion.enter("play\nmove 1")
   _ = champion.wait_for("12 to 10, making 3\n")
   gallery[0].enter("vote 9")
   _ = gallery[0].wait_for("proposes")
@@ -122,7 +123,7 @@ fn main() {
   _ = gallery[1].wait_for("Your vote: 9, lent through {longest_chain}.\nThe gallery plays")
 
   // Everyone votes in the rest of the race.
-  for (move, vote) in [(1, 8), (2, 6), (4, 3)] {
+  for (move, vote) in [(5, 8), (2, 6), (4, 3)] {
     champion.enter("move {move}")
     _ = champion.wait_for("The ballot is open")
     for spectator in gallery { spectator.enter("vote {vote}") }
