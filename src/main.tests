@@ -1511,3 +1511,40 @@ test "a quick play doesn't get ahead of the line, whoever resigns or leaves at t
 test "the help explains queue and unqueue" {
   for words in ["  queue  ", "  unqueue  "] { expect help.text.contains(words) }
 }
+
+const barred_opening = "! A race can't open with 5.\n"
+
+// Returns the moves that the champion is offered.
+fn listed_moves(champion: Str) -> List<Text> {
+  (_, listed) = ask(champion, "look").cut_text("Champion, type move and a square:\n")
+  (listed else panic("it isn't the champion's turn")).lines().map(line => "{line.trim()}")
+}
+
+test "a race can't open with 5, whoever is champion, but 5 can be played later" {
+  with_server(() => {
+    seat_ann_among_four()
+    for line in ["5", "move 5"] { expect enter("ann", line) == barred_opening }
+    for name in four { expect hear(name) == "" }
+    expect listed_moves("ann")
+      == ["1 to 3, making 3", "2 to 3, making 2", "3 to 4, making 2", "4 to 5, making 2"]
+
+    _ = enter("ann", "quit")
+    _ = enter("bob", "play")
+    expect enter("bob", "5") == barred_opening
+    _ = enter("bob", "1")
+    for name in ["cy", "di"] { _ = enter(name, "vote 8") }
+    expect listed_moves("bob").has("5 to 6")
+    expect enter("bob", "5").starts_with("bob plays 5 to 6.\n")
+  })
+}
+
+test "after each of the other openings, the first ballot matters" {
+  with_server(() => {
+    seat_ann_among_four()
+    for opening in 1..=4 {
+      play_round(opening, [8, 8, 8])
+      expect summary_in(enter("ann", "resign")) == "{heading(1, 1)}  Ballot 1 was right: 8 to 7\n"
+      _ = enter("ann", "play")
+    }
+  })
+}
