@@ -348,3 +348,23 @@ fn Step.request(self) -> (Person, Command)? {
     else => none
   }
 }
+
+// This tries every first move that can be typed, so it also holds a new board or new rules to
+// account.
+test "however a race opens, the gallery can force a win, and its first ballot matters" {
+  var room = Room(Pace { champion: 2m, ballot: 30s }), now = Clock.monotonic()
+  _ = room.join("ann", now)
+  _ = room.obey("ann", :play, now)
+  offer = room.stage.prompt(now)
+  square: Square = each(1..=12)
+  _ = room.obey("ann", each(Command.move(square), Command.choose(square)), now)
+
+  board = room.stage.board
+  has_opened = board != Board()
+  expect offer.contains("\n  {square} to") == has_opened
+  if has_opened {
+    replies = board.moves(:gallery)
+    expect room.stage.is_ballot_open()
+    expect 0 < replies.count(reply => judge.is_right(board, reply)) < replies.size
+  }
+}
