@@ -27,6 +27,7 @@
 11. Each piece of advice is judged at most once, and only for the person who gave it.
 12. People in line get the seat in the order they asked, and nobody gets it ahead of them.
 13. Nobody has two places in line, inherits a place by taking a name, or is seated without asking.
+14. However a race opens, the gallery can still force a win, and its first ballot matters.
 
 ## Other rules
 - A ballot closes when its time is up, or as soon as every spectator has voted directly. So the

@@ -24,6 +24,8 @@ There are no passwords, and nothing is saved.
 The champion runs right and moves first, and the gallery runs left. A stack moves as many squares
 as it is tall. Whatever it lands on joins it, and belongs to the mover. The first side to carry six
 counters off the far end wins, and a side with no stack left loses. A race takes about 15 moves.
+It can't open with 5, since the champion could then force a win. After any other opening, the
+gallery can.
 
 | Who | Types | To |
 |-|-|-|
@@ -32,7 +34,7 @@ counters off the far end wins, and a side with no stack left loses. A race takes
 | | `unvote`, `untrust` | take either back |
 | | `play` | take the champion's seat, if it's free |
 | | `queue`, `unqueue` | wait in line for the seat, or give up their place |
-| The champion | `move 5`, or just `5` | move the stack on square 5 |
+| The champion | `move 4`, or just `4` | move the stack on square 4 |
 | | `resign` | give the race to the gallery |
 | Anyone | `look`, `who`, `say TEXT`, `help`, `quit` | see the board, see the advisers' records, talk, read the rules, leave |
 | | `review`, `review 3` | see the latest race's summary, or its third ballot |
@@ -72,17 +74,19 @@ If any of the race's ballots closed, everyone gets a summary, which `review` sho
 line counts lent votes too.
 
     Ballots that mattered: 2 of 3. Type review and a number to see one.
-      Ballot 2 was right: 10 to 7
-      Ballot 3 was wrong: 9 to 8, making 2
+      Ballot 1 was right: 8 to 7
+      Ballot 2 was wrong: 11 to 10, making 2
     Your vote was right in 1 of 2.
 
-`review 3` draws the board as it stood in that ballot, and names the direct voters who are still
+`review 2` draws the board as it stood in that ballot, and names the direct voters who are still
 here. Anyone may ask at any time, even during the next race.
 
-      8 to 7, capturing 4: right (bob)
-      9 to 8, making 2: wrong (cy, di)
-      11 to 10: wrong
-    The gallery played 9 to 8, making 2.
+      7 to 6, capturing 1: wrong
+      9 to 8: right (bob)
+      10 to 9, making 2: right
+      11 to 10, making 2: wrong (cy, di)
+      12 to 10, making 3: right
+    The gallery played 11 to 10, making 2.
 
 ## Limits
 
@@ -120,6 +124,8 @@ Ballots and the race
   only if it was. Lending a vote adds nothing.
 - Only legal moves are played, each moves its stack by the rules above, and no counter is made or
   lost. A race is won just when those rules say, unless the champion resigns.
+- No race opens with 5. That the gallery can force a win after each other opening, and that its
+  first ballot matters, is only tested, by trying them all.
 
 Judging
 - A move is judged right just when the gallery can force a win with it, and a ballot mattered just
@@ -154,7 +160,7 @@ Secrecy
 Never getting stuck
 - Anyone with a free name gets in while there's room, except during a ballot whose champion has
   left. Being refused changes nothing in the room.
-- The champion's legal move on their turn is always played.
+- The champion's legal move on their turn is always played, unless it would open the race with 5.
 - Between ballots, with nobody in line, any spectator can take a free seat by `play` or `queue`,
   except a champion who has just run out of time. They can't until 10 seconds have passed, someone
   else has taken it, or they've left the room. Nothing else starts that wait, and nothing lengthens

@@ -1,11 +1,12 @@
 // What a newcomer needs to know.
-import ./race { goal }
+import ./race { barred_opening, goal }
 
 pub const text: Text = """
   The race
     The champion (C) runs right and the gallery (G) runs left. A stack moves as many
     squares as it is tall. Whatever it lands on joins it, and belongs to the mover.
     Carry {goal} counters off the far end to win. A side with no stack left loses.
+    A race can't open with {barred_opening}.
   Right and wrong
     A move is right if, after it, the gallery has won or can win whatever the champion
     plays. Otherwise it's wrong. A ballot mattered if it offered both. When a race ends,

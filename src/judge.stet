@@ -42,7 +42,7 @@ type Turn { board: Board, side: Side, untried: List<Square> }
   claim every square in @untried { @board.is_legal(@side, square) }
 
 // The largest capture is tried first, and then the stack that's furthest from home. Judging the
-// slowest race then takes 280,000 positions, where going from left to right would take 10 million.
+// slowest race then takes 270,000 positions, where going from left to right would take 10 million.
 fn Turn.new(board: Board, side: Side) -> Turn {
   claim result.board == board and result.side == side and result.untried.size <= 12
   claim every square: Square { result.untried.has(square) == board.is_legal(side, square) }

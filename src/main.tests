@@ -1548,3 +1548,5 @@ test "after each of the other openings, the first ballot matters" {
     }
   })
 }
+
+expect help.text.contains("A race can't open with 5.")

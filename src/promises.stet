@@ -115,6 +115,13 @@ spec fn goes_on_from(board: Board, next: Side, stage: Stage, seated: Text?) -> B
   }
 }
 
+// Whether it's the champion's turn, and they may move the stack on this square.
+spec fn may_move(stage: Stage, square: Square) -> Bool {
+  stage.turn is :champion
+    and stage.board.is_legal(:champion, square)
+    and not (square == 5 and stage.board == Board())
+}
+
 // Whether the race goes on from the champion's move, and from the gallery's if it has only one.
 spec fn plays_move(before: Board, square: Square, stage: Stage) -> Bool {
   if not before.is_legal(:champion, square) { return false }
@@ -145,9 +152,8 @@ spec fn obeys_on_stage(
 ) -> Bool {
   is_champion = before.champion == speaker
   match command {
-    :move(square) | :choose(square)
-      if is_champion and before.turn is :champion and before.board.is_legal(:champion, square) =>
-        plays_move(before.board, square, after)
+    :move(square) | :choose(square) if is_champion and may_move(before, square) =>
+      plays_move(before.board, square, after)
     :resign if is_champion => is_new_race(after, none)
     :play | :queue if line.is_empty() and is_seat_open_to(before, speaker, now) =>
       after.champion == speaker and after.board == before.board and after.turn is :champion
@@ -239,8 +245,7 @@ spec fn ends_race(stage: Stage, speaker: Str, command: Command) -> Bool {
   if stage.champion != speaker { return false }
   match command {
     :resign => true
-    :move(square) | :choose(square)
-        if stage.turn is :champion and stage.board.is_legal(:champion, square) => {
+    :move(square) | :choose(square) if may_move(stage, square) => {
       board = stage.board.after(:champion, square)
       board.winner() is not none
         or (board.moves(:gallery) is [only] and board.after(:gallery, only).winner() is not none)

@@ -4,7 +4,8 @@
 
 pub const track_length = 12
 pub const counter_count = 12
-pub const goal = 6  // The first side to carry this many counters off the far end wins.
+pub const goal = 6            // The first side to carry this many counters off the far end wins.
+pub const barred_opening = 5  // After this first move, the champion could force a win.
 
 pub type Side = champion | gallery
 
@@ -56,6 +57,18 @@ pub fn Board.moves(self, side: Side) -> List<Square> {
   }
 
   moves
+}
+
+// Whether the move is one that a race can't open with.
+pub fn Board.is_barred(self, square: Square) -> Bool {
+  square == barred_opening and self == Board()
+}
+
+// Lists the moves that a player may choose from.
+pub fn Board.choices(self, side: Side) -> List<Square> {
+  claim if @winner() is none { not result.is_empty() }
+
+  @moves(side).filter(square => not @is_barred(square))
 }
 
 // Where a stack that starts from `square` comes down, or none if it runs off the end, and is home.

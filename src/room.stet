@@ -5,7 +5,7 @@ import ./command { Command }
 import ./countdown { Countdown, Pace }
 import ./help
 import ./picture
-import ./race { Board, Side, Square }
+import ./race { Board, Side, Square, barred_opening }
 import ./record { Record, holds_votes, is_credited }
 import ./report
 import ./review { Ballot, Vote }
@@ -33,6 +33,7 @@ pub type Refusal =
   | unknown_person
   | trusts_self
   | illegal_move
+  | barred_opening
   | nothing_to_review
   | no_such_ballot
 
@@ -54,6 +55,7 @@ pub fn Refusal.words(self) -> Text {
     :unknown_person => "You can only trust people who are here. Type who to list them."
     :trusts_self => "You can't lend your vote to yourself."
     :illegal_move => "Your side has no stack on that square."
+    :barred_opening => "A race can't open with {barred_opening}."
     :nothing_to_review => "There's no race to review yet."
     :no_such_ballot => "That race had no such ballot."
   }
@@ -247,9 +249,9 @@ pub fn Room.obey(edit self, name: Str, command: Command, now: MonotonicTime) -> 
     @voices.has(owner) or (owner == name and command is :play | :queue and @stage.champion == name)
   }
 
-  // The champion can always make a legal move or resign, and anyone who needn't wait can take a
-  // free seat that nobody is in line for. No other command touches the board, the seat or the
-  // clock.
+  // The champion can always resign, or make any legal move but an opening 5, and anyone who needn't
+  // wait can take a free seat that nobody is in line for. No other command touches the board, the
+  // seat or the clock.
   claim obeys_on_stage(old @stage, old @line, name, command, now, @stage)
 
   // A command only gives its own speaker a place, at the end of the line, or takes theirs away.
@@ -391,6 +393,7 @@ fn Room.move(edit self, name: Str, square: Square, now: MonotonicTime) -> List<M
   if @stage.champion != name { fail Refusal.not_champion }
   if @stage.is_ballot_open() { fail Refusal.ballot_open }
   if not @stage.board.is_legal(:champion, square) { fail Refusal.illegal_move }
+  if @stage.board.is_barred(square) { fail Refusal.barred_opening }
 
   (news, board, next) = play_champion(@stage.board, name, square)
   @pass_turn(news, board, next, now)

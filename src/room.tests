@@ -29,7 +29,7 @@ fn Room.take_step(edit self, step: Step, edit now: MonotonicTime) -> List<Messag
     :sits(person) => @command_by(person, :play, now)
     :queues(person) => @command_by(person, :queue, now)
     :chooses(person, choice) => {
-      moves = @stage.board.moves(@stage.turn)
+      moves = @stage.board.choices(@stage.turn)
       @command_by(person, :choose(moves[Int(choice) % moves.size]), now)
     }
     :trusts(person, first, second) => @command_by(person, :trust([first.name, second.name]), now)

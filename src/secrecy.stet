@@ -84,7 +84,8 @@ fn stage_after_try(before: Stage, champion: Text, command: Command, now: Monoton
 
   if command is :move(square) | :choose(square)
       and not before.is_ballot_open()
-      and before.board.is_legal(:champion, square) {
+      and before.board.is_legal(:champion, square)
+      and not before.board.is_barred(square) {
     (_, board, next) = play_champion(before.board, champion, square)
     return stage_after(before, board, next, now)
   }
