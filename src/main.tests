@@ -1550,3 +1550,50 @@ test "after each of the other openings, the first ballot matters" {
 }
 
 expect help.text.contains("A race can't open with 5.")
+
+const use_move = "! You're the champion now. Type move and a square.\n"
+
+test "a vote that comes just after its voter is seated from the line isn't their first move" {
+  with_flags(["--ballot-time", "2s"], () => {
+    seat_ann_among_four()
+    line_up(["di"])
+    for (move, vote) in [(1, 8), (2, 10), (3, 9)] { play_round(move, [vote, vote, vote]) }
+    play_round(4, [7])
+    wait(2s)
+    expect before_seating(hear("di"), "di", opening_row).contains("The gallery wins the race!")
+    for name in four { _ = hear(name) }
+
+    for line in ["3", "9", "5"] { expect enter("di", line) == use_move }
+    expect enter("di", "vote 3") == "! Only a spectator can do that.\n"
+    expect enter("di", "move 5") == barred_opening
+    expect enter("di", "3") == use_move
+    for name in four { expect hear(name) == "" }
+    expect enter("di", "move 3").starts_with("di plays 3 to 4, making 2.\n")
+  })
+}
+
+test "someone who is seated from the line can use a bare square after their first move" {
+  with_server(() => {
+    seat_ann_among_four()
+    line_up(["di"])
+    _ = enter("ann", "1\nresign")
+    expect ask("di", "1") == use_move
+    expect enter("di", "move 1").starts_with("di plays 1 to 3, making 3.\n")
+
+    simulate(only: [], () => {
+      _ = tasks.map(four[..3], name => enter(name, "8"))
+      expect hear("di").contains("  8 to 7: 3 votes (ann 1, bob 1, cy 1)\n")
+      expect enter("di", "3").starts_with("di plays 3 to 6.\n")
+    })
+  })
+}
+
+test "someone who takes the seat at once can use a bare square, even if they last sat from the line" {
+  with_server(() => {
+    seat_ann_among_four()
+    line_up(["di"])
+    _ = enter("ann", "resign")
+    _ = enter("di", "resign\n{each("play", "queue")}")
+    expect enter("di", "3").starts_with("di plays 3 to 4, making 2.\n")
+  })
+}
