@@ -30,7 +30,9 @@ fn Room.take_step(edit self, step: Step, edit now: MonotonicTime) -> List<Messag
     :queues(person) => @command_by(person, :queue, now)
     :chooses(person, choice) => {
       moves = @stage.board.choices(@stage.turn)
-      @command_by(person, :choose(moves[Int(choice) % moves.size]), now)
+      square = moves[Int(choice) % moves.size]
+      is_champion = @stage.champion == person.name
+      @command_by(person, if is_champion { :move(square) } else { :choose(square) }, now)
     }
     :trusts(person, first, second) => @command_by(person, :trust([first.name, second.name]), now)
     :types(person, command) => @command_by(person, command, now)
@@ -366,5 +368,40 @@ test "however a race opens, the gallery can force a win, and its first ballot ma
     replies = board.moves(:gallery)
     expect room.stage.is_ballot_open()
     expect 0 < replies.count(reply => judge.is_right(board, reply)) < replies.size
+  }
+}
+
+// Returns what would be sent, and the room that would be left, if the person typed this line now.
+fn Room.try_line(self, name: Str, line: Str, now: MonotonicTime) -> (List<Message>, Room) {
+  var trial = copy self
+  messages = trial.obey(name, command.parse(line), now)
+  (messages, trial)
+}
+
+test "nothing that could be a vote is played as the first move of someone seated from the line" (
+  turns: [Turn; 20],
+  square: Square,
+) {
+  var room = Room(Pace { champion: 2m, ballot: 30s }), now = Clock.monotonic()
+  var is_first_move_from_line = false
+  for person in Person.all { _ = room.join(person.name, now) }
+  for step in turns[..].flat_map(turn => turn.step_list()) {
+    before = copy room.stage
+    _ = room.take_step(step, edit now)
+    champion = copy room.stage.champion
+    if champion != before.champion or room.stage.board != before.board {
+      is_first_move_from_line = false
+    }
+
+    _ = room.advance(now)
+    name = room.stage.champion else continue
+    if champion != name { is_first_move_from_line = true }
+    bare = room.try_line(name, "{square}", now)
+    if is_first_move_from_line {
+      expect bare.0 == [to_one(name, "! You're the champion now. Type move and a square.")]
+      expect bare.1 == room and room.try_line(name, "vote {square}", now).1 == room
+    } else {
+      expect bare == room.try_line(name, "move {square}", now)
+    }
   }
 }
