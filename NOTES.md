@@ -28,6 +28,8 @@
 12. People in line get the seat in the order they asked, and nobody gets it ahead of them.
 13. Nobody has two places in line, inherits a place by taking a name, or is seated without asking.
 14. However a race opens, the gallery can still force a win, and its first ballot matters.
+15. Nothing that I could have typed as a vote is played as my first move after I'm seated from the
+    line.
 
 ## Other rules
 - A ballot closes when its time is up, or as soon as every spectator has voted directly. So the
@@ -80,6 +82,9 @@
   leaves. A spectator's `who` ends with the line, if anyone is in it, and the champion's doesn't.
 - When the first in line is seated, nobody is told that the seat is free. Everyone gets the lines
   that `play` gives, after all the others, including any summary.
+- Until they've moved, any bare square from 1 to 12 is told to type `move`, even one that they
+  couldn't play. A `move` that's refused doesn't count. Someone who is seated at once by their own
+  `play` or `queue` may use a bare square.
 - A champion who runs out of time can't take the seat for 10 seconds from when the room is told, or
   until someone else takes it. Their `play` is refused with the seconds left, rounded up, and in
   every other way they're a spectator. Nobody waits after resigning or finishing a race.

@@ -61,6 +61,9 @@ When the seat comes free, the first in line takes it at once, as if they had typ
 the champion leaves during a ballot, the seat stays empty until that ballot closes, since the
 gallery has seen it. Until then the line keeps its order, and `queue` is refused as `play` is.
 
+Someone who is seated from the line has to make their first move with the word, as in `move 3`.
+Until then a bare square is refused, since it may have been meant as a vote.
+
 ## Right and wrong
 
 A move is *right* if, after it, the gallery has won or can win whatever the champion plays.
@@ -144,6 +147,7 @@ The line for the seat
 - A place only ends when its owner gives it up, leaves or is seated, and the rest keep their order.
 - A seat that's free between ballots goes to the first in line. They get a full turn, their trust
   list is cleared, and an unfinished race goes on from where it stood.
+- Neither a bare square nor a vote is played for them until they've made a move with `move`.
 - Anyone else only gets the seat by their own `play` or `queue`, with nobody in line.
 
 Secrecy
@@ -160,7 +164,8 @@ Secrecy
 Never getting stuck
 - Anyone with a free name gets in while there's room, except during a ballot whose champion has
   left. Being refused changes nothing in the room.
-- The champion's legal move on their turn is always played, unless it would open the race with 5.
+- The champion's legal move on their turn is always played, unless it would open the race with 5,
+  or is a bare square for a first move after being seated from the line.
 - Between ballots, with nobody in line, any spectator can take a free seat by `play` or `queue`,
   except a champion who has just run out of time. They can't until 10 seconds have passed, someone
   else has taken it, or they've left the room. Nothing else starts that wait, and nothing lengthens

@@ -20,7 +20,8 @@ pub const text: Text = """
     queue         wait in line for the seat, or take it now if it's free
     unqueue       give up your place in line
   The champion
-    move N        move the stack on square N (a bare N works too)
+    move N        move the stack on square N (a bare N works too, except for
+                  your first move after you're seated from the line)
     resign        give the race to the gallery
   Everyone
     look          show the board and, to spectators, the votes so far

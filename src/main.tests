@@ -1468,7 +1468,7 @@ test "resigning during a ballot seats the first in line at once, with the ballot
     line_up(["bob"])
     play_round(1, [12, 12])
     expect before_seating(enter("ann", "resign"), "bob", opening_row) == ann_resigns
-    _ = enter("bob", "1")
+    _ = enter("bob", "move 1")
     expect ask("di", "look").ends_with("Nobody has voted.\n{no_vote}")
   })
 }

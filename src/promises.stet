@@ -76,11 +76,13 @@ spec fn is_line_after(room: Room, speaker: Text, command: Command, line: [Text])
   }
 }
 
-// Whether it's the same side's turn, on the same board, with the same champion and deadline.
+// Whether it's the same side's turn, on the same board and the same terms, with the same champion
+// and deadline.
 spec fn keeps_turn(before: Stage, after: Stage) -> Bool {
   after.board == before.board
     and after.turn == before.turn
     and after.champion == before.champion
+    and after.must_type_move == before.must_type_move
     and after.countdown?.ends == before.countdown?.ends
 }
 
@@ -115,11 +117,12 @@ spec fn goes_on_from(board: Board, next: Side, stage: Stage, seated: Text?) -> B
   }
 }
 
-// Whether it's the champion's turn, and they may move the stack on this square.
-spec fn may_move(stage: Stage, square: Square) -> Bool {
+// Whether it's the champion's turn, and they may move the stack on this square by this command.
+spec fn may_move(stage: Stage, command: Command, square: Square) -> Bool {
   stage.turn is :champion
     and stage.board.is_legal(:champion, square)
     and not (square == 5 and stage.board == Board())
+    and (command is :move(_) or not stage.must_type_move)
 }
 
 // Whether the race goes on from the champion's move, and from the gallery's if it has only one.
@@ -152,11 +155,14 @@ spec fn obeys_on_stage(
 ) -> Bool {
   is_champion = before.champion == speaker
   match command {
-    :move(square) | :choose(square) if is_champion and may_move(before, square) =>
-      plays_move(before.board, square, after)
+    :move(square) | :choose(square) if is_champion and may_move(before, command, square) =>
+      plays_move(before.board, square, after) and not after.must_type_move
     :resign if is_champion => is_new_race(after, none)
-    :play | :queue if line.is_empty() and is_seat_open_to(before, speaker, now) =>
-      after.champion == speaker and after.board == before.board and after.turn is :champion
+    :play | :queue if line.is_empty() and is_seat_open_to(before, speaker, now) => after.champion
+        == speaker
+      and after.board == before.board
+      and after.turn is :champion
+      and not after.must_type_move
     else => keeps_turn(before, after)
   }
 }
@@ -245,7 +251,7 @@ spec fn ends_race(stage: Stage, speaker: Str, command: Command) -> Bool {
   if stage.champion != speaker { return false }
   match command {
     :resign => true
-    :move(square) | :choose(square) if may_move(stage, square) => {
+    :move(square) | :choose(square) if may_move(stage, command, square) => {
       board = stage.board.after(:champion, square)
       board.winner() is not none
         or (board.moves(:gallery) is [only] and board.after(:gallery, only).winner() is not none)

@@ -34,6 +34,7 @@ pub type Refusal =
   | trusts_self
   | illegal_move
   | barred_opening
+  | must_type_move
   | nothing_to_review
   | no_such_ballot
 
@@ -56,6 +57,7 @@ pub fn Refusal.words(self) -> Text {
     :trusts_self => "You can't lend your vote to yourself."
     :illegal_move => "Your side has no stack on that square."
     :barred_opening => "A race can't open with {barred_opening}."
+    :must_type_move => "You're the champion now. Type move and a square."
     :nothing_to_review => "There's no race to review yet."
     :no_such_ballot => "That race had no such ballot."
   }
@@ -292,7 +294,8 @@ pub fn Room.obey(edit self, name: Str, command: Command, now: MonotonicTime) -> 
     :resign => @resign(name, now)
     :vote(square) => @vote(name, square)
     :choose(square) if @voices.has(name) => @vote(name, square)
-    :move(square) | :choose(square) => @move(name, square, now)
+    :choose(square) => @move_by_bare_square(name, square, now)
+    :move(square) => @move(name, square, now)
     :unvote => @unvote(name)
     :trust(names) => @trust(name, names)
   } catch Refusal(refusal) {
@@ -350,15 +353,16 @@ fn Room.take_seat(edit self, name: Str, now: MonotonicTime) -> List<Message> {
     fail Refusal.out_of_time(wait.countdown.seconds_left(now))
   }
 
-  @seat(name, now)
+  @seat(name, is_from_line: false, now)
 }
 
-fn Room.seat(edit self, name: Str, now: MonotonicTime) -> List<Message> {
+fn Room.seat(edit self, name: Str, is_from_line: Bool, now: MonotonicTime) -> List<Message> {
   proved require @voices.has(name) and not @line.has(name)
   proved require @stage.champion is none and @stage.turn is :champion
 
   @voices.swap_remove(name)
   @stage.champion = name
+  @stage.must_type_move = is_from_line
   @stage.seat_wait = none
   @stage.restart_clock(now)
   [@to_everyone("{name} takes the champion's seat.\n{@stage.show(now)}")]
@@ -389,12 +393,24 @@ fn Room.resign(edit self, name: Str, now: MonotonicTime) -> List<Message> {
   [@to_everyone(with_prompt(news, @stage, @line, now))] + summaries
 }
 
+// Someone who is seated from the line doesn't choose the moment, so may have meant this as a vote.
+fn Room.move_by_bare_square(
+  edit self,
+  name: Str,
+  square: Square,
+  now: MonotonicTime,
+) -> List<Message> {
+  if @stage.must_type_move { fail Refusal.must_type_move }
+  @move(name, square, now)
+}
+
 fn Room.move(edit self, name: Str, square: Square, now: MonotonicTime) -> List<Message> {
   if @stage.champion != name { fail Refusal.not_champion }
   if @stage.is_ballot_open() { fail Refusal.ballot_open }
   if not @stage.board.is_legal(:champion, square) { fail Refusal.illegal_move }
   if @stage.board.is_barred(square) { fail Refusal.barred_opening }
 
+  @stage.must_type_move = false
   (news, board, next) = play_champion(@stage.board, name, square)
   @pass_turn(news, board, next, now)
 }
@@ -464,6 +480,9 @@ pub fn Room.advance(edit self, now: MonotonicTime) -> List<Message> {
     @stage.turn is :champion and @stage.countdown?.ends == now + (old @stage).pace.champion
   }
 
+  // Their first move needs the word, so that a vote which is on its way isn't played.
+  claim @stage.must_type_move == (seated is not none or old @stage.must_type_move)
+
   // Nobody is left waiting for an empty seat, unless a ballot has to close first.
   claim @line.is_empty() or @stage.champion is not none or @stage.turn is :gallery
 
@@ -520,7 +539,7 @@ pub fn Room.advance(edit self, now: MonotonicTime) -> List<Message> {
 fn Room.seat_first_in_line(edit self, now: MonotonicTime) -> List<Message> {
   if @line.is_empty() or not @stage.is_seat_open() { return [] }
   first = @line.remove(0)
-  @seat(first, now)
+  @seat(first, is_from_line: true, now)
 }
 
 fn Room.end_turn_or_warn(edit self, now: MonotonicTime) -> List<Message> {
@@ -550,6 +569,7 @@ fn Room.close_ballot(edit self, now: MonotonicTime) -> List<Message> {
   claim credits_advisers(old self, self)
   claim keeps_ballot(old self, @stage)
   claim can_deliver(self, result)
+  claim @stage.must_type_move == old @stage.must_type_move
 
   // The champion hears the outcome, the move and any summary, but not whom each vote was lent
   // through.

@@ -85,9 +85,10 @@ fn stage_after_try(before: Stage, champion: Text, command: Command, now: Monoton
   if command is :move(square) | :choose(square)
       and not before.is_ballot_open()
       and before.board.is_legal(:champion, square)
-      and not before.board.is_barred(square) {
+      and not before.board.is_barred(square)
+      and (command is :move(_) or not before.must_type_move) {
     (_, board, next) = play_champion(before.board, champion, square)
-    return stage_after(before, board, next, now)
+    return stage_after(Stage { ..before, must_type_move: false }, board, next, now)
   }
 
   before

@@ -10,6 +10,7 @@ pub data Stage {
   pace: Pace,
   people: Map<Text, Record> = Map(),
   champion: Text? = none,
+  must_type_move: Bool = false,  // The champion was seated from the line, and hasn't moved yet.
   board: Board = Board(),
   turn: Side = :champion,
   countdown: Countdown? = none,  // There's none while the race waits for a champion.
