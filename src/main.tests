@@ -1597,3 +1597,45 @@ test "someone who takes the seat at once can use a bare square, even if they las
     expect enter("di", "3").starts_with("di plays 3 to 4, making 2.\n")
   })
 }
+
+const just_closed = "! The last ballot has just closed. Check the board, and vote again.\n"
+
+fn wait_until(since: scenarios.Checkpoint, passed: Duration) {
+  wait(passed - Duration.from_ms(checkpoint().at - since.at))
+}
+
+test "a vote that comes just after a ballot has run out of time isn't counted in the next" {
+  with_flags(["--ballot-time", "4s"], () => {
+    seat_ann_among_four()
+    since = checkpoint()
+    play_round(1, [])
+    wait_until(since, 4s)
+    expect ask("bob", "9") == "! No ballot is open.\n"
+    reopened = checkpoint()
+    expect enter("ann", "3").contains("The gallery plays 8 to 7.")
+    expect ask("bob", "9") == just_closed and enter("bob", "vote 1") == just_closed
+    expect enter("bob", "look").ends_with("Nobody has voted.\n{no_vote}")
+    expect enter("cy", "trust bob").ends_with("making 3\nWhen you don't vote, you follow bob.\n")
+
+    wait_until(since, 6500ms)
+    expect enter("bob", "9") == "bob proposes 9 to 8.\n"
+    wait_until(reopened, 3700ms)
+    expect hear("ann") == ""
+    wait_until(reopened, 4s)
+    expect hear("ann").starts_with("The ballot closes.\n  9 to 8: 2 votes (bob 2)\n")
+  })
+}
+
+test "nor is it counted in a new race" {
+  with_server(() => {
+    seat_ann_among_four()
+    since = checkpoint()
+    play_round(1, [])
+    wait_until(since, 30s)
+    expect enter("ann", "3\nresign\nplay\n2").count("The ballot is open") == 2
+    wait_until(since, 31700ms)
+    expect enter("bob", "9").ends_with(just_closed)
+    wait_until(since, 32100ms)
+    expect enter("bob", "9") == "bob proposes 9 to 8, making 2.\n"
+  })
+}
