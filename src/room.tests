@@ -1,6 +1,7 @@
 import ./judge
 
 type Person = ann | bob | cy | di
+type Delay = Int where 0 <= it <= 2500  // in milliseconds
 
 // A choice picks among the legal moves, so that random play gets somewhere.
 type Step =
@@ -11,6 +12,8 @@ type Step =
   | chooses(Person, u8)
   | trusts(Person, Person, Person)
   | types(Person, Command)
+  | champion_moves(u8)
+  | waits(Delay)
   | alarm_rings
 
 fn Room.command_by(
@@ -36,8 +39,16 @@ fn Room.take_step(edit self, step: Step, edit now: MonotonicTime) -> List<Messag
     }
     :trusts(person, first, second) => @command_by(person, :trust([first.name, second.name]), now)
     :types(person, command) => @command_by(person, command, now)
+    :champion_moves(choice) => {
+      champion = Person.from_name(@stage.champion else return []) else panic("it's one of the four")
+      @take_step(:chooses(champion, choice), edit now)
+    }
+    :waits(delay) => {
+      now += Duration.from_ms(delay)
+      []
+    }
     :alarm_rings => {
-      now = @alarm() else now
+      now = max(now, @alarm() else now)
       []
     }
   }
@@ -234,12 +245,13 @@ fn Spell.step_list(self) -> List<Step> {
   match self {
     :steps(steps) => copy steps[..]
     :round(sitter, choices) => {
-      var steps: List<Step> = [:sits(sitter)]
-      for person in Person.all[..] + Person.all {
-        if choices[Int(person)] is some(choice) { steps.push(:chooses(person, choice)) }
+      var picks = List<Step>()
+      for person in Person.all {
+        if choices[Int(person)] is some(choice) { picks.push(:chooses(person, choice)) }
       }
 
-      steps + [:alarm_rings, :alarm_rings]
+      // The second try comes after any pause in voting.
+      [Step.sits(sitter)][..] + picks + [:waits(2000)] + picks + [:alarm_rings, :alarm_rings]
     }
     :resignation => Person.all.map(person => Step.types(person, :resign))
     :returns(person) => [:departs(person), :arrives(person)]
@@ -402,6 +414,59 @@ test "nothing that could be a vote is played as the first move of someone seated
       expect bare.1 == room and room.try_line(name, "vote {square}", now).1 == room
     } else {
       expect bare == room.try_line(name, "move {square}", now)
+    }
+  }
+}
+
+// These are too short for a warning, so a ballot's alarm is its deadline.
+type BallotTime = Int where 1000 <= it <= 9000  // in milliseconds
+
+// Apart from a spell, each of these opens a ballot at once, if it can.
+type Beat = spell(Spell) | runs_out(Delay) | rush(Person, u8) | new_race(Person, u8)
+
+fn Beat.step_list(self) -> List<Step> {
+  match self {
+    :spell(spell) => spell.step_list()
+    :runs_out(delay) => [:champion_moves(0), :alarm_rings, :champion_moves(0), :waits(delay)]
+    :rush(sitter, choice) => [:sits(sitter), :champion_moves(choice)]
+    :new_race(sitter, choice) =>
+      Spell.resignation.step_list() + [:sits(sitter), :champion_moves(choice)]
+  }
+}
+
+test "no vote is taken just after a ballot runs out of time, and half of each ballot is left" (
+  beats: [Beat; 30],
+  ballot_time: BallotTime,
+  square: Square,
+) {
+  ballot = Duration.from_ms(ballot_time)
+  var room = Room(Pace { champion: 2m, ballot }), now = Clock.monotonic()
+  var opened_at = now, ran_out_at = now - 1h
+  for person in Person.all { _ = room.join(person.name, now) }
+  for step in beats[..].flat_map(beat => beat.step_list()) {
+    was_open = room.stage.is_ballot_open()
+    _ = room.take_step(step, edit now)
+    if room.stage.is_ballot_open() and not was_open { opened_at = now }
+    if room.stage.is_ballot_open() and now >= opened_at + ballot { ran_out_at = now }
+    _ = room.advance(now)
+    if not room.stage.is_ballot_open() { continue }
+
+    expect room.alarm() == opened_at + ballot
+    is_paused = now - ran_out_at < 2s and (now - ran_out_at) * 2 < ballot
+    is_legal = room.stage.board.is_legal(:gallery, square)
+    for name, _ in room.voices {
+      for line in ["{square}", "vote {square}"] {
+        (messages, after) = room.try_line(name, line, now)
+        if is_paused {
+          refusal = "! The last ballot has just closed. Check the board, and vote again."
+          expect messages == [to_one(name, refusal)] and after == room
+        } else {
+          expect (after.voices[name].vote == square) == is_legal
+        }
+
+        (_, at_half_time) = room.try_line(name, line, max(now, opened_at + ballot / 2))
+        expect (at_half_time.voices[name].vote == square) == is_legal
+      }
     }
   }
 }
