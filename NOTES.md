@@ -17,8 +17,9 @@
 5. The champion never sees an open ballot. One who leaves during a ballot can't come back, under any
    name, to see it or vote in it.
 6. People joining, leaving or going quiet never leaves the room stuck.
-7. Besides the line, there are two waits: to join a ballot whose champion has left, and to take the
-   seat after running out of time. Neither can be lengthened, or leaves the room stuck.
+7. Besides the line, there are three waits: to join a ballot whose champion has left, to take the
+   seat after running out of time, and to vote after a ballot has run out of time. None can be
+   lengthened, or leaves the room stuck.
 8. Apart from those, anyone with a free name gets in while there's room, and between ballots any
    spectator can take a free seat. It never stays free between ballots while anyone is in line.
 9. Nobody gets a hint. Until a race ends, nothing that anyone is told depends on how its moves are
@@ -30,10 +31,15 @@
 14. However a race opens, the gallery can still force a win, and its first ballot matters.
 15. Nothing that I could have typed as a vote is played as my first move after I'm seated from the
     line.
+16. Everyone in the gallery has at least half of each ballot's time in which to vote.
 
 ## Other rules
 - A ballot closes when its time is up, or as soon as every spectator has voted directly. So the
   champion can tell from an early close that everyone voted. A vote can be changed until then.
+- The pause in voting after a ballot runs out of time is counted from when the room is told. If
+  another ballot is open during it, even in a new race, a spectator's vote for any square from 1 to
+  12 is told that the last ballot has just closed. Trust and deadlines aren't affected. A ballot that
+  closes early or is thrown away starts no pause, and doesn't end one.
 - A tie goes to the move with more direct votes, and then to the stack that's nearest home. That
   stack also moves if nobody votes.
 - If the gallery has only one move, it's played without a ballot.

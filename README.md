@@ -48,6 +48,10 @@ Say that cy trusts bob, and bob trusts cy and then ann. Ann votes for 12 and di 
     Your vote: 12, lent through bob > ann.
     The gallery plays 12 to 10, making 3.
 
+For 2 seconds after a ballot runs out of time, or half the ballot time if that's less, no vote is
+taken, since it may have been meant for the old board. A vote that comes later than that still
+counts in whichever ballot is open.
+
 ## The line for the seat
 
 While the seat is taken, `queue` puts a spectator at the end of the line and tells them their
@@ -119,6 +123,9 @@ Votes and trust
 Ballots and the race
 - A ballot closes just when its time is up or every spectator has voted directly, unless the
   champion resigns first.
+- No vote is taken for 2 seconds after a ballot runs out of time, or half the ballot time if that's
+  less. Nothing else starts, lengthens or ends that pause, and outside it a spectator's legal vote in
+  an open ballot is always taken. Each ballot's deadline is a whole ballot time after it opens.
 - Its winner is legal, no legal move had more votes, and a tie is broken as NOTES.md says. The race
   goes on from the board that this move leads to, or ends there if a side has won.
 - Those who are named as having carried the room are just the ones who brought the most votes to
@@ -190,7 +197,7 @@ These are only tested:
 - the opening position, the order of `who`, and changes to the figures for advice played other than
   at a ballot's close
 - that the champion keeps the seat from one move to the next
-- how long a turn is, unless it's for someone seated from the line, and its warning
+- how long a champion's turn is, unless it's for someone seated from the line, and any turn's warning
 
 On the whole server, a test checks that the champion hears the same from a busy gallery as from a
 silent one. test/run.stet takes 100 people through three races on real sockets, including the

@@ -538,7 +538,7 @@ test "trust lasts from one ballot to the next, and applies again when a vote is 
     open_ballot(["ann", "bob", "cy"])
     expect enter("bob", "unvote") == "! You have no vote to take back.\n"
     _ = enter("bob", "trust champ ann")
-    wait(30s)
+    wait(32s)
     _ = enter("champ", "move 5")
     _ = enter("ann", "vote 7")
     expect enter("bob", "vote 9\nlook").ends_with("Your vote: 9.\n")

@@ -40,13 +40,27 @@ spec fn keeps_trust(before: Room, after: Room, seated: Text?) -> Bool {
   }
 }
 
+// Whether a ballot is open, and it's been 2 seconds or half a ballot's time since any ran out.
+spec fn takes_votes(room: Room, now: MonotonicTime) -> Bool {
+  room.stage.turn is :gallery
+    and (room.ran_out_at is not some(closed)
+      or now - closed >= 2s
+      or now - closed >= room.stage.pace.ballot / 2)
+}
+
 // What `owner`'s vote should be once `speaker` has given the command.
-spec fn vote_after(room: Room, speaker: Str, command: Command, owner: Text) -> Square? {
+spec fn vote_after(
+  room: Room,
+  speaker: Str,
+  command: Command,
+  now: MonotonicTime,
+  owner: Text,
+) -> Square? {
   stage = room.stage
   is_own = speaker == owner
   match command {
     :vote(square) | :choose(square)
-      if is_own and stage.turn is :gallery and stage.board.is_legal(:gallery, square) => square
+      if is_own and takes_votes(room, now) and stage.board.is_legal(:gallery, square) => square
     :unvote if is_own => none
     :resign if stage.champion == speaker => none
     else => room.voices.get(owner)?.vote

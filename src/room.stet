@@ -15,6 +15,7 @@ import ./trust { Voice }
 
 pub const max_people = 100
 const seat_wait_time = 10s
+const vote_pause_time = 2s
 
 pub data Message { to: List<Text>, text: Text }
 
@@ -26,6 +27,7 @@ pub type Refusal =
   | out_of_time(Int)  // This holds the seconds until they may take the seat.
   | ballot_open
   | no_ballot
+  | just_closed
   | no_vote
   | not_in_line
   | not_champion
@@ -49,6 +51,7 @@ pub fn Refusal.words(self) -> Text {
       "You ran out of time, so others have {seconds}s to take the seat first."
     :ballot_open => "Wait until the ballot closes."
     :no_ballot => "No ballot is open."
+    :just_closed => "The last ballot has just closed. Check the board, and vote again."
     :no_vote => "You have no vote to take back."
     :not_in_line => "You aren't in line."
     :not_champion => "Only the champion can do that."
@@ -66,7 +69,8 @@ pub fn Refusal.words(self) -> Text {
 pub type Room {
   stage: Stage,
   voices: Map<Text, Voice> = Map(),
-  line: List<Text> = [],  // those who are waiting for the seat, first to last
+  line: List<Text> = [],              // those who are waiting for the seat, first to last
+  ran_out_at: MonotonicTime? = none,  // when the room was last told that a ballot's time was up
 }
   // Everyone on the stage but the champion has a voice, and nobody else does.
   claim if @stage.champion is some(name) { @stage.people.has(name) and not @voices.has(name) }
@@ -142,6 +146,7 @@ pub fn Room.join(edit self, name: Str, now: MonotonicTime) -> List<Message> {
   claim if succeeds { @voices.get(name) == Voice {} } else { identical(self, old self) }
   claim keeps_other_voices(old self, self, name) and keeps_turn(old @stage, @stage)
   claim @stage.seat_wait == old @stage.seat_wait and @line == old @line
+  claim @ran_out_at == old @ran_out_at
 
   // They inherit no votes or verdicts.
   claim carries_history(old @stage, false, @stage)
@@ -196,6 +201,9 @@ pub fn Room.leave(edit self, name: Str, now: MonotonicTime) -> List<Message> {
   // So does their place in line, and the rest keep their order.
   claim @line == (old @line).filter(other => other != name)
 
+  // A pause in voting is left alone.
+  claim @ran_out_at == old @ran_out_at
+
   // Those who stay keep their votes in closed ballots, even lent ones.
   claim carries_history(old @stage, false, @stage)
 
@@ -239,11 +247,19 @@ pub fn Room.obey(edit self, name: Str, command: Command, now: MonotonicTime) -> 
   claim terminates
   claim can_deliver(self, result)
 
-  // A spectator's vote and their trust are just what they last asked for, and neither changes the
-  // other. Nobody else's command changes them, except that a resignation ends the ballot.
+  // A spectator's vote and their trust are just what they last asked for, apart from a vote that
+  // may be late for the last ballot, and neither changes the other. Nobody else's command changes
+  // them, except that a resignation ends the ballot.
   claim every owner, voice in @voices {
-    voice.vote == vote_after(old self, name, command, owner)
+    voice.vote == vote_after(old self, name, command, now, owner)
       and voice.trusts == trusts_after(old self, name, command, owner)
+  }
+
+  // No command starts, lengthens or ends a pause in voting. A pause is at most half of a ballot's
+  // time, and each ballot gets all of its time, so at least half is left in which to vote.
+  claim @ran_out_at == old @ran_out_at
+  claim if @stage.is_ballot_open() and not (old @stage).is_ballot_open() {
+    @stage.countdown?.ends == now + (old @stage).pace.ballot
   }
 
   // A spectator only loses their voice by taking the seat.
@@ -292,8 +308,8 @@ pub fn Room.obey(edit self, name: Str, command: Command, now: MonotonicTime) -> 
     :queue => @queue(name, now)
     :unqueue => @unqueue(name)
     :resign => @resign(name, now)
-    :vote(square) => @vote(name, square)
-    :choose(square) if @voices.has(name) => @vote(name, square)
+    :vote(square) => @vote(name, square, now)
+    :choose(square) if @voices.has(name) => @vote(name, square, now)
     :choose(square) => @move_by_bare_square(name, square, now)
     :move(square) => @move(name, square, now)
     :unvote => @unvote(name)
@@ -430,9 +446,16 @@ fn play_champion(before: Board, name: Str, square: Square) -> (Text, Board, Side
   (news, board, :gallery)
 }
 
-fn Room.vote(edit self, name: Str, square: Square) -> List<Message> {
+// Whether a vote may have been meant for a ballot that has just run out of time. The next ballot
+// opened no sooner than that, so the pause never takes more than half of it.
+fn Room.is_voting_paused(self, now: MonotonicTime) -> Bool {
+  @ran_out_at is some(closed) and now - closed < min(vote_pause_time, @stage.pace.ballot / 2)
+}
+
+fn Room.vote(edit self, name: Str, square: Square, now: MonotonicTime) -> List<Message> {
   if not @voices.has(name) { fail Refusal.not_spectator }
   if not @stage.is_ballot_open() { fail Refusal.no_ballot }
+  if @is_voting_paused(now) { fail Refusal.just_closed }
   if not @stage.board.is_legal(:gallery, square) { fail Refusal.illegal_move }
 
   verb = if @voices.any((_, voice) => voice.vote == square) { "votes for" } else { "proposes" }
@@ -501,6 +524,14 @@ pub fn Room.advance(edit self, now: MonotonicTime) -> List<Message> {
     }
   }
 
+  // Voting pauses when a ballot runs out of time, and for nothing else.
+  claim @ran_out_at
+    == if (old @stage).is_ballot_open() and is_time_up(old @stage, now) {
+      now
+    } else {
+      old @ran_out_at
+    }
+
   // The champion loses the seat just when their time is up, and the race is kept for the next.
   claim if not (old @stage).is_ballot_open() {
     if is_time_up(old @stage, now) or seated is not none {
@@ -544,7 +575,12 @@ fn Room.seat_first_in_line(edit self, now: MonotonicTime) -> List<Message> {
 
 fn Room.end_turn_or_warn(edit self, now: MonotonicTime) -> List<Message> {
   is_late = @stage.countdown is some(countdown) and countdown.is_over(now)
-  if @stage.is_ballot_open() and (is_late or @has_everyone_voted()) { return @close_ballot(now) }
+  if @stage.is_ballot_open() and (is_late or @has_everyone_voted()) {
+    messages = @close_ballot(now)
+    if is_late { @ran_out_at = now }
+    return messages
+  }
+
   if is_late and @stage.champion is some(name) {
     @stage.seat_wait = SeatWait { name, countdown: Countdown(now, seat_wait_time) }
     free_seat(edit @stage, edit @voices)

@@ -122,8 +122,17 @@ fn main() {
   longest_chain = List.filled_by(98, i => spectator_name(i + 2)).join(" > ")
   _ = gallery[1].wait_for("Your vote: 9, lent through {longest_chain}.\nThe gallery plays")
 
+  // That ballot ran out of time, so the next takes no votes at first.
+  champion.enter("move 5")
+  _ = champion.wait_for("The ballot is open")
+  for spectator in gallery { spectator.enter("vote 8") }
+  for edit spectator in gallery { _ = spectator.wait_for("! The last ballot has just closed.") }
+  _ = tasks.sleep(2s)
+  for spectator in gallery { spectator.enter("vote 8") }
+  _ = champion.wait_for(": 99 votes")
+
   // Everyone votes in the rest of the race.
-  for (move, vote) in [(5, 8), (2, 6), (4, 3)] {
+  for (move, vote) in [(2, 6), (4, 3)] {
     champion.enter("move {move}")
     _ = champion.wait_for("The ballot is open")
     for spectator in gallery { spectator.enter("vote {vote}") }
