@@ -1639,3 +1639,53 @@ test "nor is it counted in a new race" {
     expect enter("bob", "9") == "bob proposes 9 to 8, making 2.\n"
   })
 }
+
+test "asking first gets the first place, even during a ballot whose champion has left" {
+  with_server(() => {
+    seat_ann_among_four()
+    line_up(["bob"])
+    _ = enter("ann", "1\nquit")
+    expect ask("cy", "queue") == place(2)
+    expect ask("bob", "queue") == place(1)
+    expect ask("di", "play") == "! Wait until the ballot closes.\n"
+
+    for name in ["bob", "cy"] { expect not enter(name, "vote 8").contains("seat") }
+    _ = before_seating(enter("di", "vote 8"), "bob", row_after_one_ballot)
+    expect enter("di", "queue") == place(2)
+    expect who("di").last() == "In line for the seat: cy, di"
+  })
+}
+
+test "a line can start during such a ballot, and its first is seated from it at the close" {
+  with_server(() => {
+    seat_ann_among_four()
+    _ = enter("ann", "1\nquit")
+    line_up(["cy"])
+    expect who("cy") == ["bob", "cy", "di", "In line for the seat: cy"]
+
+    for name in ["bob", "cy"] { _ = enter(name, "vote 8") }
+    last = enter("di", "vote 8")
+    for heard in [last, hear("bob"), hear("cy")] {
+      _ = before_seating(heard, "cy", row_after_one_ballot)
+    }
+
+    expect enter("cy", "3") == use_move
+    expect enter("cy", "move 3").starts_with("cy plays 3 to 6.\n")
+  })
+}
+
+test "whoever queues just as such a ballot closes gets the seat or the next place" {
+  with_server(() => {
+    seat_ann_among_four()
+    play_round(1, [8, 8])
+    _ = enter("ann", "quit")
+    lines: [(Str, Str); 3] = [("bob", "queue"), ("cy", "queue"), ("di", "vote 8")]
+    simulate(only: [], () => {
+      replies = tasks.map(lines, ((name, line)) => enter(name, line))
+      expect replies.all(reply => not reply.contains("! "))
+      (first, second) = if replies[2].contains("bob takes") { ("bob", "cy") } else { ("cy", "bob") }
+      expect replies[2].contains("{first} takes the champion's seat.")
+      expect who("di").last() == "In line for the seat: {second}"
+    })
+  })
+}
