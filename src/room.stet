@@ -275,6 +275,12 @@ pub fn Room.obey(edit self, name: Str, command: Command, now: MonotonicTime) -> 
   // A command only gives its own speaker a place, at the end of the line, or takes theirs away.
   claim is_line_after(old self, name, command, @line)
 
+  // A spectator who asks is never sent away to ask again later, unless the seat is there to be
+  // taken.
+  claim if command is :queue and (old @voices).has(name) {
+    @line.has(name) or (old @stage.champion is none and old @stage.turn is :champion)
+  }
+
   // No command seats anyone but its speaker, or gets them ahead of someone who is in line.
   claim if @stage.champion is some(champion) and old @stage.champion != champion {
     champion == name and command is :play | :queue and (old @line).is_empty()

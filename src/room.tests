@@ -276,10 +276,11 @@ data Counter { tickets: Map<Text, Int> = Map(), issued: Int = 0 }
 
 fn Counter.order(self) -> List<Text> { @tickets.keys().sorted_by(name => @tickets[name]) }
 
-// Returns the answer that the command should get, or none if it's a try for the seat.
-fn Counter.answer(edit self, name: Str, command: Command, champion: Text?) -> Text? {
-  if command is :queue and champion is none { return none }
-  if champion == name { return "! Only a spectator can do that." }
+// Returns the answer that the command should get, or none if it's a try for the seat. Anyone who
+// asks gets a ticket, unless the seat can be taken right now.
+fn Counter.answer(edit self, name: Str, command: Command, stage: Stage) -> Text? {
+  if command is :queue and stage.champion is none and stage.turn is :champion { return none }
+  if stage.champion == name { return "! Only a spectator can do that." }
   if command is :unqueue {
     had_ticket = @tickets.swap_remove(name) is not none
     return if had_ticket { "You're out of the line." } else { "! You aren't in line." }
@@ -304,13 +305,14 @@ fn Counter.expect_fair_seating(edit self, room: Room, was_free: Bool, messages: 
   @tickets.swap_remove(first)
 }
 
-type Turn = spell(Spell) | lines_up(Person, Person) | drops_out(Person)
+type Turn = spell(Spell) | lines_up(Person, Person) | drops_out(Person) | moves_and_leaves(Person)
 
 fn Turn.step_list(self) -> List<Step> {
   match self {
     :spell(spell) => spell.step_list()
     :lines_up(first, second) => [:queues(first), :queues(second)]
     :drops_out(person) => [:types(person, :unqueue)]
+    :moves_and_leaves(person) => [:sits(person), :champion_moves(0), :departs(person)]
   }
 }
 
@@ -328,7 +330,7 @@ test "the seat goes to whoever has waited longest, and never to one who didn't a
     if request is some((person, command))
         and command is :queue | :unqueue
         and before.stage.people.has(person.name) {
-      if counter.answer(person.name, command, before.stage.champion) is some(answer) {
+      if counter.answer(person.name, command, before.stage) is some(answer) {
         expect messages == [to_one(person.name, answer)]
       } else {
         var trial = copy before
