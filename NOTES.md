@@ -1,12 +1,7 @@
 # Notes
 
 ## Open questions
-- The ticket on the line says that the first in line takes the seat at once, whatever freed it. If
-  the champion leaves during a ballot, that would seat someone who has seen it, against rule 5. So
-  they stay a spectator, and take the seat when the ballot closes. Is that what's wanted?
-- For the rest of such a ballot the seat isn't taken, so `queue` does what `play` does, and is told
-  to wait until the ballot closes. Those already in line keep their places. Should it put people in
-  line instead?
+None.
 
 ## Rules that must always hold
 1. My vote counts at most once.
@@ -38,8 +33,8 @@
   champion can tell from an early close that everyone voted. A vote can be changed until then.
 - The pause in voting after a ballot runs out of time is counted from when the room is told. If
   another ballot is open during it, even in a new race, a spectator's vote for any square from 1 to
-  12 is told that the last ballot has just closed. Trust and deadlines aren't affected. A ballot that
-  closes early or is thrown away starts no pause, and doesn't end one.
+  12 is told that the last ballot has just closed. Trust and deadlines aren't affected. A ballot
+  that closes early or is thrown away starts no pause, and doesn't end one.
 - A tie goes to the move with more direct votes, and then to the stack that's nearest home. That
   stack also moves if nobody votes.
 - If the gallery has only one move, it's played without a ballot.
@@ -80,10 +75,10 @@
   in the gallery.
 - If the champion leaves or runs out of time, the first in line takes the race over. With nobody in
   line it waits, and any spectator may take it over. An open ballot runs to its end first.
-- While the seat is taken, `queue` puts a spectator at the end of the line, or keeps their place,
-  and gives their number. Otherwise it does just what `play` does, refusals included. `play` puts
-  nobody in line. Nobody else hears of a place taken or given up, and the champion is refused both
-  `queue` and `unqueue`.
+- While the seat is taken or a ballot is open, `queue` puts a spectator at the end of the line, or
+  keeps their place, and gives their number. Otherwise it does just what `play` does, refusals
+  included. `play` puts nobody in line. Nobody else hears of a place taken or given up, and the
+  champion is refused both `queue` and `unqueue`.
 - A place in line lasts across ballots and races, until its owner gives it up, takes the seat or
   leaves. A spectator's `who` ends with the line, if anyone is in it, and the champion's doesn't.
 - When the first in line is seated, nobody is told that the seat is free. Everyone gets the lines

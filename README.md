@@ -55,15 +55,17 @@ counts in whichever ballot is open.
 ## The line for the seat
 
 While the seat is taken, `queue` puts a spectator at the end of the line and tells them their
-number, or just tells them if they already have one. While it's free, `queue` does what `play` does.
-People in line vote and lend their votes as usual, and keep their places from race to race, until
-they take the seat, type `unqueue` or leave. A spectator's `who` ends with them, first to last:
+number, or just tells them if they already have one. While it's free between ballots, `queue` does
+what `play` does. People in line vote and lend their votes as usual, and keep their places from race
+to race, until they take the seat, type `unqueue` or leave. A spectator's `who` ends with them,
+first to last:
 
     In line for the seat: cy, bob
 
 When the seat comes free, the first in line takes it at once, as if they had typed `play`. But if
 the champion leaves during a ballot, the seat stays empty until that ballot closes, since the
-gallery has seen it. Until then the line keeps its order, and `queue` is refused as `play` is.
+gallery has seen it. Until then `play` is refused, and `queue` works as it does while the seat is
+taken, even if the line is empty.
 
 Someone who is seated from the line has to make their first move with the word, as in `move 3`.
 Until then a bare square is refused, since it may have been meant as a vote.
@@ -124,8 +126,8 @@ Ballots and the race
 - A ballot closes just when its time is up or every spectator has voted directly, unless the
   champion resigns first.
 - No vote is taken for 2 seconds after a ballot runs out of time, or half the ballot time if that's
-  less. Nothing else starts, lengthens or ends that pause, and outside it a spectator's legal vote in
-  an open ballot is always taken. Each ballot's deadline is a whole ballot time after it opens.
+  less. Nothing else starts, lengthens or ends that pause, and outside it a spectator's legal vote
+  in an open ballot is always taken. Each ballot's deadline is a whole ballot time after it opens.
 - Its winner is legal, no legal move had more votes, and a tie is broken as NOTES.md says. The race
   goes on from the board that this move leads to, or ends there if a side has won.
 - Those who are named as having carried the room are just the ones who brought the most votes to
@@ -149,8 +151,9 @@ Judging
   again. Nothing else changes those figures, so lent votes and a thrown-away ballot don't.
 
 The line for the seat
-- A spectator who types `queue` while the seat is taken goes to the end of the line, unless they're
-  already in it. Nobody gets a place in any other way, has two, or inherits one with a name.
+- A spectator who types `queue` while the seat is taken, or during any ballot, goes to the end of
+  the line, unless they're already in it. Nobody gets a place in any other way, has two, or inherits
+  one with a name.
 - A place only ends when its owner gives it up, leaves or is seated, and the rest keep their order.
 - A seat that's free between ballots goes to the first in line. They get a full turn, their trust
   list is cleared, and an unfinished race goes on from where it stood.
@@ -197,7 +200,8 @@ These are only tested:
 - the opening position, the order of `who`, and changes to the figures for advice played other than
   at a ballot's close
 - that the champion keeps the seat from one move to the next
-- how long a champion's turn is, unless it's for someone seated from the line, and any turn's warning
+- how long a champion's turn is, unless it's for someone seated from the line, and any turn's
+  warning
 
 On the whole server, a test checks that the champion hears the same from a busy gallery as from a
 silent one. test/run.stet takes 100 people through three races on real sockets, including the

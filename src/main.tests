@@ -1442,11 +1442,11 @@ test "if the champion quits during a ballot, the first in line is only seated on
     _ = enter("ann", "quit")
     expect hear("di").ends_with("bob proposes 8 to 7.\nann leaves. The ballot goes on.\n")
     for name in ["bob", "di"] {
-      for line in ["play", "queue"] {
-        expect ask(name, line) == "! Wait until the ballot closes.\n"
-      }
+      expect ask(name, "play") == "! Wait until the ballot closes.\n"
     }
 
+    expect ask("bob", "queue") == place(1)
+    expect ask("di", "queue\nunqueue") == "{place(3)}You're out of the line.\n"
     expect who("bob") == ["bob", "cy", "di", "In line for the seat: bob, cy"]
     _ = enter("cy", "vote 8")
     _ = hear("bob")

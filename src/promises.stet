@@ -82,8 +82,8 @@ spec fn trusts_after(room: Room, speaker: Str, command: Command, owner: Text) ->
 spec fn is_line_after(room: Room, speaker: Text, command: Command, line: [Text]) -> Bool {
   match command {
     :queue
-      if room.stage.champion is some(champion)
-        and champion != speaker
+      if (room.stage.champion is not none or room.stage.turn is :gallery)
+        and room.stage.champion != speaker
         and not room.line.has(speaker) => line == room.line + [speaker]
     :unqueue => line == room.line.filter(name => name != speaker)
     else => line == room.line

@@ -393,7 +393,7 @@ fn Room.seat(edit self, name: Str, is_from_line: Bool, now: MonotonicTime) -> Li
 fn Room.queue(edit self, name: Str, now: MonotonicTime) -> List<Message> {
   require @stage.people.has(name)
 
-  if @stage.champion is none { return @take_seat(name, now) }
+  if @stage.is_seat_open() { return @take_seat(name, now) }
   if not @voices.has(name) { fail Refusal.not_spectator }
   ahead = @line.find(name) else @line.size
   @line.push_unique(name)
