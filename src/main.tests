@@ -1689,3 +1689,19 @@ test "whoever queues just as such a ballot closes gets the seat or the next plac
     })
   })
 }
+
+test "an adviser who takes the seat and resigns doesn't award themselves a win, then or later" {
+  with_server(() => {
+    seat_ann_among_four()
+    play_round(1, [9, 9, 9])
+    _ = enter("ann", "quit")
+    for name in ["bob", "cy"] {
+      expect enter(name, "play\nresign").contains("{name} resigns.")
+      expect who("cy") == [
+        "cy: right 0, wrong 1; advice played 1 of 1, 1 in winning races",
+        "di: right 0, wrong 1; advice played 1 of 1, 1 in winning races",
+        "bob: right 0, wrong 1; advice played 1 of 1, 0 in winning races",
+      ]
+    }
+  })
+}
