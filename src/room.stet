@@ -299,6 +299,18 @@ pub fn Room.obey(edit self, name: Str, command: Command, now: MonotonicTime) -> 
     identical(@stage, old @stage) and every message in result { not message.to.has(champion) }
   }
 
+  // Resigning makes winning advice of everyone's but the resigner's own, and none is left to count
+  // in a later race.
+  claim if command is :resign and old @stage.champion == name {
+    every owner, before in old @stage.people {
+      @stage.people.get(owner) is some(after)
+        and after.winning == before.winning + (if owner == name { 0 } else { before.this_race })
+        and after.this_race == 0
+        and after.played == before.played
+        and after.advised == before.advised
+    }
+  }
+
   // A race is judged just when it ends, and without any ballot that's still open.
   spec is_ending = ends_race(old @stage, name, command)
   claim carries_history(old @stage, is_ending and not (old @stage).ballots.is_empty(), @stage)
