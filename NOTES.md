@@ -1,7 +1,9 @@
 # Notes
 
 ## Open questions
-None.
+- An adviser who takes the seat gains nothing in `winning races` by resigning, but still does by
+  losing the race on the board, or if a later champion resigns it. Should taking the seat give up
+  that race's figure altogether?
 
 ## Rules that must always hold
 1. My vote counts at most once.
@@ -54,7 +56,7 @@ None.
   the voter has since taken the seat. Lending adds nothing.
 - `who` shows a person's right and wrong once either is above 0. It also shows how often their
   advice was played, and how often that was in a race that the gallery won, resignations included.
-  So an adviser can make their own advice count as winning, by taking a free seat and resigning.
+  But resigning adds nothing to that figure for the person who resigns, then or in a later race.
 - `who` sorts by right minus wrong, then by right, then by advice played in winning races, then by
   advice played, all highest first, and then by name.
 - After the lines that end a race, everyone gets its summary, with the move that was played in each

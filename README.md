@@ -79,6 +79,8 @@ whether or not it was played, and `who` puts the best right minus wrong first:
 
     bob: right 2, wrong 0; advice played 1 of 3, 0 in winning races; trusts cy
 
+A resigned race is a winning one for every adviser but the person who resigns.
+
 If any of the race's ballots closed, everyone gets a summary, which `review` shows again. Its last
 line counts lent votes too.
 
@@ -134,6 +136,8 @@ Ballots and the race
   the winner, and the number is what each brought. Putting that into words is only tested.
 - A closed ballot adds to the records of those who voted directly, and counts their advice as played
   only if it was. Lending a vote adds nothing.
+- A resignation counts everyone's played advice in that race as winning, apart from the resigner's
+  own, which is never counted.
 - Only legal moves are played, each moves its stack by the rules above, and no counter is made or
   lost. A race is won just when those rules say, unless the champion resigns.
 - No race opens with 5. That the gallery can force a win after each other opening, and that its
@@ -198,7 +202,7 @@ These are only tested:
 - the answers to `queue` and `unqueue`, the line in `who`, and what the room is told when the first
   in line is seated, where a plain model checks the answers and the announcement
 - the opening position, the order of `who`, and changes to the figures for advice played other than
-  at a ballot's close
+  at a ballot's close or a resignation
 - that the champion keeps the seat from one move to the next
 - how long a champion's turn is, unless it's for someone seated from the line, and any turn's
   warning

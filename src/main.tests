@@ -959,7 +959,7 @@ test "advice follows its giver into the seat, and doesn't pass to whoever takes 
     change_bob_and_champion()
     _ = enter("cy", "resign")
     expect who("cy") == [
-      "cy: right 1, wrong 0; advice played 1 of 1, 1 in winning races",
+      "cy: right 1, wrong 0; advice played 1 of 1, 0 in winning races",
       "bob",
       "di: right 0, wrong 1; advice played 0 of 1, 0 in winning races",
     ]

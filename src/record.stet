@@ -8,7 +8,7 @@ pub type Record {
   pub readonly advised: Int = 0,    // the ballots in which they voted directly
   pub readonly played: Int = 0,     // those in which their move was played
   pub readonly winning: Int = 0,    // those of them in a race that the gallery went on to win
-  pub readonly this_race: Int = 0,  // their moves that have been played in the current race
+  pub readonly this_race: Int = 0,  // their played moves that the current race may add to those
 
   // Their advice in the ballots that mattered, of races that have ended.
   pub readonly right: Int = 0,
@@ -75,6 +75,9 @@ pub fn Record.add_advice(edit self, ballot: Size, square: Square, was_played: Bo
 pub fn Record.add_lent_vote(edit self, ballot: Size, square: Square) {
   @votes.push(Vote { ballot, square, is_direct: false })
 }
+
+// Keeps their advice in the current race from ever counting as winning.
+pub fn Record.forfeit_race(edit self) { @this_race = 0 }
 
 pub fn Record.end_race(edit self, has_gallery_won: Bool, review: [Judgment]) {
   proved require are_within(@votes, review.size)

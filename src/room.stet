@@ -419,9 +419,11 @@ fn Room.unqueue(edit self, name: Str) -> List<Message> {
   [to_one(name, "You're out of the line.")]
 }
 
-// An open ballot is thrown away unseen.
+// An open ballot is thrown away unseen. The champion may have advised earlier in the race, and
+// can't award themselves the win.
 fn Room.resign(edit self, name: Str, now: MonotonicTime) -> List<Message> {
   if @stage.champion != name { fail Refusal.not_champion }
+  @stage.people[name].forfeit_race()
   summaries = @end_race(:gallery, now)
   news = "{name} resigns.\n{cheer(:gallery)}"
   [@to_everyone(with_prompt(news, @stage, @line, now))] + summaries
