@@ -231,6 +231,17 @@ spec fn credits_advisers(before: Room, after: Room) -> Bool {
   }
 }
 
+// Whether the race's played advice has counted as winning for all but the resigner.
+spec fn settles_resignation(before: Stage, resigner: Str, after: Stage) -> Bool {
+  every name, record in before.people {
+    after.people.get(name) is some(settled)
+      and settled.winning == record.winning + (if name == resigner { 0 } else { record.this_race })
+      and settled.this_race == 0
+      and settled.played == record.played
+      and settled.advised == record.advised
+  }
+}
+
 // Whether the open ballot's winning move ends the race.
 spec fn closes_race(room: Room) -> Bool {
   room.stage.board.after(:gallery, winning_move(room)).winner() is not none

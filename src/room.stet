@@ -302,13 +302,7 @@ pub fn Room.obey(edit self, name: Str, command: Command, now: MonotonicTime) -> 
   // Resigning makes winning advice of everyone's but the resigner's own, and none is left to count
   // in a later race.
   claim if command is :resign and old @stage.champion == name {
-    every owner, before in old @stage.people {
-      @stage.people.get(owner) is some(after)
-        and after.winning == before.winning + (if owner == name { 0 } else { before.this_race })
-        and after.this_race == 0
-        and after.played == before.played
-        and after.advised == before.advised
-    }
+    settles_resignation(old @stage, name, @stage)
   }
 
   // A race is judged just when it ends, and without any ballot that's still open.
@@ -422,11 +416,34 @@ fn Room.unqueue(edit self, name: Str) -> List<Message> {
 // An open ballot is thrown away unseen. The champion may have advised earlier in the race, and
 // can't award themselves the win.
 fn Room.resign(edit self, name: Str, now: MonotonicTime) -> List<Message> {
+  claim fails == (old @stage.champion != name)
+  claim if fails { identical(self, old self) }
+  claim if succeeds { keeps_trust(old self, self, none) and has_no_votes(self) }
+  claim if succeeds { is_new_race(@stage, none) and can_deliver(self, result) }
+  claim if succeeds { settles_resignation(old @stage, name, @stage) }
+  claim if succeeds {
+    identical(@stage, stage_after_resignation(old @stage, name, now))
+  }
+
+  spec is_judged = not (old @stage).ballots.is_empty()
+  claim if succeeds { carries_history(old @stage, is_judged, @stage) }
+  claim if succeeds {
+    result.first() is some(first)
+      and first.text == resignation_text(name, @stage, @line, now)
+      and first.to == @stage.people.keys()
+      and are_summaries(result[1..], is_judged, @stage)
+  }
+
   if @stage.champion != name { fail Refusal.not_champion }
   @stage.people[name].forfeit_race()
   summaries = @end_race(:gallery, now)
-  news = "{name} resigns.\n{cheer(:gallery)}"
-  [@to_everyone(with_prompt(news, @stage, @line, now))] + summaries
+  [@to_everyone(resignation_text(name, @stage, @line, now))] + summaries
+}
+
+fn resignation_text(name: Str, stage: Stage, line: [Text], now: MonotonicTime) -> Text {
+  proved require stage.times_someone()
+
+  with_prompt("{name} resigns.\n{cheer(:gallery)}", stage, line, now)
 }
 
 // Someone who is seated from the line doesn't choose the moment, so may have meant this as a vote.

@@ -49,8 +49,18 @@ fn resigning_tells_nothing(
   proved require are_twins(one, other), one.stage.champion == champion
   claim result
 
+  expected = stage_after_resignation(one.stage, champion, now)
   in_one = one.obey(champion, :resign, now)
+  prove identical(one.stage, expected)
   in_other = other.obey(champion, :resign, now)
+  prove identical(other.stage, expected)
+  prove are_twins(one, other)
+  prove in_one.size == in_other.size
+  prove every i in 1..in_one.size {
+    in_one[i].to == in_other[i].to and in_one[i].text == in_other[i].text
+  }
+
+  prove sound_alike(champion, in_one, in_other)
   proof_only(
     sound_alike(champion, in_one, in_other) and are_twins(one, other) and has_no_votes(one)
   )
@@ -104,6 +114,16 @@ fn stage_after(before: Stage, board: Board, next: Side, now: MonotonicTime) -> S
   var stage = Stage { ..before, board, turn: next }
   stage.restart_clock(now)
   stage
+}
+
+fn stage_after_resignation(before: Stage, champion: Str, now: MonotonicTime) -> Stage {
+  proved require before.has_ballots_for_votes() and before.people.has(champion)
+  claim never panics
+  claim terminates
+
+  var stage = copy before
+  stage.people[champion].forfeit_race()
+  stage_after_race(stage, :gallery, now)
 }
 
 fn stage_after_race(before: Stage, winner: Side, now: MonotonicTime) -> Stage {
