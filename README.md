@@ -130,6 +130,7 @@ Ballots and the race
 - No vote is taken for 2 seconds after a ballot runs out of time, or half the ballot time if that's
   less. Nothing else starts, lengthens or ends that pause, and outside it a spectator's legal vote
   in an open ballot is always taken. Each ballot's deadline is a whole ballot time after it opens.
+  That these together leave half of each ballot for voting is only tested.
 - Its winner is legal, no legal move had more votes, and a tie is broken as NOTES.md says. The race
   goes on from the board that this move leads to, or ends there if a side has won.
 - Those who are named as having carried the room are just the ones who brought the most votes to

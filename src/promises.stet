@@ -172,11 +172,10 @@ spec fn obeys_on_stage(
     :move(square) | :choose(square) if is_champion and may_move(before, command, square) =>
       plays_move(before.board, square, after) and not after.must_type_move
     :resign if is_champion => is_new_race(after, none)
-    :play | :queue if line.is_empty() and is_seat_open_to(before, speaker, now) => after.champion
-        == speaker
-      and after.board == before.board
-      and after.turn is :champion
-      and not after.must_type_move
+    :play | :queue if line.is_empty() and is_seat_open_to(before, speaker, now) => {
+      keeps_race = after.board == before.board and after.turn is :champion
+      keeps_race and after.champion == speaker and not after.must_type_move
+    }
     else => keeps_turn(before, after)
   }
 }

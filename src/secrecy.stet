@@ -186,5 +186,7 @@ pub fn the_clock_tells_nothing(
     one.stage.is_ballot_open() and (is_due_to_close(one, now) or is_due_to_close(other, now))
   in_one = one.advance(now)
   in_other = other.advance(now)
+  prove is_due or are_twins(one, other)
+  prove is_due or in_one.size == in_other.size
   proof_only(is_due or (sound_alike(champion, in_one, in_other) and are_twins(one, other)))
 }
