@@ -162,7 +162,8 @@ The line for the seat
 - A place only ends when its owner gives it up, leaves or is seated, and the rest keep their order.
 - A seat that's free between ballots goes to the first in line. They get a full turn, their trust
   list is cleared, and an unfinished race goes on from where it stood.
-- Neither a bare square nor a vote is played for them until they've made a move with `move`.
+- For someone seated from the line, neither a bare square nor a vote is played as a move until
+  they've made one with `move`.
 - Anyone else only gets the seat by their own `play` or `queue`, with nobody in line.
 
 Secrecy

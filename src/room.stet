@@ -267,9 +267,9 @@ pub fn Room.obey(edit self, name: Str, command: Command, now: MonotonicTime) -> 
     @voices.has(owner) or (owner == name and command is :play | :queue and @stage.champion == name)
   }
 
-  // The champion can always resign, or make any legal move but an opening 5, and anyone who needn't
-  // wait can take a free seat that nobody is in line for. No other command touches the board, the
-  // seat or the clock.
+  // The champion can always resign, or make any legal move but an opening 5, though their first
+  // from the line needs the word. Anyone who needn't wait can take a free seat that nobody is in
+  // line for. No other command touches the board, the seat or the clock.
   claim obeys_on_stage(old @stage, old @line, name, command, now, @stage)
 
   // A command only gives its own speaker a place, at the end of the line, or takes theirs away.
