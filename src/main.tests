@@ -7,14 +7,15 @@ with scenarios
 
 const no_vote = "Your vote: none, and no trust of yours reaches a voter.\n"
 
-fn with_server(scenario: fn()) {
-  scenarios.run(main, settings: ["--listen", "127.0.0.1:8090"], scenario)
-}
-
-fn with_flags(flags: [Text], scenario: fn()) {
+fn with_server(scenario: fn(), flags: [Text] = []) {
   var settings: List<Text> = ["--listen", "127.0.0.1:8090"]
   settings.extend(flags)
   scenarios.run(main, settings: settings, scenario)
+}
+
+// Waits until this much time has passed since the checkpoint.
+fn wait_until(since: scenarios.Checkpoint, passed: Duration) {
+  wait(passed - Duration.from_ms(checkpoint().at - since.at))
 }
 
 fn write(connection: Str, text: Str) -> Text {
@@ -27,10 +28,21 @@ fn hear(connection: Str) -> Text { write(connection, "") }
 // Types a line, and returns all that has arrived since the connection was last read.
 fn enter(connection: Str, line: Str) -> Text { write(connection, "{line}\n") }
 
+// Types a line, and returns just what arrives after that.
+fn ask(connection: Str, line: Str) -> Text {
+  _ = hear(connection)
+  enter(connection, line)
+}
+
+// Reads past all that has arrived on these connections.
+fn catch_up(connections: [Str]) {
+  for connection in connections { _ = hear(connection) }
+}
+
 // Connects each person under their own name, and reads past the greetings.
 fn gather(names: [Str]) {
   for name in names { expect enter(name, name).contains("Welcome, {name}.") }
-  for name in names { _ = hear(name) }
+  catch_up(names)
 }
 
 test "people come and go, and a name is free again once its owner has left" {
@@ -141,7 +153,7 @@ fn open_ballot(spectators: [Str]) {
   gather(["champ"])
   gather(spectators)
   expect enter("champ", "play\nmove 1").contains("The ballot is open")
-  for name in spectators { _ = hear(name) }
+  catch_up(spectators)
 }
 
 test "the champion moves, and hears nothing of the gallery's vote until it's over" {
@@ -195,7 +207,7 @@ fn pry_into_ballot(gestures: [Gesture]) -> Text {
   open_ballot(["ann", "bob", "cy", "di"])  // Di never votes, so the ballot stays open.
   since = checkpoint()
   for gesture in gestures { make_gesture(gesture) }
-  wait(10s - Duration.from_ms(checkpoint().at - since.at))
+  wait_until(since, 10s)
   for line in [
     "look", "who", "review", "review 1", "vote 8", "8", "unvote", "trust ann", "play", "move 5",
   ] {
@@ -255,7 +267,7 @@ test "the race outlasts its champion, but nobody takes the seat during a ballot"
 fn seat_ann() {
   gather(["ann", "bob", "cy"])
   expect enter("ann", "play").starts_with("ann takes the champion's seat.")
-  for name in ["bob", "cy"] { _ = hear(name) }
+  catch_up(["bob", "cy"])
 }
 
 // Ann plays 1, bob votes 12, ann quits, and all is read.
@@ -295,7 +307,7 @@ test "a champion who quits during a ballot can't come back until it closes" {
 }
 
 test "a ballot that everyone has dropped out of keeps newcomers out only until its time is up" {
-  with_flags(["--ballot-time", "2s"], () => {
+  with_server(flags: ["--ballot-time", "2s"], () => {
     seat_ann()
     _ = enter("ann", "1")
     for name in ["ann", "bob", "cy"] { close(name) }
@@ -393,7 +405,7 @@ test "a ballot closes on time, after one warning, whoever hasn't voted" {
 }
 
 test "the flags set each side's time, and only a turn of 20 seconds or more has a warning" {
-  with_flags(["--ballot-time", "19s", "--move-time", "20s"], () => {
+  with_server(flags: ["--ballot-time", "19s", "--move-time", "20s"], () => {
     open_ballot([])
     wait(18s)
     expect hear("champ") == ""
@@ -445,11 +457,11 @@ fn told_to_wait(seconds: Int) -> Text {
 fn time_ann_out() {
   seat_ann()
   expect write_bytes("ann", "", 3s).bytes().starts_with("The champion is out of time")
-  for name in ["bob", "cy"] { _ = hear(name) }
+  catch_up(["bob", "cy"])
 }
 
 test "a champion who runs out of time waits 10 seconds for the seat, however often they ask" {
-  with_flags(["--move-time", "1s"], () => {
+  with_server(flags: ["--move-time", "1s"], () => {
     time_ann_out()
     since = checkpoint()  // This is 300 ms after her time ran out.
     expect enter("ann", "play") == told_to_wait(10)
@@ -457,9 +469,9 @@ test "a champion who runs out of time waits 10 seconds for the seat, however oft
     expect enter("ann", "trust bob") == "When you don't vote, you follow bob.\n"
     expect enter("ann", "say Oops.") == "<ann> Oops.\n"
 
-    wait(4700ms - Duration.from_ms(checkpoint().at - since.at))
+    wait_until(since, 4700ms)
     expect enter("ann", "play") == told_to_wait(5)
-    wait(9500ms - Duration.from_ms(checkpoint().at - since.at))
+    wait_until(since, 9500ms)
     expect enter("ann", "play") == told_to_wait(1)
     expect enter("bob", "who").contains("ann; trusts bob\n")
     expect enter("ann", "play").starts_with("ann takes the champion's seat.")
@@ -467,7 +479,7 @@ test "a champion who runs out of time waits 10 seconds for the seat, however oft
 }
 
 test "the wait for the seat ends when someone else takes it, and a resignation starts none" {
-  with_flags(["--move-time", "2s"], () => {
+  with_server(flags: ["--move-time", "2s"], () => {
     time_ann_out()
     expect enter("bob", "play").starts_with("bob takes the champion's seat.")
     expect enter("ann", "play").ends_with("! The champion's seat is taken.\n")
@@ -477,7 +489,7 @@ test "the wait for the seat ends when someone else takes it, and a resignation s
 }
 
 test "a newcomer doesn't inherit the wait for the seat that went with their name" {
-  with_flags(["--move-time", "1s"], () => {
+  with_server(flags: ["--move-time", "1s"], () => {
     time_ann_out()
     close("ann")
     expect enter("impostor", "ann\nplay").contains("ann takes the champion's seat.")
@@ -485,7 +497,7 @@ test "a newcomer doesn't inherit the wait for the seat that went with their name
 }
 
 test "if a champion who ran out of time and a spectator both want the seat, the spectator gets it" {
-  with_flags(["--move-time", "2s"], () => {
+  with_server(flags: ["--move-time", "2s"], () => {
     time_ann_out()
     names: [Str; 2] = ["ann", "bob"]
     replies = simulate(only: [], () => tasks.map(names, name => enter(name, "play")))
@@ -831,7 +843,7 @@ test "whatever a client's lines are, 20 are read at once and the rest at 5 a sec
     _ = write_bytes("bob", lines.flat_map(line => line), 200ms)
 
     // The fortieth line is due after four seconds.
-    wait(3700ms - Duration.from_ms(checkpoint().at - since.at))
+    wait_until(since, 3700ms)
     expect not hear("ann").contains("<bob> done\n")
     wait(300ms)
     expect hear("ann").contains("<bob> done\n")
@@ -876,7 +888,7 @@ const four: [Str; 4] = ["ann", "bob", "cy", "di"]
 fn seat_ann_among_four() {
   gather(four)
   _ = enter("ann", "play")
-  for name in four { _ = hear(name) }
+  catch_up(four)
 }
 
 // Ann moves, and then bob, cy and di vote in that order, for as long as there are votes.
@@ -898,7 +910,7 @@ fn lose_in_three_ballots() {
   play_round(5, [9, 11, 11])
   play_round(6, [9, 12, 12])
   expect enter("ann", "7").contains("The gallery's only move is")
-  for name in four { _ = hear(name) }
+  catch_up(four)
 }
 
 test "the adviser who was right tops the list, though the crowd went the other way" {
@@ -1011,7 +1023,7 @@ test "a resigned race has a summary, unless none of its ballots closed" {
     play_round(1, [8, 12, 12])
     expect summary_in(enter("ann", "resign"))
       == "{heading(1, 1)}  Ballot 1 was wrong: 12 to 10, making 3\n"
-    for name in four { _ = hear(name) }
+    catch_up(four)
 
     expect summary_in(enter("bob", each("play\nresign", "play\n1\nresign"))) == ""
     for name in ["ann", "cy", "di"] { expect summary_in(hear(name)) == "" }
@@ -1032,7 +1044,7 @@ fn lend_to_bob() {
 }
 
 test "a lent vote counts in its lender's summary, even once the adviser has left, but in no record" {
-  with_flags(["--ballot-time", "2s"], () => {
+  with_server(flags: ["--ballot-time", "2s"], () => {
     lend_to_bob()
     for name in ["cy", "di"] {
       expect summary_in(hear(name))
@@ -1080,7 +1092,7 @@ test "a ballot in which every move loses doesn't count for or against anyone" {
 }
 
 test "a ballot with no votes is judged, and adds to nobody's record" {
-  with_flags(["--ballot-time", "1s"], () => {
+  with_server(flags: ["--ballot-time", "1s"], () => {
     seat_ann_among_four()
     play_round(2, [])
     wait(1s)
@@ -1093,12 +1105,6 @@ test "a ballot with no votes is judged, and adds to nobody's record" {
 
 const no_review = "! There's no race to review yet.\n"
 const no_such_ballot = "! That race had no such ballot.\n"
-
-// Types a line, and returns just what arrives after that.
-fn ask(connection: Str, line: Str) -> Text {
-  _ = hear(connection)
-  enter(connection, line)
-}
 
 test "review repeats the reader's summary, and shows any ballot, whether or not it mattered" {
   with_server(() => {
@@ -1146,7 +1152,7 @@ test "the champion can review the last race in the same position, and nobody els
     summary = summary_in(hear("bob"))
     _ = enter("bob", "play\nresign\nplay\n1")
     _ = enter("cy", "vote 9")
-    for name in four { _ = hear(name) }
+    catch_up(four)
 
     (board, _) = enter("bob", "look").cut_text("The ballot is open")
     expect enter("bob", "review 1") == board + """
@@ -1172,7 +1178,7 @@ test "the champion can review the last race in the same position, and nobody els
 }
 
 test "a review names nobody who only lent a vote, or who has left" {
-  with_flags(["--ballot-time", "2s"], () => {
+  with_server(flags: ["--ballot-time", "2s"], () => {
     lend_to_bob()
     expect ask("cy", "review 1").ends_with("""
         8 to 7: right
@@ -1302,7 +1308,7 @@ test "while the seat is free, queue does just what play does" {
 const ann_resigns = "ann resigns.\nThe gallery wins the race!\n"
 
 test "queue is no way round the wait after running out of time" {
-  with_flags(["--move-time", "2s"], () => {
+  with_server(flags: ["--move-time", "2s"], () => {
     time_ann_out()
     expect enter("ann", "queue") == told_to_wait(10)
     expect who("bob") == ["ann", "bob", "cy"]
@@ -1364,7 +1370,7 @@ test "when the champion quits, the first in line takes the race over, and loses 
     line_up(["bob"])
     play_round(1, [8, 8, 8])
     wait(1m)
-    for name in four { _ = hear(name) }
+    catch_up(four)
     _ = enter("ann", "quit")
     for name in four[1..] {
       expect before_seating(hear(name), "bob", row_after_one_ballot) == "ann leaves.\n"
@@ -1376,16 +1382,16 @@ test "when the champion quits, the first in line takes the race over, and loses 
 }
 
 test "champions who run out of time hand the seat down the line, until it's free" {
-  with_flags(["--move-time", "2s"], () => {
+  with_server(flags: ["--move-time", "2s"], () => {
     gather(four)
     since = checkpoint()
     _ = enter("ann", "play")
     for at, name in ["bob", "cy"] { expect enter(name, "queue").ends_with(place(at + 1)) }
-    for name in four { _ = hear(name) }
+    catch_up(four)
 
     out_of_time = "The champion is out of time, and joins the gallery.\n"
     for turn, next in ["bob", "cy", "nobody"] {
-      wait(2s * turn + 1700ms - Duration.from_ms(checkpoint().at - since.at))
+      wait_until(since, 2s * turn + 1700ms)
       expect hear("di") == ""
       wait(200ms)
       for name in four {
@@ -1554,14 +1560,14 @@ expect help.text.contains("A race can't open with 5.")
 const use_move = "! You're the champion now. Type move and a square.\n"
 
 test "a vote that comes just after its voter is seated from the line isn't their first move" {
-  with_flags(["--ballot-time", "2s"], () => {
+  with_server(flags: ["--ballot-time", "2s"], () => {
     seat_ann_among_four()
     line_up(["di"])
     for (move, vote) in [(1, 8), (2, 10), (3, 9)] { play_round(move, [vote, vote, vote]) }
     play_round(4, [7])
     wait(2s)
     expect before_seating(hear("di"), "di", opening_row).contains("The gallery wins the race!")
-    for name in four { _ = hear(name) }
+    catch_up(four)
 
     for line in ["3", "9", "5"] { expect enter("di", line) == use_move }
     expect enter("di", "vote 3") == "! Only a spectator can do that.\n"
@@ -1600,12 +1606,8 @@ test "someone who takes the seat at once can use a bare square, even if they las
 
 const just_closed = "! The last ballot has just closed. Check the board, and vote again.\n"
 
-fn wait_until(since: scenarios.Checkpoint, passed: Duration) {
-  wait(passed - Duration.from_ms(checkpoint().at - since.at))
-}
-
 test "a vote that comes just after a ballot has run out of time isn't counted in the next" {
-  with_flags(["--ballot-time", "4s"], () => {
+  with_server(flags: ["--ballot-time", "4s"], () => {
     seat_ann_among_four()
     since = checkpoint()
     play_round(1, [])
@@ -1626,7 +1628,7 @@ test "a vote that comes just after a ballot has run out of time isn't counted in
   })
 }
 
-test "nor is it counted in a new race" {
+test "a vote that comes just after a ballot has run out of time isn't counted in a new race" {
   with_server(() => {
     seat_ann_among_four()
     since = checkpoint()
