@@ -45,6 +45,24 @@ fn gather(names: [Str]) {
   catch_up(names)
 }
 
+// Most scenes have these people, and ann is their first champion.
+const four: [Str; 4] = ["ann", "bob", "cy", "di"]
+
+// Ann and the spectators join, she takes the seat, and all is read.
+fn seat_ann(spectators: [Str] = four[1..]) {
+  gather(["ann"])
+  gather(spectators)
+  expect ask("ann", "play").starts_with("ann takes the champion's seat.")
+  catch_up(spectators)
+}
+
+// Ann takes the seat and plays 1 to 3, so that the gallery's first ballot is open, and all is read.
+fn open_ballot(spectators: [Str]) {
+  seat_ann(spectators)
+  expect enter("ann", "move 1").contains("The ballot is open")
+  catch_up(spectators)
+}
+
 test "people come and go, and a name is free again once its owner has left" {
   with_server(() => {
     expect hear("ann") == "The Gallery Plays Back\nWhat's your name?\n"
@@ -148,38 +166,30 @@ test "a shutdown says good night, and doesn't wait for anyone" {
   })
 }
 
-// Seats "champ", who plays 1 to 3, so that the gallery's first ballot is open and all is read.
-fn open_ballot(spectators: [Str]) {
-  gather(["champ"])
-  gather(spectators)
-  expect enter("champ", "play\nmove 1").contains("The ballot is open")
-  catch_up(spectators)
-}
-
 test "the champion moves, and hears nothing of the gallery's vote until it's over" {
   with_server(() => {
-    open_ballot(["ann", "bob", "cy"])
-    expect enter("ann", "vote 8") == "ann proposes 8 to 7.\n"
-    expect enter("ann", "vote 12") == "ann proposes 12 to 10, making 3.\n"
-    expect enter("bob", "12").ends_with("bob votes for 12 to 10, making 3.\n")
-    expect enter("cy", "look")
-      .ends_with("So far:\n  12 to 10, making 3: 2 votes (ann 1, bob 1)\n{no_vote}")
-    seen = enter("champ", "look")
+    open_ballot(["bob", "cy", "di"])
+    expect enter("bob", "vote 8") == "bob proposes 8 to 7.\n"
+    expect enter("bob", "vote 12") == "bob proposes 12 to 10, making 3.\n"
+    expect enter("cy", "12").ends_with("cy votes for 12 to 10, making 3.\n")
+    expect enter("di", "look")
+      .ends_with("So far:\n  12 to 10, making 3: 2 votes (bob 1, cy 1)\n{no_vote}")
+    seen = enter("ann", "look")
     expect seen.starts_with("\n        C\n") and seen.ends_with("\n  12 to 10, making 3\n")
-    expect ["ann", "bob", "So far"].all(secret => not seen.contains(secret))
+    expect ["bob", "cy", "So far"].all(secret => not seen.contains(secret))
 
-    _ = enter("cy", "vote 8")
-    expect hear("champ").lines().first_items(5) == [
+    _ = enter("di", "vote 8")
+    expect hear("ann").lines().first_items(5) == [
       "The ballot closes.",
-      "  12 to 10, making 3: 2 votes (ann 1, bob 1)",
-      "  8 to 7: 1 vote (cy 1)",
-      "The advice of ann, bob carried the room, with 1 vote each.",
+      "  12 to 10, making 3: 2 votes (bob 1, cy 1)",
+      "  8 to 7: 1 vote (di 1)",
+      "The advice of bob, cy carried the room, with 1 vote each.",
       "The gallery plays 12 to 10, making 3.",
     ]
   })
 }
 
-type Spectator = ann | bob | cy
+type Spectator = bob | cy | di
 
 type Gesture =
   | votes(Spectator, Pick)
@@ -194,7 +204,7 @@ fn make_gesture(gesture: Gesture) {
   _ = match gesture {
     :votes(person, square) => enter(person.name, "vote {square}")
     :unvotes(person) => enter(person.name, "unvote")
-    :trusts(person, trusted) => enter(person.name, "trust {trusted.name} champ")
+    :trusts(person, trusted) => enter(person.name, "trust {trusted.name} ann")
     :talks(person) => enter(person.name, "say Vote 12!")
     :looks(person) => enter(person.name, "look\nwho\nreview")
   }
@@ -204,18 +214,18 @@ fn make_gesture(gesture: Gesture) {
 // They start ten seconds in, so the clock reads the same whatever the gallery has done.
 fn pry_into_ballot(gestures: [Gesture]) -> Text {
   var heard = ""
-  open_ballot(["ann", "bob", "cy", "di"])  // Di never votes, so the ballot stays open.
+  open_ballot(["bob", "cy", "di", "ed"])  // Ed never votes, so the ballot stays open.
   since = checkpoint()
   for gesture in gestures { make_gesture(gesture) }
   wait_until(since, 10s)
   for line in [
-    "look", "who", "review", "review 1", "vote 8", "8", "unvote", "trust ann", "play", "move 5",
+    "look", "who", "review", "review 1", "vote 8", "8", "unvote", "trust bob", "play", "move 5",
   ] {
-    heard.add(enter("champ", line))
+    heard.add(enter("ann", line))
   }
 
-  close("ann")
-  heard.add(enter("champ", "resign\nplay\nwho\nreview\nreview 1\nmove 1\nresign"))
+  close("bob")
+  heard.add(enter("ann", "resign\nplay\nwho\nreview\nreview 1\nmove 1\nresign"))
   heard
 }
 
@@ -225,55 +235,46 @@ test "the champion hears the same from a busy gallery as from a silent one" (
   var of_silent = "", of_busy = ""
   with_server(() => { of_silent = pry_into_ballot([]) })
   with_server(() => { of_busy = pry_into_ballot(gestures) })
-  expect of_busy == of_silent and of_busy.contains("champ resigns.")
+  expect of_busy == of_silent and of_busy.contains("ann resigns.")
 }
 
 test "nobody acts for the other side, out of turn or on the other side's stacks" {
   with_server(() => {
-    open_ballot(["ann"])
-    expect enter("ann", "vote 5") == "! Your side has no stack on that square.\n"
-    expect enter("ann", "move 5") == "! Only the champion can do that.\n"
-    expect enter("ann", "play") == "! The champion's seat is taken.\n"
-    expect enter("champ", "vote 8") == "! Only a spectator can do that.\n"
-    expect enter("champ", "5") == "! Wait until the ballot closes.\n"
-    expect enter("ann", "vote 8\nvote 7").ends_with("! No ballot is open.\n")
-    expect enter("champ", "move 7").ends_with("! Your side has no stack on that square.\n")
+    open_ballot(["bob"])
+    expect enter("bob", "vote 5") == "! Your side has no stack on that square.\n"
+    expect enter("bob", "move 5") == "! Only the champion can do that.\n"
+    expect enter("bob", "play") == "! The champion's seat is taken.\n"
+    expect enter("ann", "vote 8") == "! Only a spectator can do that.\n"
+    expect enter("ann", "5") == "! Wait until the ballot closes.\n"
+    expect enter("bob", "vote 8\nvote 7").ends_with("! No ballot is open.\n")
+    expect enter("ann", "move 7").ends_with("! Your side has no stack on that square.\n")
   })
 }
 
 test "a vote leaves with its owner, and the ballot doesn't wait for someone who has gone" {
   with_server(() => {
-    open_ballot(["ann", "bob", "cy"])
-    _ = enter("ann", "vote 8")
-    close("ann")
-    _ = enter("bob", "vote 9")
-    close("cy")
-    expect hear("champ")
-      .contains("closes.\n  9 to 8, making 2: 1 vote (bob 1)\nbob's advice carried")
+    open_ballot(["bob", "cy", "di"])
+    _ = enter("bob", "vote 8")
+    close("bob")
+    _ = enter("cy", "vote 9")
+    close("di")
+    expect hear("ann").contains("closes.\n  9 to 8, making 2: 1 vote (cy 1)\ncy's advice carried")
   })
 }
 
 test "the race outlasts its champion, but nobody takes the seat during a ballot" {
   with_server(() => {
-    open_ballot(["ann"])
-    close("champ")
-    expect enter("ann", "play").ends_with("goes on.\n! Wait until the ballot closes.\n")
-    expect enter("ann", "vote 8").ends_with("Type play to take it.\n")
-    expect enter("ann", "play").ends_with("  5 to 6\n")
+    open_ballot(["bob"])
+    close("ann")
+    expect enter("bob", "play").ends_with("goes on.\n! Wait until the ballot closes.\n")
+    expect enter("bob", "vote 8").ends_with("Type play to take it.\n")
+    expect enter("bob", "play").ends_with("  5 to 6\n")
   })
-}
-
-// Ann, bob and cy join, ann takes the seat, and all is read.
-fn seat_ann() {
-  gather(["ann", "bob", "cy"])
-  expect enter("ann", "play").starts_with("ann takes the champion's seat.")
-  catch_up(["bob", "cy"])
 }
 
 // Ann plays 1, bob votes 12, ann quits, and all is read.
 fn abandon_ballot() {
-  seat_ann()
-  _ = enter("ann", "1")
+  open_ballot(["bob", "cy"])
   _ = enter("bob", "vote 12")
   expect enter("ann", "quit") == "Good night.\n"
   for name in ["bob", "cy"] {
@@ -308,8 +309,7 @@ test "a champion who quits during a ballot can't come back until it closes" {
 
 test "a ballot that everyone has dropped out of keeps newcomers out only until its time is up" {
   with_server(flags: ["--ballot-time", "2s"], () => {
-    seat_ann()
-    _ = enter("ann", "1")
+    open_ballot(["bob", "cy"])
     for name in ["ann", "bob", "cy"] { close(name) }
     _ = hear("di")
     expect enter("di", "di") == turned_away(2)
@@ -324,8 +324,7 @@ test "a ballot that everyone has dropped out of keeps newcomers out only until i
 
 test "those who arrive just as the champion quits are either in before that, or turned away" {
   with_server(() => {
-    seat_ann()
-    _ = enter("ann", "1")
+    open_ballot(["bob", "cy"])
     lines: [(Str, Str); 3] = [("di", "di"), ("ann", "quit"), ("ed", "ed")]
     simulate(only: [], () => {
       replies = tasks.map(lines, ((connection, line)) => enter(connection, line))
@@ -341,8 +340,7 @@ test "those who arrive just as the champion quits are either in before that, or 
 
 test "a newcomer joins a ballot whose champion is seated, and can vote in it" {
   with_server(() => {
-    seat_ann()
-    _ = enter("ann", "1")
+    open_ballot(["bob", "cy"])
     _ = enter("bob", "vote 12")
     expect enter("di", "di").contains("So far:\n  12 to 10, making 3: 1 vote (bob 1)\n")
     expect enter("di", "vote 8") == "di proposes 8 to 7.\n"
@@ -351,7 +349,7 @@ test "a newcomer joins a ballot whose champion is seated, and can vote in it" {
 
 test "a champion who quits on their own turn can come back and sit down at once" {
   with_server(() => {
-    seat_ann()
+    seat_ann(["bob", "cy"])
     _ = enter("ann", "quit")
     expect enter("again", "ann").contains("Welcome, ann.")
     expect enter("again", "play").starts_with("ann takes the champion's seat.")
@@ -374,20 +372,20 @@ test "of those who want the seat at once, one gets it, and votes at once all cou
 
 test "a vote, a loan and a departure at once leave each vote counted once" {
   with_server(() => {
-    open_ballot(["ann", "bob", "cy", "di"])
-    _ = enter("ann", "vote 12")
-    _ = enter("di", "vote 9")
+    open_ballot(["bob", "cy", "di", "ed"])
+    _ = enter("bob", "vote 12")
+    _ = enter("ed", "vote 9")
     simulate(only: [], () => {
       _ = tasks.map_index(3, turn => match turn {
-        0 => enter("bob", "trust ann di\nvote 8")
-        1 => enter("cy", "trust di\ntrust ann di")
-        else => enter("ann", "quit")
+        0 => enter("cy", "trust bob ed\nvote 8")
+        1 => enter("di", "trust ed\ntrust bob ed")
+        else => enter("bob", "quit")
       })
 
-      // Cy follows di whether ann left before the second list or after it.
+      // Di follows ed whether bob left before the second list or after it.
       wait(30s)
-      expect hear("champ").contains(
-        "closes.\n  9 to 8, making 2: 2 votes (di 2)\n  8 to 7: 1 vote (bob 1)\ndi's advice"
+      expect hear("ann").contains(
+        "closes.\n  9 to 8, making 2: 2 votes (ed 2)\n  8 to 7: 1 vote (cy 1)\ned's advice"
       )
     })
   })
@@ -395,12 +393,12 @@ test "a vote, a loan and a departure at once leave each vote counted once" {
 
 test "a ballot closes on time, after one warning, whoever hasn't voted" {
   with_server(() => {
-    open_ballot(["ann", "bob"])
-    _ = enter("ann", "vote 9")
+    open_ballot(["bob", "cy"])
+    _ = enter("bob", "vote 9")
     wait(27s)
-    expect hear("champ") == "10s left.\n"
+    expect hear("ann") == "10s left.\n"
     wait(3s)
-    expect hear("champ").contains("The gallery plays 9 to 8")
+    expect hear("ann").contains("The gallery plays 9 to 8")
   })
 }
 
@@ -408,13 +406,13 @@ test "the flags set each side's time, and only a turn of 20 seconds or more has 
   with_server(flags: ["--ballot-time", "19s", "--move-time", "20s"], () => {
     open_ballot([])
     wait(18s)
-    expect hear("champ") == ""
+    expect hear("ann") == ""
     wait(1s)
-    expect hear("champ").contains("It's champ's turn, with 20s left.")
+    expect hear("ann").contains("It's ann's turn, with 20s left.")
     wait(18s)
-    expect hear("champ") == "10s left.\n"
+    expect hear("ann") == "10s left.\n"
     wait(2s)
-    expect hear("champ").starts_with("The champion is out of time")
+    expect hear("ann").starts_with("The champion is out of time")
   })
 }
 
@@ -430,22 +428,22 @@ test "an empty gallery still moves" {
   with_server(() => {
     open_ballot([])
     wait(31s)
-    expect hear("champ").contains("the stack nearest home moves.\nThe gallery plays 8 to 7.")
+    expect hear("ann").contains("the stack nearest home moves.\nThe gallery plays 8 to 7.")
   })
 }
 
 test "a champion who goes quiet loses the seat, and the race waits for the next" {
   with_server(() => {
-    open_ballot(["ann"])
-    _ = enter("ann", "vote 8")
+    open_ballot(["bob"])
+    _ = enter("bob", "vote 8")
     wait(119s)
-    expect enter("ann", "play").ends_with("! The champion's seat is taken.\n")
+    expect enter("bob", "play").ends_with("! The champion's seat is taken.\n")
     wait(1s)
-    expect hear("ann").starts_with("The champion is out of time")
+    expect hear("bob").starts_with("The champion is out of time")
     wait(1h)
-    expect enter("ann", "play").starts_with("ann takes the champion's seat.")
-    expect enter("ann", "move 5").starts_with("ann plays 5 to 6.")
-    expect enter("champ", "vote 9").contains("champ's advice carried the room")
+    expect enter("bob", "play").starts_with("bob takes the champion's seat.")
+    expect enter("bob", "move 5").starts_with("bob plays 5 to 6.")
+    expect enter("ann", "vote 9").contains("ann's advice carried the room")
   })
 }
 
@@ -455,7 +453,7 @@ fn told_to_wait(seconds: Int) -> Text {
 
 // Seats ann, and returns just after her time has run out, with all read.
 fn time_ann_out() {
-  seat_ann()
+  seat_ann(["bob", "cy"])
   expect write_bytes("ann", "", 3s).bytes().starts_with("The champion is out of time")
   catch_up(["bob", "cy"])
 }
@@ -509,110 +507,110 @@ test "if a champion who ran out of time and a spectator both want the seat, the 
 
 test "resigning throws the open ballot away, and sets up a new race" {
   with_server(() => {
-    open_ballot(["ann", "bob"])
-    expect enter("ann", "vote 8\nresign").ends_with("! Only the champion can do that.\n")
-    expect enter("champ", "resign").lines() == [
-      "champ resigns.",
+    open_ballot(["bob", "cy"])
+    expect enter("bob", "vote 8\nresign").ends_with("! Only the champion can do that.\n")
+    expect enter("ann", "resign").lines() == [
+      "ann resigns.",
       "The gallery wins the race!",
       "The champion's seat is free. Type play to take it.",
     ]
-    expect enter("champ", "play\nmove 1").contains("champ plays 1 to 3, making 3.")
-    expect enter("bob", "look").ends_with("Nobody has voted.\n{no_vote}")
+    expect enter("ann", "play\nmove 1").contains("ann plays 1 to 3, making 3.")
+    expect enter("cy", "look").ends_with("Nobody has voted.\n{no_vote}")
   })
 }
 
 test "trust passes along a chain and round a circle, and the room hears who carried it" {
   with_server(() => {
-    open_ballot(["ann", "bob", "cy", "di", "ed", "flo"])
-    expect enter("bob", "trust cy ann") == "When you don't vote, you follow cy, then ann.\n"
-    _ = enter("cy", "trust bob")
-    _ = enter("di", "trust ann\nvote 8")
-    _ = enter("ed", "vote 8")
-    _ = enter("ann", "vote 12")
-    expect enter("flo", "who").contains("bob; trusts cy, ann\n")
-    expect not enter("champ", "who").contains("trusts")
+    open_ballot(["bob", "cy", "di", "ed", "flo", "gus"])
+    expect enter("cy", "trust di bob") == "When you don't vote, you follow di, then bob.\n"
+    _ = enter("di", "trust cy")
+    _ = enter("ed", "trust bob\nvote 8")
+    _ = enter("flo", "vote 8")
+    _ = enter("bob", "vote 12")
+    expect enter("gus", "who").contains("cy; trusts di, bob\n")
+    expect not enter("ann", "who").contains("trusts")
 
     wait(30s)
-    expect hear("cy").contains("""
+    expect hear("di").contains("""
       The ballot closes.
-        12 to 10, making 3: 3 votes (ann 3)
-        8 to 7: 2 votes (di 1, ed 1)
-      ann's advice carried the room, with 3 of 5 votes.
-      Your vote: 12, lent through bob > ann.
+        12 to 10, making 3: 3 votes (bob 3)
+        8 to 7: 2 votes (ed 1, flo 1)
+      bob's advice carried the room, with 3 of 5 votes.
+      Your vote: 12, lent through cy > bob.
       The gallery plays 12 to 10, making 3.
       """)
-    expect hear("flo").contains(no_vote)
+    expect hear("gus").contains(no_vote)
   })
 }
 
 test "trust lasts from one ballot to the next, and applies again when a vote is taken back" {
   with_server(() => {
-    open_ballot(["ann", "bob", "cy"])
-    expect enter("bob", "unvote") == "! You have no vote to take back.\n"
-    _ = enter("bob", "trust champ ann")
+    open_ballot(["bob", "cy", "di"])
+    expect enter("cy", "unvote") == "! You have no vote to take back.\n"
+    _ = enter("cy", "trust ann bob")
     wait(32s)
-    _ = enter("champ", "move 5")
-    _ = enter("ann", "vote 7")
-    expect enter("bob", "vote 9\nlook").ends_with("Your vote: 9.\n")
-    expect enter("bob", "unvote\nlook").ends_with("Your vote: 7, lent through ann.\n")
-    expect enter("bob", "untrust\nlook").contains(no_vote)
+    _ = enter("ann", "move 5")
+    _ = enter("bob", "vote 7")
+    expect enter("cy", "vote 9\nlook").ends_with("Your vote: 9.\n")
+    expect enter("cy", "unvote\nlook").ends_with("Your vote: 7, lent through bob.\n")
+    expect enter("cy", "untrust\nlook").contains(no_vote)
   })
 }
 
 test "a vote stands when its owner goes on to change whom they trust" {
   with_server(() => {
-    open_ballot(["ann", "bob", "cy"])
-    _ = enter("ann", "vote 12")
-    expect enter("bob", "vote 8\ntrust ann\nlook").ends_with("Your vote: 8.\n")
-    expect enter("bob", "untrust\nlook").ends_with("Your vote: 8.\n")
+    open_ballot(["bob", "cy", "di"])
+    _ = enter("bob", "vote 12")
+    expect enter("cy", "vote 8\ntrust bob\nlook").ends_with("Your vote: 8.\n")
+    expect enter("cy", "untrust\nlook").ends_with("Your vote: 8.\n")
   })
 }
 
 test "a ballot waits for those who have only lent their votes" {
   with_server(() => {
-    open_ballot(["ann", "bob"])
-    _ = enter("bob", "trust ann")
-    _ = enter("ann", "vote 12")
-    expect hear("champ") == ""
-    expect enter("bob", "vote 8").contains("  8 to 7: 1 vote (bob 1)\n")
+    open_ballot(["bob", "cy"])
+    _ = enter("cy", "trust bob")
+    _ = enter("bob", "vote 12")
+    expect hear("ann") == ""
+    expect enter("cy", "vote 8").contains("  8 to 7: 1 vote (cy 1)\n")
   })
 }
 
 test "trust lasts from one race to the next" {
   with_server(() => {
-    open_ballot(["ann", "bob"])
-    _ = enter("bob", "trust champ ann")
-    expect enter("champ", "resign\nplay\nmove 1").contains("The ballot is open")
-    _ = enter("ann", "vote 12")
-    expect enter("bob", "look").ends_with("Your vote: 12, lent through ann.\n")
-    expect enter("bob", "who").contains("bob; trusts champ, ann\n")
+    open_ballot(["bob", "cy"])
+    _ = enter("cy", "trust ann bob")
+    expect enter("ann", "resign\nplay\nmove 1").contains("The ballot is open")
+    _ = enter("bob", "vote 12")
+    expect enter("cy", "look").ends_with("Your vote: 12, lent through bob.\n")
+    expect enter("cy", "who").contains("cy; trusts ann, bob\n")
   })
 }
 
 test "lending a vote isn't advice, even if its move is played" {
   with_server(() => {
-    open_ballot(["ann", "bob"])
-    _ = enter("bob", "trust ann")
-    _ = enter("ann", "vote 12")
+    open_ballot(["bob", "cy"])
+    _ = enter("cy", "trust bob")
+    _ = enter("bob", "vote 12")
     wait(30s)
-    expect hear("champ").contains("with 2 of 2 votes.")
-    expect enter("champ", "who")
-      == "ann: advice played 1 of 1, 0 in winning races\nbob\nchamp (champion)\n"
+    expect hear("ann").contains("with 2 of 2 votes.")
+    expect enter("ann", "who")
+      == "bob: advice played 1 of 1, 0 in winning races\nann (champion)\ncy\n"
   })
 }
 
 test "the room is told of a tie, and of how it's broken" {
   with_server(() => {
-    open_ballot(["ann", "bob", "cy", "di"])
-    _ = enter("di", "trust ann")
-    for (name, square) in [("ann", 8), ("bob", 9), ("cy", 9)] { _ = enter(name, "{square}") }
+    open_ballot(["bob", "cy", "di", "ed"])
+    _ = enter("ed", "trust bob")
+    for (name, square) in [("bob", 8), ("cy", 9), ("di", 9)] { _ = enter(name, "{square}") }
     wait(30s)
-    expect hear("champ").contains("""
+    expect hear("ann").contains("""
       The ballot closes.
-        8 to 7: 2 votes (ann 2)
-        9 to 8, making 2: 2 votes (bob 1, cy 1)
+        8 to 7: 2 votes (bob 2)
+        9 to 8, making 2: 2 votes (cy 1, di 1)
       A tie goes to more direct votes, and then to the stack nearest home.
-      The advice of bob, cy carried the room, with 1 vote each.
+      The advice of cy, di carried the room, with 1 vote each.
       The gallery plays 9 to 8, making 2.
       """)
   })
@@ -620,24 +618,24 @@ test "the room is told of a tie, and of how it's broken" {
 
 test "the gallery sees a vote taken back, and sees no count between ballots" {
   with_server(() => {
-    open_ballot(["ann", "bob"])
-    _ = enter("ann", "vote 8\nunvote")
-    expect hear("bob") == "ann proposes 8 to 7.\nann takes their vote back.\n"
+    open_ballot(["bob", "cy"])
+    _ = enter("bob", "vote 8\nunvote")
+    expect hear("cy") == "bob proposes 8 to 7.\nbob takes their vote back.\n"
     wait(30s)
-    expect enter("bob", "look").ends_with("  5 to 6\n")
+    expect enter("cy", "look").ends_with("  5 to 6\n")
   })
 }
 
 test "a newcomer doesn't inherit the trust that was lent to their name" {
   with_server(() => {
-    open_ballot(["ann", "bob"])
-    expect enter("bob", "trust bob").starts_with("! You can't lend")
-    expect enter("bob", "trust ann zed").starts_with("! You can only trust people who are here.")
-    _ = enter("bob", "trust ann")
-    close("ann")
-    expect hear("bob") == "ann leaves.\nann is off your trust list.\n"
-    expect enter("impostor", "ann\nvote 8").ends_with("ann proposes 8 to 7.\n")
-    expect enter("bob", "look").contains("  8 to 7: 1 vote (ann 1)\n")
+    open_ballot(["bob", "cy"])
+    expect enter("cy", "trust cy").starts_with("! You can't lend")
+    expect enter("cy", "trust bob zed").starts_with("! You can only trust people who are here.")
+    _ = enter("cy", "trust bob")
+    close("bob")
+    expect hear("cy") == "bob leaves.\nbob is off your trust list.\n"
+    expect enter("impostor", "bob\nvote 8").ends_with("bob proposes 8 to 7.\n")
+    expect enter("cy", "look").contains("  8 to 7: 1 vote (bob 1)\n")
   })
 }
 
@@ -645,7 +643,7 @@ test "a newcomer doesn't inherit the trust that was lent to their name" {
 fn play_out(spectator: Str, squares: [Int]) -> Text {
   var heard = ""
   for at, square in squares {
-    heard = enter(if at % 2 == 0 { spectator } else { "champ" }, "{square}")
+    heard = enter(if at % 2 == 0 { spectator } else { "ann" }, "{square}")
   }
 
   heard
@@ -655,62 +653,62 @@ test "the gallery wins a race, and its best adviser tops the list" {
   with_server(() => {
     open_ballot(["zed"])
     _ = play_out("zed", [8, 2, 10, 3, 9, 4])
-    gather(["ann", "bob"])
-    _ = enter("ann", "vote 12")
+    gather(["bob", "cy"])
+    _ = enter("bob", "vote 12")
     _ = enter("zed", "vote 7")
     wait(30s)
-    expect hear("champ")
+    expect hear("ann")
       .contains("< gallery 7/6         champion 0/6 >\n\nThe gallery wins the race!")
-    expect enter("champ", "who").lines() == [
+    expect enter("ann", "who").lines() == [
       "zed: right 4, wrong 0; advice played 4 of 4, 4 in winning races",
-      "bob",
-      "champ",
-      "ann: right 0, wrong 1; advice played 0 of 1, 0 in winning races",
+      "ann",
+      "cy",
+      "bob: right 0, wrong 1; advice played 0 of 1, 0 in winning races",
     ]
   })
 }
 
 test "a resignation is a win for the advice that was played, but not for the open ballot's" {
   with_server(() => {
-    open_ballot(["ann"])
-    _ = play_out("ann", [8, 5])
-    gather(["bob"])
-    _ = enter("bob", "vote 9")
-    expect enter("champ", "resign\nwho")
-      .ends_with("\nann: right 1, wrong 0; advice played 1 of 1, 1 in winning races\nbob\nchamp\n")
+    open_ballot(["bob"])
+    _ = play_out("bob", [8, 5])
+    gather(["cy"])
+    _ = enter("cy", "vote 9")
+    expect enter("ann", "resign\nwho")
+      .ends_with("\nbob: right 1, wrong 0; advice played 1 of 1, 1 in winning races\nann\ncy\n")
   })
 }
 
 test "taking the seat clears a person's trust but not their record, and leaving clears both" {
   with_server(() => {
-    open_ballot(["ann"])
-    _ = enter("ann", "trust champ\nvote 8")
-    _ = enter("champ", "resign")
-    expect enter("ann", "play\nresign\nwho")
-      .ends_with("\nann: right 1, wrong 0; advice played 1 of 1, 1 in winning races\nchamp\n")
+    open_ballot(["bob"])
+    _ = enter("bob", "trust ann\nvote 8")
+    _ = enter("ann", "resign")
+    expect enter("bob", "play\nresign\nwho")
+      .ends_with("\nbob: right 1, wrong 0; advice played 1 of 1, 1 in winning races\nann\n")
 
-    _ = enter("ann", "trust champ")
-    close("ann")
-    expect enter("impostor", "ann\nwho").ends_with("\nann\nchamp\n")
+    _ = enter("bob", "trust ann")
+    close("bob")
+    expect enter("impostor", "bob\nwho").ends_with("\nann\nbob\n")
   })
 }
 
 test "the champion wins a race, and the seat is free for the next" {
   with_server(() => {
-    open_ballot(["ann"])
+    open_ballot(["bob"])
     verdicts = "  Ballot 1 was right: 8 to 7\n  Ballot 2 was wrong: 7 to 6, capturing 1\n"
-    expect play_out("ann", [8, 5, 7, 3, 9, 6, 8, 11])
+    expect play_out("bob", [8, 5, 7, 3, 9, 6, 8, 11])
       .ends_with("The champion wins the race!\n{free_seat}{heading(2, 4)}{verdicts}")
-    expect enter("champ", "who")
-      == "ann: right 1, wrong 1; advice played 4 of 4, 0 in winning races\nchamp\n"
-    expect enter("ann", "play").contains("  C  C  C  C  C        G  G  G  G  G\n")
+    expect enter("ann", "who")
+      == "bob: right 1, wrong 1; advice played 4 of 4, 0 in winning races\nann\n"
+    expect enter("bob", "play").contains("  C  C  C  C  C        G  G  G  G  G\n")
   })
 }
 
 test "the gallery's only move is played without a ballot" {
   with_server(() => {
-    open_ballot(["ann"])
-    heard = play_out("ann", [8, 5, 11, 6, 12, 7])
+    open_ballot(["bob"])
+    heard = play_out("bob", [8, 5, 11, 6, 12, 7])
     expect heard.contains("The gallery's only move is 10 to 6.\n")
     expect heard.ends_with("  9 to 12\n")
   })
@@ -718,19 +716,18 @@ test "the gallery's only move is played without a ballot" {
 
 test "the champion can talk to the room, but doesn't hear the gallery" {
   with_server(() => {
-    open_ballot(["ann", "bob"])
-    expect enter("ann", "say Vote 12!") == "<ann> Vote 12!\n"
-    expect enter("champ", "say Take your time.") == "<champ> Take your time.\n"
-    expect hear("bob") == "<ann> Vote 12!\n<champ> Take your time.\n"
+    open_ballot(["bob", "cy"])
+    expect enter("bob", "say Vote 12!") == "<bob> Vote 12!\n"
+    expect enter("ann", "say Take your time.") == "<ann> Take your time.\n"
+    expect hear("cy") == "<bob> Vote 12!\n<ann> Take your time.\n"
   })
 }
 
 test "the champion doesn't hear the gallery between ballots either" {
   with_server(() => {
-    gather(["champ", "ann"])
-    _ = enter("champ", "play")
-    expect enter("ann", "say If 5 moves, vote 12.").ends_with("<ann> If 5 moves, vote 12.\n")
-    expect hear("champ") == ""
+    seat_ann(["bob"])
+    expect enter("bob", "say If 5 moves, vote 12.") == "<bob> If 5 moves, vote 12.\n"
+    expect hear("ann") == ""
   })
 }
 
@@ -747,7 +744,7 @@ test "help gives the rules, and quit gives up a place" {
 test "help and quit work at the name prompt, even while newcomers are being turned away" {
   is_turning_away = each(false, true)
   with_server(() => {
-    if is_turning_away { abandon_ballot() } else { seat_ann() }
+    if is_turning_away { abandon_ballot() } else { seat_ann(["bob", "cy"]) }
     _ = hear("di")
     for line in [" HELP, ", "?"] {
       expect enter("di", line) == "{help.text}\nWhat's your name?\n"
@@ -882,15 +879,6 @@ test "someone who falls too far behind is told so, and disconnected" {
   })
 }
 
-const four: [Str; 4] = ["ann", "bob", "cy", "di"]
-
-// The four join, ann takes the seat, and all is read.
-fn seat_ann_among_four() {
-  gather(four)
-  _ = enter("ann", "play")
-  catch_up(four)
-}
-
 // Ann moves, and then bob, cy and di vote in that order, for as long as there are votes.
 fn play_round(move: Int, votes: [Int]) {
   expect enter("ann", "{move}").contains("ann plays {move} to")
@@ -905,7 +893,7 @@ fn who(asker: Str) -> List<Text> {
 // The gallery starts well, goes wrong in its second ballot, and is lost in its third. Ann's winning
 // move, 3, is left to play.
 fn lose_in_three_ballots() {
-  seat_ann_among_four()
+  seat_ann()
   play_round(1, [8, 8, 8])
   play_round(5, [9, 11, 11])
   play_round(6, [9, 12, 12])
@@ -935,7 +923,7 @@ const after_one_wrong_ballot: List<Text> = [
 
 test "advice isn't judged until its race ends, and then only once" {
   with_server(() => {
-    seat_ann_among_four()
+    seat_ann()
     play_round(1, [8, 12, 12])
     expect who("bob") == [
       "cy: advice played 1 of 1, 0 in winning races",
@@ -958,7 +946,7 @@ test "advice isn't judged until its race ends, and then only once" {
 // Bob and cy are right in a ballot, and di is wrong. Then a new bob comes, on the connection
 // "again", ann quits and cy takes the seat.
 fn change_bob_and_champion() {
-  seat_ann_among_four()
+  seat_ann()
   play_round(1, [8, 8, 12])
   _ = enter("bob", "quit")
   expect enter("again", "bob").contains("Welcome, bob.")
@@ -1013,13 +1001,13 @@ test "a race that a ballot wins is summed up with that ballot in it" {
     shared = "{heading(1, 4)}  Ballot 1 was wrong: 9 to 8, making 2\n"
     expect summary_in(play_out("zed", [9, 5, 8, 2, 6, 4, 3]))
       == "{shared}Your vote was right in 0 of 1.\n"
-    expect summary_in(hear("champ")) == shared
+    expect summary_in(hear("ann")) == shared
   })
 }
 
 test "a resigned race has a summary, unless none of its ballots closed" {
   with_server(() => {
-    seat_ann_among_four()
+    seat_ann()
     play_round(1, [8, 12, 12])
     expect summary_in(enter("ann", "resign"))
       == "{heading(1, 1)}  Ballot 1 was wrong: 12 to 10, making 3\n"
@@ -1033,7 +1021,7 @@ test "a resigned race has a summary, unless none of its ballots closed" {
 // Di's vote and cy's go to bob, who changes his to a right one and quits once the ballot has
 // closed.
 fn lend_to_bob() {
-  seat_ann_among_four()
+  seat_ann()
   _ = enter("di", "trust cy bob")
   _ = enter("cy", "trust di")
   play_round(3, [9])
@@ -1057,7 +1045,7 @@ test "a lent vote counts in its lender's summary, even once the adviser has left
 
 test "a ballot that's thrown away by resigning is never judged or counted" {
   with_server(() => {
-    seat_ann_among_four()
+    seat_ann()
     play_round(1, [8, 8, 8])
     play_round(2, [11])
     expect summary_in(enter("ann", "resign")) == "{heading(1, 1)}  Ballot 1 was right: 8 to 7\n"
@@ -1078,7 +1066,7 @@ test "a summary covers the votes of whoever reads it, and not of whoever had the
 
 test "a ballot in which every move loses doesn't count for or against anyone" {
   with_server(() => {
-    seat_ann_among_four()
+    seat_ann()
     play_round(1, [9, 9, 9])
     play_round(5, [8, 12, 12])  // The first ballot has already lost the race.
     shared = "{heading(1, 2)}  Ballot 1 was wrong: 9 to 8, making 2\n"
@@ -1093,7 +1081,7 @@ test "a ballot in which every move loses doesn't count for or against anyone" {
 
 test "a ballot with no votes is judged, and adds to nobody's record" {
   with_server(flags: ["--ballot-time", "1s"], () => {
-    seat_ann_among_four()
+    seat_ann()
     play_round(2, [])
     wait(1s)
     expected = "{heading(1, 1)}  Ballot 1 was right: 8 to 7\n"
@@ -1135,7 +1123,7 @@ test "review repeats the reader's summary, and shows any ballot, whether or not 
 
 test "there's nothing to review until a race with a closed ballot has ended" {
   with_server(() => {
-    seat_ann_among_four()
+    seat_ann()
     _ = enter("ann", "1\nresign\nplay")
     play_round(1, [8, 12, 12])
     for line in ["review", "review 1", "review 0", "review {"9".repeat(30)}"] {
@@ -1146,7 +1134,7 @@ test "there's nothing to review until a race with a closed ballot has ended" {
 
 test "the champion can review the last race in the same position, and nobody else is told" {
   with_server(() => {
-    seat_ann_among_four()
+    seat_ann()
     play_round(1, [8, 12, 12])
     _ = enter("ann", "resign")
     summary = summary_in(hear("bob"))
@@ -1194,7 +1182,7 @@ test "a review names nobody who only lent a vote, or who has left" {
 
 test "a ballot that's thrown away by resigning can't be reviewed" {
   with_server(() => {
-    seat_ann_among_four()
+    seat_ann()
     play_round(1, [8, 8, 8])
     play_round(2, [11])
     _ = enter("ann", "resign")
@@ -1217,7 +1205,7 @@ test "leaving takes a name out of the review, before the race has ended or after
 
 test "review is a good name, and a newcomer can review a race that they missed" {
   with_server(() => {
-    seat_ann_among_four()
+    seat_ann()
     play_round(1, [8, 8, 12])
     _ = enter("ann", "resign")
     expect enter("newcomer", "review").contains("Welcome, review.")
@@ -1227,7 +1215,7 @@ test "review is a good name, and a newcomer can review a race that they missed" 
 
 test "a last vote, a resignation and a review at once judge the ballot wholly or not at all" {
   with_server(() => {
-    seat_ann_among_four()
+    seat_ann()
     play_round(1, [8, 12])
     lines: [(Str, Str); 3] = [("di", "vote 12"), ("ann", "resign"), ("cy", "review")]
     simulate(only: [], () => {
@@ -1258,7 +1246,7 @@ fn line_up(names: [Str]) {
 
 test "spectators get places in the order they ask, and only spectators see the line" {
   with_server(() => {
-    seat_ann_among_four()
+    seat_ann()
     line_up(["cy", "bob"])
     expect enter("cy", "queue") == place(1)
     for name in four { expect hear(name) == "" }
@@ -1274,7 +1262,7 @@ test "spectators get places in the order they ask, and only spectators see the l
 
 test "a place ends with unqueue or by leaving, and doesn't pass to whoever takes the name" {
   with_server(() => {
-    seat_ann_among_four()
+    seat_ann()
     line_up(["bob", "cy", "di"])
     expect enter("bob", "unqueue") == "You're out of the line.\n"
     expect enter("bob", "unqueue") == "! You aren't in line.\n"
@@ -1291,7 +1279,7 @@ test "while the seat is free, queue does just what play does" {
   var heard = List<Text>()
   for line in ["queue", "play"] {
     with_server(() => {
-      seat_ann_among_four()
+      seat_ann()
       _ = enter("ann", "resign")
       for name in four {
         expect name == "ann" or hear(name) == "{ann_resigns}{free_seat}"
@@ -1317,7 +1305,7 @@ test "queue is no way round the wait after running out of time" {
 
 test "people in line vote and lend their votes, and keep their places from ballot to ballot" {
   with_server(() => {
-    seat_ann_among_four()
+    seat_ann()
     _ = enter("cy", "trust bob")
     play_round(1, [8])
     line_up(["cy", "bob"])
@@ -1343,7 +1331,7 @@ fn before_seating(heard: Str, name: Str, row: Str, seconds: Int = 120) -> Text {
 
 test "after a resignation and its summary, the first in line takes the seat" {
   with_server(() => {
-    seat_ann_among_four()
+    seat_ann()
     line_up(["cy", "bob"])
     play_round(1, [8, 8, 8])
     _ = hear("cy")
@@ -1365,7 +1353,7 @@ test "after a resignation and its summary, the first in line takes the seat" {
 
 test "when the champion quits, the first in line takes the race over, and loses their trust list" {
   with_server(() => {
-    seat_ann_among_four()
+    seat_ann()
     _ = enter("bob", "trust cy")
     line_up(["bob"])
     play_round(1, [8, 8, 8])
@@ -1410,7 +1398,7 @@ test "champions who run out of time hand the seat down the line, until it's free
 
 test "when a ballot wins the race, the first in line takes the seat after the summaries" {
   with_server(() => {
-    seat_ann_among_four()
+    seat_ann()
     play_round(1, [])
     line_up(["di"])
     for name in four[1..] { _ = enter(name, "vote 8") }
@@ -1442,7 +1430,7 @@ type Ending = last_vote | departure | deadline
 
 test "if the champion quits during a ballot, the first in line is only seated once it closes" {
   with_server(() => {
-    seat_ann_among_four()
+    seat_ann()
     line_up(["bob", "cy"])
     play_round(1, [8])
     _ = enter("ann", "quit")
@@ -1470,7 +1458,7 @@ test "if the champion quits during a ballot, the first in line is only seated on
 
 test "resigning during a ballot seats the first in line at once, with the ballot thrown away" {
   with_server(() => {
-    seat_ann_among_four()
+    seat_ann()
     line_up(["bob"])
     play_round(1, [12, 12])
     expect before_seating(enter("ann", "resign"), "bob", opening_row) == ann_resigns
@@ -1500,7 +1488,7 @@ test "of those who queue at once, one takes the free seat and the rest get it in
 
 test "a quick play doesn't get ahead of the line, whoever resigns or leaves at the same time" {
   with_server(() => {
-    seat_ann_among_four()
+    seat_ann()
     line_up(["bob", "cy"])
     lines: [(Str, Str); 3] = [("ann", "resign\nplay"), ("bob", "quit"), ("di", "play")]
     simulate(only: [], () => {
@@ -1528,7 +1516,7 @@ fn listed_moves(champion: Str) -> List<Text> {
 
 test "a race can't open with 5, whoever is champion, but 5 can be played later" {
   with_server(() => {
-    seat_ann_among_four()
+    seat_ann()
     for line in ["5", "move 5"] { expect enter("ann", line) == barred_opening }
     for name in four { expect hear(name) == "" }
     expect listed_moves("ann")
@@ -1546,7 +1534,7 @@ test "a race can't open with 5, whoever is champion, but 5 can be played later" 
 
 test "after each of the other openings, the first ballot matters" {
   with_server(() => {
-    seat_ann_among_four()
+    seat_ann()
     for opening in 1..=4 {
       play_round(opening, [8, 8, 8])
       expect summary_in(enter("ann", "resign")) == "{heading(1, 1)}  Ballot 1 was right: 8 to 7\n"
@@ -1561,7 +1549,7 @@ const use_move = "! You're the champion now. Type move and a square.\n"
 
 test "a vote that comes just after its voter is seated from the line isn't their first move" {
   with_server(flags: ["--ballot-time", "2s"], () => {
-    seat_ann_among_four()
+    seat_ann()
     line_up(["di"])
     for (move, vote) in [(1, 8), (2, 10), (3, 9)] { play_round(move, [vote, vote, vote]) }
     play_round(4, [7])
@@ -1580,7 +1568,7 @@ test "a vote that comes just after its voter is seated from the line isn't their
 
 test "someone who is seated from the line can use a bare square after their first move" {
   with_server(() => {
-    seat_ann_among_four()
+    seat_ann()
     line_up(["di"])
     _ = enter("ann", "1\nresign")
     expect ask("di", "1") == use_move
@@ -1596,7 +1584,7 @@ test "someone who is seated from the line can use a bare square after their firs
 
 test "someone who takes the seat at once can use a bare square, even if they last sat from the line" {
   with_server(() => {
-    seat_ann_among_four()
+    seat_ann()
     line_up(["di"])
     _ = enter("ann", "resign")
     _ = enter("di", "resign\n{each("play", "queue")}")
@@ -1608,7 +1596,7 @@ const just_closed = "! The last ballot has just closed. Check the board, and vot
 
 test "a vote that comes just after a ballot has run out of time isn't counted in the next" {
   with_server(flags: ["--ballot-time", "4s"], () => {
-    seat_ann_among_four()
+    seat_ann()
     since = checkpoint()
     play_round(1, [])
     wait_until(since, 4s)
@@ -1630,7 +1618,7 @@ test "a vote that comes just after a ballot has run out of time isn't counted in
 
 test "a vote that comes just after a ballot has run out of time isn't counted in a new race" {
   with_server(() => {
-    seat_ann_among_four()
+    seat_ann()
     since = checkpoint()
     play_round(1, [])
     wait_until(since, 30s)
@@ -1644,7 +1632,7 @@ test "a vote that comes just after a ballot has run out of time isn't counted in
 
 test "asking first gets the first place, even during a ballot whose champion has left" {
   with_server(() => {
-    seat_ann_among_four()
+    seat_ann()
     line_up(["bob"])
     _ = enter("ann", "1\nquit")
     expect ask("cy", "queue") == place(2)
@@ -1660,7 +1648,7 @@ test "asking first gets the first place, even during a ballot whose champion has
 
 test "a line can start during such a ballot, and its first is seated from it at the close" {
   with_server(() => {
-    seat_ann_among_four()
+    seat_ann()
     _ = enter("ann", "1\nquit")
     line_up(["cy"])
     expect who("cy") == ["bob", "cy", "di", "In line for the seat: cy"]
@@ -1678,7 +1666,7 @@ test "a line can start during such a ballot, and its first is seated from it at 
 
 test "whoever queues just as such a ballot closes gets the seat or the next place" {
   with_server(() => {
-    seat_ann_among_four()
+    seat_ann()
     play_round(1, [8, 8])
     _ = enter("ann", "quit")
     lines: [(Str, Str); 3] = [("bob", "queue"), ("cy", "queue"), ("di", "vote 8")]
@@ -1694,7 +1682,7 @@ test "whoever queues just as such a ballot closes gets the seat or the next plac
 
 test "an adviser who takes the seat and resigns doesn't award themselves a win, then or later" {
   with_server(() => {
-    seat_ann_among_four()
+    seat_ann()
     play_round(1, [9, 9, 9])
     _ = enter("ann", "quit")
     for name in ["bob", "cy"] {
