@@ -63,6 +63,12 @@ fn open_ballot(spectators: [Str]) {
   catch_up(spectators)
 }
 
+// Ann moves, and then bob, cy and di vote in that order, for as long as there are votes.
+fn play_round(move: Int, votes: [Int]) {
+  expect enter("ann", "{move}").contains("ann plays {move} to")
+  for at, square in votes { _ = enter(four[at + 1], "vote {square}") }
+}
+
 test "people come and go, and a name is free again once its owner has left" {
   with_server(() => {
     expect hear("ann") == "The Gallery Plays Back\nWhat's your name?\n"
@@ -639,39 +645,31 @@ test "a newcomer doesn't inherit the trust that was lent to their name" {
   })
 }
 
-// Types the squares in turn, starting with the gallery's, and returns what came of the last.
-fn play_out(spectator: Str, squares: [Int]) -> Text {
-  var heard = ""
-  for at, square in squares {
-    heard = enter(if at % 2 == 0 { spectator } else { "ann" }, "{square}")
-  }
-
-  heard
-}
-
 test "the gallery wins a race, and its best adviser tops the list" {
   with_server(() => {
-    open_ballot(["zed"])
-    _ = play_out("zed", [8, 2, 10, 3, 9, 4])
-    gather(["bob", "cy"])
-    _ = enter("bob", "vote 12")
-    _ = enter("zed", "vote 7")
+    seat_ann(["bob"])
+    for (move, vote) in [(1, 8), (2, 10), (3, 9)] { play_round(move, [vote]) }
+    play_round(4, [])
+    gather(["abe", "cy"])
+    _ = enter("abe", "vote 12")
+    _ = enter("bob", "vote 7")
     wait(30s)
     expect hear("ann")
       .contains("< gallery 7/6         champion 0/6 >\n\nThe gallery wins the race!")
     expect enter("ann", "who").lines() == [
-      "zed: right 4, wrong 0; advice played 4 of 4, 4 in winning races",
+      "bob: right 4, wrong 0; advice played 4 of 4, 4 in winning races",
       "ann",
       "cy",
-      "bob: right 0, wrong 1; advice played 0 of 1, 0 in winning races",
+      "abe: right 0, wrong 1; advice played 0 of 1, 0 in winning races",
     ]
   })
 }
 
 test "a resignation is a win for the advice that was played, but not for the open ballot's" {
   with_server(() => {
-    open_ballot(["bob"])
-    _ = play_out("bob", [8, 5])
+    seat_ann(["bob"])
+    play_round(1, [8])
+    play_round(5, [])
     gather(["cy"])
     _ = enter("cy", "vote 9")
     expect enter("ann", "resign\nwho")
@@ -695,9 +693,10 @@ test "taking the seat clears a person's trust but not their record, and leaving 
 
 test "the champion wins a race, and the seat is free for the next" {
   with_server(() => {
-    open_ballot(["bob"])
+    seat_ann(["bob"])
+    for (move, vote) in [(1, 8), (5, 7), (3, 9), (6, 8)] { play_round(move, [vote]) }
     verdicts = "  Ballot 1 was right: 8 to 7\n  Ballot 2 was wrong: 7 to 6, capturing 1\n"
-    expect play_out("bob", [8, 5, 7, 3, 9, 6, 8, 11])
+    expect enter("ann", "11")
       .ends_with("The champion wins the race!\n{free_seat}{heading(2, 4)}{verdicts}")
     expect enter("ann", "who")
       == "bob: right 1, wrong 1; advice played 4 of 4, 0 in winning races\nann\n"
@@ -707,8 +706,9 @@ test "the champion wins a race, and the seat is free for the next" {
 
 test "the gallery's only move is played without a ballot" {
   with_server(() => {
-    open_ballot(["bob"])
-    heard = play_out("bob", [8, 5, 11, 6, 12, 7])
+    seat_ann(["bob"])
+    for (move, vote) in [(1, 8), (5, 11), (6, 12)] { play_round(move, [vote]) }
+    heard = enter("ann", "7")
     expect heard.contains("The gallery's only move is 10 to 6.\n")
     expect heard.ends_with("  9 to 12\n")
   })
@@ -879,12 +879,6 @@ test "someone who falls too far behind is told so, and disconnected" {
   })
 }
 
-// Ann moves, and then bob, cy and di vote in that order, for as long as there are votes.
-fn play_round(move: Int, votes: [Int]) {
-  expect enter("ann", "{move}").contains("ann plays {move} to")
-  for at, square in votes { _ = enter(four[at + 1], "vote {square}") }
-}
-
 fn who(asker: Str) -> List<Text> {
   _ = hear(asker)
   enter(asker, "who").lines().map(line => "{line}")
@@ -997,10 +991,11 @@ test "everyone learns where the race was lost, and how their own vote did" {
 
 test "a race that a ballot wins is summed up with that ballot in it" {
   with_server(() => {
-    open_ballot(["zed"])
+    seat_ann(["bob"])
+    for (move, vote) in [(1, 9), (5, 8), (2, 6)] { play_round(move, [vote]) }
+    play_round(4, [])
     shared = "{heading(1, 4)}  Ballot 1 was wrong: 9 to 8, making 2\n"
-    expect summary_in(play_out("zed", [9, 5, 8, 2, 6, 4, 3]))
-      == "{shared}Your vote was right in 0 of 1.\n"
+    expect summary_in(enter("bob", "3")) == "{shared}Your vote was right in 0 of 1.\n"
     expect summary_in(hear("ann")) == shared
   })
 }
