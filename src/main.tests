@@ -2,71 +2,19 @@
 import tasks
 import server/scenarios { checkpoint, close, send_sigterm, wait, write_bytes }
 import ./help
+import ./scenes/helpers {
+  abandon_ballot, after_one_wrong_ballot, ask, catch_up, change_bob_and_champion, enter, four,
+  free_seat, gather, heading, hear, line_up, lose_in_three_ballots, no_vote, open_ballot, place,
+  play_round, row_after_one_ballot, seat_ann, summary_in, three_ballots, time_ann_out, told_to_wait,
+  use_move, wait_until, who, write,
+}
 
 with scenarios
-
-const no_vote = "Your vote: none, and no trust of yours reaches a voter.\n"
 
 fn with_server(scenario: fn(), flags: [Text] = []) {
   var settings: List<Text> = ["--listen", "127.0.0.1:8090"]
   settings.extend(flags)
   scenarios.run(main, settings: settings, scenario)
-}
-
-// Waits until this much time has passed since the checkpoint.
-fn wait_until(since: scenarios.Checkpoint, passed: Duration) {
-  wait(passed - Duration.from_ms(checkpoint().at - since.at))
-}
-
-fn write(connection: Str, text: Str) -> Text {
-  write_bytes(connection, text, 200ms).bytes().utf8_lossy()
-}
-
-// Returns what has arrived on the named connection.
-fn hear(connection: Str) -> Text { write(connection, "") }
-
-// Types a line, and returns all that has arrived since the connection was last read.
-fn enter(connection: Str, line: Str) -> Text { write(connection, "{line}\n") }
-
-// Types a line, and returns just what arrives after that.
-fn ask(connection: Str, line: Str) -> Text {
-  _ = hear(connection)
-  enter(connection, line)
-}
-
-// Reads past all that has arrived on these connections.
-fn catch_up(connections: [Str]) {
-  for connection in connections { _ = hear(connection) }
-}
-
-// Connects each person under their own name, and reads past the greetings.
-fn gather(names: [Str]) {
-  for name in names { expect enter(name, name).contains("Welcome, {name}.") }
-  catch_up(names)
-}
-
-// Most scenes have these people, and ann is their first champion.
-const four: [Str; 4] = ["ann", "bob", "cy", "di"]
-
-// Ann and the spectators join, she takes the seat, and all is read.
-fn seat_ann(spectators: [Str] = four[1..]) {
-  gather(["ann"])
-  gather(spectators)
-  expect ask("ann", "play").starts_with("ann takes the champion's seat.")
-  catch_up(spectators)
-}
-
-// Ann takes the seat and plays 1 to 3, so that the gallery's first ballot is open, and all is read.
-fn open_ballot(spectators: [Str]) {
-  seat_ann(spectators)
-  expect enter("ann", "move 1").contains("The ballot is open")
-  catch_up(spectators)
-}
-
-// Ann moves, and then bob, cy and di vote in that order, for as long as there are votes.
-fn play_round(move: Int, votes: [Int]) {
-  expect enter("ann", "{move}").contains("ann plays {move} to")
-  for at, square in votes { _ = enter(four[at + 1], "vote {square}") }
 }
 
 test "people come and go, and a name is free again once its owner has left" {
@@ -278,16 +226,6 @@ test "the race outlasts its champion, but nobody takes the seat during a ballot"
   })
 }
 
-// Ann plays 1, bob votes 12, ann quits, and all is read.
-fn abandon_ballot() {
-  open_ballot(["bob", "cy"])
-  _ = enter("bob", "vote 12")
-  expect enter("ann", "quit") == "Good night.\n"
-  for name in ["bob", "cy"] {
-    expect hear(name).ends_with("ann leaves. The ballot goes on.\n")
-  }
-}
-
 fn turned_away(seconds: Int) -> Text {
   "! The champion left during this ballot. Try again when it closes, in {seconds}s at most.\n"
     + "What's your name?\n"
@@ -451,17 +389,6 @@ test "a champion who goes quiet loses the seat, and the race waits for the next"
     expect enter("bob", "move 5").starts_with("bob plays 5 to 6.")
     expect enter("ann", "vote 9").contains("ann's advice carried the room")
   })
-}
-
-fn told_to_wait(seconds: Int) -> Text {
-  "! You ran out of time, so others have {seconds}s to take the seat first.\n"
-}
-
-// Seats ann, and returns just after her time has run out, with all read.
-fn time_ann_out() {
-  seat_ann(["bob", "cy"])
-  expect write_bytes("ann", "", 3s).bytes().starts_with("The champion is out of time")
-  catch_up(["bob", "cy"])
 }
 
 test "a champion who runs out of time waits 10 seconds for the seat, however often they ask" {
@@ -879,22 +806,6 @@ test "someone who falls too far behind is told so, and disconnected" {
   })
 }
 
-fn who(asker: Str) -> List<Text> {
-  _ = hear(asker)
-  enter(asker, "who").lines().map(line => "{line}")
-}
-
-// The gallery starts well, goes wrong in its second ballot, and is lost in its third. Ann's winning
-// move, 3, is left to play.
-fn lose_in_three_ballots() {
-  seat_ann()
-  play_round(1, [8, 8, 8])
-  play_round(5, [9, 11, 11])
-  play_round(6, [9, 12, 12])
-  expect enter("ann", "7").contains("The gallery's only move is")
-  catch_up(four)
-}
-
 test "the adviser who was right tops the list, though the crowd went the other way" {
   with_server(() => {
     lose_in_three_ballots()
@@ -907,13 +818,6 @@ test "the adviser who was right tops the list, though the crowd went the other w
     ]
   })
 }
-
-const after_one_wrong_ballot: List<Text> = [
-  "bob: right 1, wrong 0; advice played 0 of 1, 0 in winning races",
-  "ann",
-  "cy: right 0, wrong 1; advice played 1 of 1, 1 in winning races",
-  "di: right 0, wrong 1; advice played 1 of 1, 1 in winning races",
-]
 
 test "advice isn't judged until its race ends, and then only once" {
   with_server(() => {
@@ -937,17 +841,6 @@ test "advice isn't judged until its race ends, and then only once" {
   })
 }
 
-// Bob and cy are right in a ballot, and di is wrong. Then a new bob comes, on the connection
-// "again", ann quits and cy takes the seat.
-fn change_bob_and_champion() {
-  seat_ann()
-  play_round(1, [8, 8, 12])
-  _ = enter("bob", "quit")
-  expect enter("again", "bob").contains("Welcome, bob.")
-  _ = enter("ann", "quit")
-  expect enter("cy", "play").contains("cy takes the champion's seat.")
-}
-
 test "advice follows its giver into the seat, and doesn't pass to whoever takes their name" {
   with_server(() => {
     change_bob_and_champion()
@@ -959,24 +852,6 @@ test "advice follows its giver into the seat, and doesn't pass to whoever takes 
     ]
   })
 }
-
-const free_seat = "The champion's seat is free. Type play to take it.\n"
-
-fn heading(mattered: Int, closed: Int) -> Text {
-  "Ballots that mattered: {mattered} of {closed}. Type review and a number to see one.\n"
-}
-
-// Returns what comes after the lines that end a race.
-fn summary_in(heard: Str) -> Text {
-  (_, after) = heard.cut_text("wins the race!\n{free_seat}")
-  after else panic("no race ended in: {heard}")
-}
-
-const three_ballots = """
-  Ballots that mattered: 2 of 3. Type review and a number to see one.
-    Ballot 1 was right: 8 to 7
-    Ballot 2 was wrong: 11 to 10, making 2
-  """
 
 test "everyone learns where the race was lost, and how their own vote did" {
   with_server(() => {
@@ -1232,13 +1107,6 @@ test "the help explains right, wrong and review" {
   }
 }
 
-fn place(number: Int) -> Text { "You're number {number} in line for the seat.\n" }
-
-// Puts these people in an empty line, in this order.
-fn line_up(names: [Str]) {
-  for at, name in names { expect ask(name, "queue") == place(at + 1) }
-}
-
 test "spectators get places in the order they ask, and only spectators see the line" {
   with_server(() => {
     seat_ann()
@@ -1311,7 +1179,6 @@ test "people in line vote and lend their votes, and keep their places from ballo
 }
 
 const opening_row = "  C  C  C  C  C        G  G  G  G  G"
-const row_after_one_ballot = "     C  C  C  C     G     G  G  G  G"
 
 // Checks that what was heard ends with the lines that `play` gives, on a board with this bottom
 // row, and returns what came before them.
@@ -1540,8 +1407,6 @@ test "after each of the other openings, the first ballot matters" {
 
 expect help.text.contains("A race can't open with 5.")
 
-const use_move = "! You're the champion now. Type move and a square.\n"
-
 test "a vote that comes just after its voter is seated from the line isn't their first move" {
   with_server(flags: ["--ballot-time", "2s"], () => {
     seat_ann()
@@ -1641,7 +1506,7 @@ test "asking first gets the first place, even during a ballot whose champion has
   })
 }
 
-test "a line can start during such a ballot, and its first is seated from it at the close" {
+test "a line can start during a ballot whose champion has left, and its first is seated at the close" {
   with_server(() => {
     seat_ann()
     _ = enter("ann", "1\nquit")
@@ -1659,7 +1524,7 @@ test "a line can start during such a ballot, and its first is seated from it at 
   })
 }
 
-test "whoever queues just as such a ballot closes gets the seat or the next place" {
+test "whoever queues just as a ballot without a champion closes gets the seat or the next place" {
   with_server(() => {
     seat_ann()
     play_round(1, [8, 8])
