@@ -1,112 +1,19 @@
 // These tests run the real main on a simulated network and clock.
 import tasks
-import server/scenarios { checkpoint, close, send_sigterm, wait, write_bytes }
-import ./help
+import server/scenarios { checkpoint, close, send_sigterm, wait }
 import ./scenes/helpers {
   abandon_ballot, after_one_wrong_ballot, ask, catch_up, change_bob_and_champion, enter, four,
   free_seat, gather, heading, hear, line_up, lose_in_three_ballots, no_vote, open_ballot, place,
   play_round, row_after_one_ballot, seat_ann, summary_in, three_ballots, time_ann_out, told_to_wait,
-  use_move, wait_until, who, write,
+  use_move, wait_until, who,
 }
 
 with scenarios
 
-fn with_server(scenario: fn(), flags: [Text] = []) {
+pub fn with_server(scenario: fn(), flags: [Text] = []) {
   var settings: List<Text> = ["--listen", "127.0.0.1:8090"]
   settings.extend(flags)
   scenarios.run(main, settings: settings, scenario)
-}
-
-test "people come and go, and a name is free again once its owner has left" {
-  with_server(() => {
-    expect hear("ann") == "The Gallery Plays Back\nWhat's your name?\n"
-    gather(["ann", "bob"])
-    expect enter("other", "Bob").ends_with("! That name is taken.\nWhat's your name?\n")
-    expect enter("other", "b o b").starts_with("! A name is")
-
-    close("bob")
-    expect hear("ann") == "bob leaves.\n"
-    expect enter("other", "bob\r").starts_with("Welcome, bob.")
-    expect hear("ann") == "bob joins the gallery.\n"
-    expect enter("ann", "who") == "ann\nbob\n"
-  })
-}
-
-test "of those who ask for a name at once, one gets it" {
-  with_server(() => {
-    replies = simulate(only: [], () => tasks.map_index(3, i => enter("client-{i}", "ann")))
-    expect replies.count(reply => reply.contains("Welcome, ann.")) == 1
-    expect replies.count(reply => reply.contains("! That name is taken.")) == 2
-  })
-}
-
-test "a mistake doesn't cost anyone their place" {
-  with_server(() => {
-    gather(["ann"])
-    expect enter("ann", "") == ""
-    expect enter("ann", "dance").starts_with("! That isn't a command.")
-    expect enter("ann", "x".repeat(2000)) == "! That line is too long.\n"
-    expect enter("ann", "who").contains("ann")
-  })
-}
-
-test "a line may have 512 bytes, and no more" {
-  with_server(() => {
-    gather(["ann"])
-    expect enter("ann", "say {"x".repeat(508)}") == "<ann> {"x".repeat(508)}\n"
-    expect enter("ann", "say {"x".repeat(509)}") == "! That line is too long.\n"
-  })
-}
-
-test "a newcomer whose line is too long is asked for a name again" {
-  with_server(() => {
-    _ = hear("ann")
-    expect enter("ann", "x".repeat(513)) == "! That line is too long.\nWhat's your name?\n"
-    expect enter("ann", "ann").starts_with("Welcome, ann.")
-  })
-}
-
-type Padding = Int where 0 <= it <= 2000
-
-test "any line that's refused gets one reply, and its sender can carry on" (
-  junk: List<u8>,
-  padding: Padding,
-) {
-  // No name or command starts with a bracket.
-  line = concat(["(", junk.filter(byte => byte != '\n'), "x".repeat(padding), "\n"])
-  with_server(() => {
-    _ = hear("ann")
-    for (next, answer) in [("ann", "Welcome"), ("play", "ann takes"), ("resign", "ann resigns")] {
-      reply = write_bytes("ann", line, 200ms)
-      expect reply.bytes().starts_with("! ") and reply.bytes().utf8_lossy().count("! ") == 1
-      expect not reply.is_closed()
-      expect enter("ann", next).starts_with(answer)
-    }
-  })
-}
-
-test "a newcomer has five minutes to give a name, but a spectator may watch in silence" {
-  with_server(() => {
-    gather(["ann"])
-    _ = hear("shy")
-    wait(299s)
-    expect hear("shy") == ""
-    wait(1s)
-    expect hear("shy") == "! No name came in time.\n"
-    wait(12h)
-    expect enter("ann", "who") == "ann\n"
-  })
-}
-
-test "a web page can't join by posting to the port" {
-  with_server(() => {
-    gather(["ann"])
-    _ = hear("browser")
-    path = "x".repeat(each(0, 600, 100_000))  // A page can make its first line too long to read.
-    request = "POST /{path} HTTP/1.1\r\nHost: x\r\n\r\nbob\n"
-    expect write_bytes("browser", request, 1s).is_closed()
-    expect hear("ann") == ""
-  })
 }
 
 test "a shutdown says good night, and doesn't wait for anyone" {
@@ -658,154 +565,6 @@ test "the champion doesn't hear the gallery between ballots either" {
   })
 }
 
-test "help gives the rules, and quit gives up a place" {
-  with_server(() => {
-    gather(["ann", "bob"])
-    expect enter("ann", "help").contains("Carry 6 counters off the far end to win.")
-    reply = write_bytes("ann", "quit\n", 1s)
-    expect reply.bytes() == "Good night.\n" and reply.is_closed()
-    expect hear("bob") == "ann leaves.\n"
-  })
-}
-
-test "help and quit work at the name prompt, even while newcomers are being turned away" {
-  is_turning_away = each(false, true)
-  with_server(() => {
-    if is_turning_away { abandon_ballot() } else { seat_ann(["bob", "cy"]) }
-    _ = hear("di")
-    for line in [" HELP, ", "?"] {
-      expect enter("di", line) == "{help.text}\nWhat's your name?\n"
-    }
-
-    reply = write_bytes("di", "Quit\n", 1s)
-    expect reply.bytes() == "Good night.\n" and reply.is_closed()
-    expect hear("bob") == "" and hear("cy") == ""
-    if not is_turning_away { expect hear("ann") == "" }
-  })
-}
-
-type Separator = u8 where it is ' ' | '\t' | ','
-type Separators = List<Separator> where it.size <= 4
-
-test "however help or quit is typed, a newcomer is answered as a spectator is, and nobody is told" (
-  before: Separators,
-  after: Separators,
-  capitals: [Bool; 4],
-) {
-  var word = copy each("quit", "help", "?").bytes
-  for at, edit letter in word {
-    if capitals[at] { letter = letter.upper_ascii() }
-  }
-
-  line = concat([before, word, after, "\n"])
-  with_server(() => {
-    gather(["ann"])
-    _ = hear("di")
-    at_prompt = write_bytes("di", line, 1s)
-    expect hear("ann") == ""
-
-    in_room = write_bytes("ann", line, 1s)
-    prompt = if in_room.is_closed() { "" } else { "What's your name?\n" }
-    expect at_prompt.bytes() == concat([in_room.bytes(), prompt])
-    expect at_prompt.is_closed() == in_room.is_closed()
-  })
-}
-
-test "other command words are good names, and so are words that only start like help or quit" {
-  with_server(() => {
-    gather(["look", "helper", "quit2", "who", "play", "resign", "say", "unvote", "untrust"])
-    gather(["queue", "unqueue"])
-  })
-}
-
-test "a flood of talk is slowed, and none of it is lost" {
-  with_server(() => {
-    gather(["ann", "bob"])
-    _ = write("ann", "say spam\n".repeat(100))
-    at_first = hear("bob").count("<ann> spam\n")
-    expect 20 <= at_first <= 23
-    wait(20s)
-    expect at_first + hear("bob").count("<ann> spam\n") == 100
-  })
-}
-
-test "a flood of bad names is slowed too" {
-  with_server(() => {
-    at_first = write("stranger", "9\n".repeat(100)).count("! A name is")
-    expect 20 <= at_first <= 23
-    wait(20s)
-    expect at_first + hear("stranger").count("! A name is") == 100
-  })
-}
-
-// None of these gets a newcomer in while ann is here.
-type Chatter = blank | too_long | not_text | nonsense | taken_name | remark
-
-fn Chatter.line(self) -> List<u8> {
-  match self {
-    :blank => concat(["\n"])
-    :too_long => concat(["x".repeat(513), "\n"])
-    :not_text => concat([[0xff], "\n"])
-    :nonsense => concat(["9 9\n"])
-    :taken_name => concat(["ann\n"])
-    :remark => concat(["say hi\n"])
-  }
-}
-
-type Place = Int where 0 <= it <= 38
-
-test "whatever a client's lines are, 20 are read at once and the rest at 5 a second" (
-  chatter: [Chatter; 38],
-  named_at: Place,
-) {
-  var lines = chatter[..].map(kind => kind.line())
-  lines.insert(named_at, concat(["bob\n"]))
-  lines.push(concat(["say done\n"]))
-  with_server(() => {
-    gather(["ann"])
-    since = checkpoint()
-    _ = write_bytes("bob", lines.flat_map(line => line), 200ms)
-
-    // The fortieth line is due after four seconds.
-    wait_until(since, 3700ms)
-    expect not hear("ann").contains("<bob> done\n")
-    wait(300ms)
-    expect hear("ann").contains("<bob> done\n")
-  })
-}
-
-test "someone who stops reading is dropped, and holds nobody up" {
-  with_server(() => {
-    gather(["ann", "deaf"])
-    remarks = "say {"x".repeat(500)}\n".repeat(20)
-    var heard = ""
-    for _ in 0..40 {
-      heard.add(write("ann", remarks))
-      wait(4s)
-    }
-
-    heard.add(hear("ann"))
-    expect heard.count("<ann> x") == 800
-    expect heard.count("deaf leaves.\n") == 1
-  })
-}
-
-test "someone who falls too far behind is told so, and disconnected" {
-  with_server(() => {
-    talkers: [Str; 4] = ["ann", "bob", "cy", "di"]
-    gather(talkers)
-    gather(["slow"])
-    for _ in 0..9 {
-      for name in talkers { _ = write(name, "say {"x".repeat(500)}\n".repeat(20)) }
-      wait(4s)
-    }
-
-    backlog = write_bytes("slow", "", 1s)
-    expect backlog.bytes().ends_with("! You fell too far behind.\n") and backlog.is_closed()
-    expect enter("ann", "who").ends_with("slow leaves.\nann\nbob\ncy\ndi\n")
-  })
-}
-
 test "the adviser who was right tops the list, though the crowd went the other way" {
   with_server(() => {
     lose_in_three_ballots()
@@ -1101,12 +860,6 @@ test "a last vote, a resignation and a review at once judge the ballot wholly or
   })
 }
 
-test "the help explains right, wrong and review" {
-  for words in ["A move is right if", "Otherwise it's wrong.", "  review  ", "  review N  "] {
-    expect help.text.contains(words)
-  }
-}
-
 test "spectators get places in the order they ask, and only spectators see the line" {
   with_server(() => {
     seat_ann()
@@ -1364,10 +1117,6 @@ test "a quick play doesn't get ahead of the line, whoever resigns or leaves at t
   })
 }
 
-test "the help explains queue and unqueue" {
-  for words in ["  queue  ", "  unqueue  "] { expect help.text.contains(words) }
-}
-
 const barred_opening = "! A race can't open with 5.\n"
 
 // Returns the moves that the champion is offered.
@@ -1404,8 +1153,6 @@ test "after each of the other openings, the first ballot matters" {
     }
   })
 }
-
-expect help.text.contains("A race can't open with 5.")
 
 test "a vote that comes just after its voter is seated from the line isn't their first move" {
   with_server(flags: ["--ballot-time", "2s"], () => {
