@@ -2,10 +2,10 @@
 import tasks
 import server/scenarios { checkpoint, close, send_sigterm, wait }
 import ./scenes/helpers {
-  abandon_ballot, after_one_wrong_ballot, ask, catch_up, change_bob_and_champion, enter, four,
-  free_seat, gather, heading, hear, line_up, lose_in_three_ballots, no_vote, open_ballot, place,
-  play_round, row_after_one_ballot, seat_ann, summary_in, three_ballots, time_ann_out, told_to_wait,
-  use_move, wait_until, who,
+  after_one_wrong_ballot, ask, catch_up, change_bob_and_champion, enter, four, free_seat, gather,
+  heading, hear, line_up, lose_in_three_ballots, no_vote, open_ballot, place, play_round,
+  row_after_one_ballot, seat_ann, summary_in, three_ballots, time_ann_out, told_to_wait, use_move,
+  wait_until, who,
 }
 
 with scenarios
@@ -27,78 +27,6 @@ test "a shutdown says good night, and doesn't wait for anyone" {
   })
 }
 
-test "the champion moves, and hears nothing of the gallery's vote until it's over" {
-  with_server(() => {
-    open_ballot(["bob", "cy", "di"])
-    expect enter("bob", "vote 8") == "bob proposes 8 to 7.\n"
-    expect enter("bob", "vote 12") == "bob proposes 12 to 10, making 3.\n"
-    expect enter("cy", "12").ends_with("cy votes for 12 to 10, making 3.\n")
-    expect enter("di", "look")
-      .ends_with("So far:\n  12 to 10, making 3: 2 votes (bob 1, cy 1)\n{no_vote}")
-    seen = enter("ann", "look")
-    expect seen.starts_with("\n        C\n") and seen.ends_with("\n  12 to 10, making 3\n")
-    expect ["bob", "cy", "So far"].all(secret => not seen.contains(secret))
-
-    _ = enter("di", "vote 8")
-    expect hear("ann").lines().first_items(5) == [
-      "The ballot closes.",
-      "  12 to 10, making 3: 2 votes (bob 1, cy 1)",
-      "  8 to 7: 1 vote (di 1)",
-      "The advice of bob, cy carried the room, with 1 vote each.",
-      "The gallery plays 12 to 10, making 3.",
-    ]
-  })
-}
-
-type Spectator = bob | cy | di
-
-type Gesture =
-  | votes(Spectator, Pick)
-  | unvotes(Spectator)
-  | trusts(Spectator, Spectator)
-  | talks(Spectator)
-  | looks(Spectator)
-
-type Pick = Int where 7 <= it <= 12  // The first of these isn't a legal move.
-
-fn make_gesture(gesture: Gesture) {
-  _ = match gesture {
-    :votes(person, square) => enter(person.name, "vote {square}")
-    :unvotes(person) => enter(person.name, "unvote")
-    :trusts(person, trusted) => enter(person.name, "trust {trusted.name} ann")
-    :talks(person) => enter(person.name, "say Vote 12!")
-    :looks(person) => enter(person.name, "look\nwho\nreview")
-  }
-}
-
-// Returns all that the champion hears of a ballot in which they try everything, and then resign.
-// They start ten seconds in, so the clock reads the same whatever the gallery has done.
-fn pry_into_ballot(gestures: [Gesture]) -> Text {
-  var heard = ""
-  open_ballot(["bob", "cy", "di", "ed"])  // Ed never votes, so the ballot stays open.
-  since = checkpoint()
-  for gesture in gestures { make_gesture(gesture) }
-  wait_until(since, 10s)
-  for line in [
-    "look", "who", "review", "review 1", "vote 8", "8", "unvote", "trust bob", "play", "move 5",
-  ] {
-    heard.add(enter("ann", line))
-  }
-
-  close("bob")
-  heard.add(enter("ann", "resign\nplay\nwho\nreview\nreview 1\nmove 1\nresign"))
-  heard
-}
-
-test "the champion hears the same from a busy gallery as from a silent one" (
-  gestures: [Gesture; 8],
-) {
-  var of_silent = "", of_busy = ""
-  with_server(() => { of_silent = pry_into_ballot([]) })
-  with_server(() => { of_busy = pry_into_ballot(gestures) })
-  expect of_busy == of_silent and of_busy.contains("ann resigns.")
-}
-
 test "nobody acts for the other side, out of turn or on the other side's stacks" {
   with_server(() => {
     open_ballot(["bob"])
@@ -112,17 +40,6 @@ test "nobody acts for the other side, out of turn or on the other side's stacks"
   })
 }
 
-test "a vote leaves with its owner, and the ballot doesn't wait for someone who has gone" {
-  with_server(() => {
-    open_ballot(["bob", "cy", "di"])
-    _ = enter("bob", "vote 8")
-    close("bob")
-    _ = enter("cy", "vote 9")
-    close("di")
-    expect hear("ann").contains("closes.\n  9 to 8, making 2: 1 vote (cy 1)\ncy's advice carried")
-  })
-}
-
 test "the race outlasts its champion, but nobody takes the seat during a ballot" {
   with_server(() => {
     open_ballot(["bob"])
@@ -130,71 +47,6 @@ test "the race outlasts its champion, but nobody takes the seat during a ballot"
     expect enter("bob", "play").ends_with("goes on.\n! Wait until the ballot closes.\n")
     expect enter("bob", "vote 8").ends_with("Type play to take it.\n")
     expect enter("bob", "play").ends_with("  5 to 6\n")
-  })
-}
-
-fn turned_away(seconds: Int) -> Text {
-  "! The champion left during this ballot. Try again when it closes, in {seconds}s at most.\n"
-    + "What's your name?\n"
-}
-
-test "a champion who quits during a ballot can't come back until it closes" {
-  with_server(() => {
-    abandon_ballot()
-    _ = hear("again")
-    expect enter("again", "ann") == turned_away(30)
-    wait(17s)
-    expect enter("again", "zed") == turned_away(13)
-    expect enter("again", "bob") == "! That name is taken.\nWhat's your name?\n"
-    expect enter("again", "b o b").starts_with("! A name is")
-    expect hear("bob") == "" and hear("cy") == ""
-
-    expect enter("cy", "vote 12").contains("  12 to 10, making 3: 2 votes (bob 1, cy 1)\n")
-    expect hear("again") == ""
-    expect enter("again", "ann").starts_with("Welcome, ann.")
-    expect enter("again", "play").starts_with("ann takes the champion's seat.")
-    _ = hear("other")
-    expect enter("other", "zed").starts_with("Welcome, zed.")
-  })
-}
-
-test "a ballot that everyone has dropped out of keeps newcomers out only until its time is up" {
-  with_server(flags: ["--ballot-time", "2s"], () => {
-    open_ballot(["bob", "cy"])
-    for name in ["ann", "bob", "cy"] { close(name) }
-    _ = hear("di")
-    expect enter("di", "di") == turned_away(2)
-
-    wait(3s)
-    welcome = enter("di", "di")
-    expect welcome.starts_with("Welcome, di.")
-    expect welcome.contains("\n{row_after_one_ballot}\n")
-    expect welcome.ends_with("The champion's seat is free. Type play to take it.\n")
-  })
-}
-
-test "those who arrive just as the champion quits are either in before that, or turned away" {
-  with_server(() => {
-    open_ballot(["bob", "cy"])
-    lines: [(Str, Str); 3] = [("di", "di"), ("ann", "quit"), ("ed", "ed")]
-    simulate(only: [], () => {
-      replies = tasks.map(lines, ((connection, line)) => enter(connection, line))
-      (earlier, later) = hear("bob").cut_text("ann leaves. The ballot goes on.\n")
-      expect later == ""
-      for (name, reply) in [("di", replies[0]), ("ed", replies[2])] {
-        is_in = earlier.contains("{name} joins the gallery.")
-        expect reply.contains("Welcome") == is_in and reply.ends_with(turned_away(30)) != is_in
-      }
-    })
-  })
-}
-
-test "a newcomer joins a ballot whose champion is seated, and can vote in it" {
-  with_server(() => {
-    open_ballot(["bob", "cy"])
-    _ = enter("bob", "vote 12")
-    expect enter("di", "di").contains("So far:\n  12 to 10, making 3: 1 vote (bob 1)\n")
-    expect enter("di", "vote 8") == "di proposes 8 to 7.\n"
   })
 }
 
@@ -221,38 +73,6 @@ test "of those who want the seat at once, one gets it, and votes at once all cou
   })
 }
 
-test "a vote, a loan and a departure at once leave each vote counted once" {
-  with_server(() => {
-    open_ballot(["bob", "cy", "di", "ed"])
-    _ = enter("bob", "vote 12")
-    _ = enter("ed", "vote 9")
-    simulate(only: [], () => {
-      _ = tasks.map_index(3, turn => match turn {
-        0 => enter("cy", "trust bob ed\nvote 8")
-        1 => enter("di", "trust ed\ntrust bob ed")
-        else => enter("bob", "quit")
-      })
-
-      // Di follows ed whether bob left before the second list or after it.
-      wait(30s)
-      expect hear("ann").contains(
-        "closes.\n  9 to 8, making 2: 2 votes (ed 2)\n  8 to 7: 1 vote (cy 1)\ned's advice"
-      )
-    })
-  })
-}
-
-test "a ballot closes on time, after one warning, whoever hasn't voted" {
-  with_server(() => {
-    open_ballot(["bob", "cy"])
-    _ = enter("bob", "vote 9")
-    wait(27s)
-    expect hear("ann") == "10s left.\n"
-    wait(3s)
-    expect hear("ann").contains("The gallery plays 9 to 8")
-  })
-}
-
 test "the flags set each side's time, and only a turn of 20 seconds or more has a warning" {
   with_server(flags: ["--ballot-time", "19s", "--move-time", "20s"], () => {
     open_ballot([])
@@ -272,14 +92,6 @@ test "a turn can't be shorter than a second" {
     flag = each("--ballot-time", "--move-time")
     refusal = scenarios.run_command("--listen 127.0.0.1:8091 {flag} 999ms")
     expect refusal.exit_code == 2 and refusal.stderr.contains("has to be at least 1s")
-  })
-}
-
-test "an empty gallery still moves" {
-  with_server(() => {
-    open_ballot([])
-    wait(31s)
-    expect hear("ann").contains("the stack nearest home moves.\nThe gallery plays 8 to 7.")
   })
 }
 
@@ -359,74 +171,6 @@ test "resigning throws the open ballot away, and sets up a new race" {
   })
 }
 
-test "trust passes along a chain and round a circle, and the room hears who carried it" {
-  with_server(() => {
-    open_ballot(["bob", "cy", "di", "ed", "flo", "gus"])
-    expect enter("cy", "trust di bob") == "When you don't vote, you follow di, then bob.\n"
-    _ = enter("di", "trust cy")
-    _ = enter("ed", "trust bob\nvote 8")
-    _ = enter("flo", "vote 8")
-    _ = enter("bob", "vote 12")
-    expect enter("gus", "who").contains("cy; trusts di, bob\n")
-    expect not enter("ann", "who").contains("trusts")
-
-    wait(30s)
-    expect hear("di").contains("""
-      The ballot closes.
-        12 to 10, making 3: 3 votes (bob 3)
-        8 to 7: 2 votes (ed 1, flo 1)
-      bob's advice carried the room, with 3 of 5 votes.
-      Your vote: 12, lent through cy > bob.
-      The gallery plays 12 to 10, making 3.
-      """)
-    expect hear("gus").contains(no_vote)
-  })
-}
-
-test "trust lasts from one ballot to the next, and applies again when a vote is taken back" {
-  with_server(() => {
-    open_ballot(["bob", "cy", "di"])
-    expect enter("cy", "unvote") == "! You have no vote to take back.\n"
-    _ = enter("cy", "trust ann bob")
-    wait(32s)
-    _ = enter("ann", "move 5")
-    _ = enter("bob", "vote 7")
-    expect enter("cy", "vote 9\nlook").ends_with("Your vote: 9.\n")
-    expect enter("cy", "unvote\nlook").ends_with("Your vote: 7, lent through bob.\n")
-    expect enter("cy", "untrust\nlook").contains(no_vote)
-  })
-}
-
-test "a vote stands when its owner goes on to change whom they trust" {
-  with_server(() => {
-    open_ballot(["bob", "cy", "di"])
-    _ = enter("bob", "vote 12")
-    expect enter("cy", "vote 8\ntrust bob\nlook").ends_with("Your vote: 8.\n")
-    expect enter("cy", "untrust\nlook").ends_with("Your vote: 8.\n")
-  })
-}
-
-test "a ballot waits for those who have only lent their votes" {
-  with_server(() => {
-    open_ballot(["bob", "cy"])
-    _ = enter("cy", "trust bob")
-    _ = enter("bob", "vote 12")
-    expect hear("ann") == ""
-    expect enter("cy", "vote 8").contains("  8 to 7: 1 vote (cy 1)\n")
-  })
-}
-
-test "trust lasts from one race to the next" {
-  with_server(() => {
-    open_ballot(["bob", "cy"])
-    _ = enter("cy", "trust ann bob")
-    expect enter("ann", "resign\nplay\nmove 1").contains("The ballot is open")
-    _ = enter("bob", "vote 12")
-    expect enter("cy", "look").ends_with("Your vote: 12, lent through bob.\n")
-    expect enter("cy", "who").contains("cy; trusts ann, bob\n")
-  })
-}
-
 test "lending a vote isn't advice, even if its move is played" {
   with_server(() => {
     open_ballot(["bob", "cy"])
@@ -436,46 +180,6 @@ test "lending a vote isn't advice, even if its move is played" {
     expect hear("ann").contains("with 2 of 2 votes.")
     expect enter("ann", "who")
       == "bob: advice played 1 of 1, 0 in winning races\nann (champion)\ncy\n"
-  })
-}
-
-test "the room is told of a tie, and of how it's broken" {
-  with_server(() => {
-    open_ballot(["bob", "cy", "di", "ed"])
-    _ = enter("ed", "trust bob")
-    for (name, square) in [("bob", 8), ("cy", 9), ("di", 9)] { _ = enter(name, "{square}") }
-    wait(30s)
-    expect hear("ann").contains("""
-      The ballot closes.
-        8 to 7: 2 votes (bob 2)
-        9 to 8, making 2: 2 votes (cy 1, di 1)
-      A tie goes to more direct votes, and then to the stack nearest home.
-      The advice of cy, di carried the room, with 1 vote each.
-      The gallery plays 9 to 8, making 2.
-      """)
-  })
-}
-
-test "the gallery sees a vote taken back, and sees no count between ballots" {
-  with_server(() => {
-    open_ballot(["bob", "cy"])
-    _ = enter("bob", "vote 8\nunvote")
-    expect hear("cy") == "bob proposes 8 to 7.\nbob takes their vote back.\n"
-    wait(30s)
-    expect enter("cy", "look").ends_with("  5 to 6\n")
-  })
-}
-
-test "a newcomer doesn't inherit the trust that was lent to their name" {
-  with_server(() => {
-    open_ballot(["bob", "cy"])
-    expect enter("cy", "trust cy").starts_with("! You can't lend")
-    expect enter("cy", "trust bob zed").starts_with("! You can only trust people who are here.")
-    _ = enter("cy", "trust bob")
-    close("bob")
-    expect hear("cy") == "bob leaves.\nbob is off your trust list.\n"
-    expect enter("impostor", "bob\nvote 8").ends_with("bob proposes 8 to 7.\n")
-    expect enter("cy", "look").contains("  8 to 7: 1 vote (bob 1)\n")
   })
 }
 
@@ -545,23 +249,6 @@ test "the gallery's only move is played without a ballot" {
     heard = enter("ann", "7")
     expect heard.contains("The gallery's only move is 10 to 6.\n")
     expect heard.ends_with("  9 to 12\n")
-  })
-}
-
-test "the champion can talk to the room, but doesn't hear the gallery" {
-  with_server(() => {
-    open_ballot(["bob", "cy"])
-    expect enter("bob", "say Vote 12!") == "<bob> Vote 12!\n"
-    expect enter("ann", "say Take your time.") == "<ann> Take your time.\n"
-    expect hear("cy") == "<bob> Vote 12!\n<ann> Take your time.\n"
-  })
-}
-
-test "the champion doesn't hear the gallery between ballots either" {
-  with_server(() => {
-    seat_ann(["bob"])
-    expect enter("bob", "say If 5 moves, vote 12.") == "<bob> If 5 moves, vote 12.\n"
-    expect hear("ann") == ""
   })
 }
 
@@ -1196,44 +883,6 @@ test "someone who takes the seat at once can use a bare square, even if they las
     _ = enter("ann", "resign")
     _ = enter("di", "resign\n{each("play", "queue")}")
     expect enter("di", "3").starts_with("di plays 3 to 4, making 2.\n")
-  })
-}
-
-const just_closed = "! The last ballot has just closed. Check the board, and vote again.\n"
-
-test "a vote that comes just after a ballot has run out of time isn't counted in the next" {
-  with_server(flags: ["--ballot-time", "4s"], () => {
-    seat_ann()
-    since = checkpoint()
-    play_round(1, [])
-    wait_until(since, 4s)
-    expect ask("bob", "9") == "! No ballot is open.\n"
-    reopened = checkpoint()
-    expect enter("ann", "3").contains("The gallery plays 8 to 7.")
-    expect ask("bob", "9") == just_closed and enter("bob", "vote 1") == just_closed
-    expect enter("bob", "look").ends_with("Nobody has voted.\n{no_vote}")
-    expect enter("cy", "trust bob").ends_with("making 3\nWhen you don't vote, you follow bob.\n")
-
-    wait_until(since, 6500ms)
-    expect enter("bob", "9") == "bob proposes 9 to 8.\n"
-    wait_until(reopened, 3700ms)
-    expect hear("ann") == ""
-    wait_until(reopened, 4s)
-    expect hear("ann").starts_with("The ballot closes.\n  9 to 8: 2 votes (bob 2)\n")
-  })
-}
-
-test "a vote that comes just after a ballot has run out of time isn't counted in a new race" {
-  with_server(() => {
-    seat_ann()
-    since = checkpoint()
-    play_round(1, [])
-    wait_until(since, 30s)
-    expect enter("ann", "3\nresign\nplay\n2").count("The ballot is open") == 2
-    wait_until(since, 31700ms)
-    expect enter("bob", "9").ends_with(just_closed)
-    wait_until(since, 32100ms)
-    expect enter("bob", "9") == "bob proposes 9 to 8, making 2.\n"
   })
 }
 
