@@ -2,10 +2,10 @@
 import tasks
 import server/scenarios { checkpoint, close, send_sigterm, wait }
 import ./scenes/helpers {
-  after_one_wrong_ballot, ask, catch_up, change_bob_and_champion, enter, four, free_seat, gather,
-  heading, hear, line_up, lose_in_three_ballots, no_vote, open_ballot, place, play_round,
-  row_after_one_ballot, seat_ann, summary_in, three_ballots, time_ann_out, told_to_wait, use_move,
-  wait_until, who,
+  after_one_wrong_ballot, ask, barred_opening, catch_up, change_bob_and_champion, enter, four,
+  free_seat, gather, heading, hear, line_up, lose_in_three_ballots, no_vote, open_ballot, place,
+  play_round, row_after_one_ballot, seat_ann, summary_in, three_ballots, time_ann_out, told_to_wait,
+  use_move, wait_until, who,
 }
 
 with scenarios
@@ -24,52 +24,6 @@ test "a shutdown says good night, and doesn't wait for anyone" {
     expect hear("ann") == "The club is closing. Good night.\n"
     expect since.exit_codes() == [0]
     expect checkpoint().at - since.at < 1000
-  })
-}
-
-test "nobody acts for the other side, out of turn or on the other side's stacks" {
-  with_server(() => {
-    open_ballot(["bob"])
-    expect enter("bob", "vote 5") == "! Your side has no stack on that square.\n"
-    expect enter("bob", "move 5") == "! Only the champion can do that.\n"
-    expect enter("bob", "play") == "! The champion's seat is taken.\n"
-    expect enter("ann", "vote 8") == "! Only a spectator can do that.\n"
-    expect enter("ann", "5") == "! Wait until the ballot closes.\n"
-    expect enter("bob", "vote 8\nvote 7").ends_with("! No ballot is open.\n")
-    expect enter("ann", "move 7").ends_with("! Your side has no stack on that square.\n")
-  })
-}
-
-test "the race outlasts its champion, but nobody takes the seat during a ballot" {
-  with_server(() => {
-    open_ballot(["bob"])
-    close("ann")
-    expect enter("bob", "play").ends_with("goes on.\n! Wait until the ballot closes.\n")
-    expect enter("bob", "vote 8").ends_with("Type play to take it.\n")
-    expect enter("bob", "play").ends_with("  5 to 6\n")
-  })
-}
-
-test "a champion who quits on their own turn can come back and sit down at once" {
-  with_server(() => {
-    seat_ann(["bob", "cy"])
-    _ = enter("ann", "quit")
-    expect enter("again", "ann").contains("Welcome, ann.")
-    expect enter("again", "play").starts_with("ann takes the champion's seat.")
-  })
-}
-
-test "of those who want the seat at once, one gets it, and votes at once all count" {
-  with_server(() => {
-    names: [Str; 3] = ["ann", "bob", "cy"]
-    gather(names)
-    simulate(only: [], () => {
-      replies = tasks.map(names, name => enter(name, "play"))
-      expect replies.count(reply => reply.contains("! The champion's seat is taken.")) == 2
-      _ = tasks.map(names, name => enter(name, "move 1"))
-      replies_to_votes = tasks.map(names, name => enter(name, "vote 8"))
-      expect replies_to_votes.all(reply => reply.count("  8 to 7: 2 votes") == 1)
-    })
   })
 }
 
@@ -92,82 +46,6 @@ test "a turn can't be shorter than a second" {
     flag = each("--ballot-time", "--move-time")
     refusal = scenarios.run_command("--listen 127.0.0.1:8091 {flag} 999ms")
     expect refusal.exit_code == 2 and refusal.stderr.contains("has to be at least 1s")
-  })
-}
-
-test "a champion who goes quiet loses the seat, and the race waits for the next" {
-  with_server(() => {
-    open_ballot(["bob"])
-    _ = enter("bob", "vote 8")
-    wait(119s)
-    expect enter("bob", "play").ends_with("! The champion's seat is taken.\n")
-    wait(1s)
-    expect hear("bob").starts_with("The champion is out of time")
-    wait(1h)
-    expect enter("bob", "play").starts_with("bob takes the champion's seat.")
-    expect enter("bob", "move 5").starts_with("bob plays 5 to 6.")
-    expect enter("ann", "vote 9").contains("ann's advice carried the room")
-  })
-}
-
-test "a champion who runs out of time waits 10 seconds for the seat, however often they ask" {
-  with_server(flags: ["--move-time", "1s"], () => {
-    time_ann_out()
-    since = checkpoint()  // This is 300 ms after her time ran out.
-    expect enter("ann", "play") == told_to_wait(10)
-    expect hear("bob") == "" and hear("cy") == ""
-    expect enter("ann", "trust bob") == "When you don't vote, you follow bob.\n"
-    expect enter("ann", "say Oops.") == "<ann> Oops.\n"
-
-    wait_until(since, 4700ms)
-    expect enter("ann", "play") == told_to_wait(5)
-    wait_until(since, 9500ms)
-    expect enter("ann", "play") == told_to_wait(1)
-    expect enter("bob", "who").contains("ann; trusts bob\n")
-    expect enter("ann", "play").starts_with("ann takes the champion's seat.")
-  })
-}
-
-test "the wait for the seat ends when someone else takes it, and a resignation starts none" {
-  with_server(flags: ["--move-time", "2s"], () => {
-    time_ann_out()
-    expect enter("bob", "play").starts_with("bob takes the champion's seat.")
-    expect enter("ann", "play").ends_with("! The champion's seat is taken.\n")
-    expect enter("bob", "resign\nplay\nresign").count("bob resigns.") == 2
-    expect enter("ann", "play").contains("ann takes the champion's seat.")
-  })
-}
-
-test "a newcomer doesn't inherit the wait for the seat that went with their name" {
-  with_server(flags: ["--move-time", "1s"], () => {
-    time_ann_out()
-    close("ann")
-    expect enter("impostor", "ann\nplay").contains("ann takes the champion's seat.")
-  })
-}
-
-test "if a champion who ran out of time and a spectator both want the seat, the spectator gets it" {
-  with_server(flags: ["--move-time", "2s"], () => {
-    time_ann_out()
-    names: [Str; 2] = ["ann", "bob"]
-    replies = simulate(only: [], () => tasks.map(names, name => enter(name, "play")))
-    expect replies.all(reply => reply.contains("bob takes the champion's seat."))
-    expect replies[0].starts_with(told_to_wait(10))
-      or replies[0].ends_with("! The champion's seat is taken.\n")
-  })
-}
-
-test "resigning throws the open ballot away, and sets up a new race" {
-  with_server(() => {
-    open_ballot(["bob", "cy"])
-    expect enter("bob", "vote 8\nresign").ends_with("! Only the champion can do that.\n")
-    expect enter("ann", "resign").lines() == [
-      "ann resigns.",
-      "The gallery wins the race!",
-      "The champion's seat is free. Type play to take it.",
-    ]
-    expect enter("ann", "play\nmove 1").contains("ann plays 1 to 3, making 3.")
-    expect enter("cy", "look").ends_with("Nobody has voted.\n{no_vote}")
   })
 }
 
@@ -226,29 +104,6 @@ test "taking the seat clears a person's trust but not their record, and leaving 
     _ = enter("bob", "trust ann")
     close("bob")
     expect enter("impostor", "bob\nwho").ends_with("\nann\nbob\n")
-  })
-}
-
-test "the champion wins a race, and the seat is free for the next" {
-  with_server(() => {
-    seat_ann(["bob"])
-    for (move, vote) in [(1, 8), (5, 7), (3, 9), (6, 8)] { play_round(move, [vote]) }
-    verdicts = "  Ballot 1 was right: 8 to 7\n  Ballot 2 was wrong: 7 to 6, capturing 1\n"
-    expect enter("ann", "11")
-      .ends_with("The champion wins the race!\n{free_seat}{heading(2, 4)}{verdicts}")
-    expect enter("ann", "who")
-      == "bob: right 1, wrong 1; advice played 4 of 4, 0 in winning races\nann\n"
-    expect enter("bob", "play").contains("  C  C  C  C  C        G  G  G  G  G\n")
-  })
-}
-
-test "the gallery's only move is played without a ballot" {
-  with_server(() => {
-    seat_ann(["bob"])
-    for (move, vote) in [(1, 8), (5, 11), (6, 12)] { play_round(move, [vote]) }
-    heard = enter("ann", "7")
-    expect heard.contains("The gallery's only move is 10 to 6.\n")
-    expect heard.ends_with("  9 to 12\n")
   })
 }
 
@@ -801,43 +656,6 @@ test "a quick play doesn't get ahead of the line, whoever resigns or leaves at t
 
       expect who("di") == ["ann", "cy (champion)", "di"]
     })
-  })
-}
-
-const barred_opening = "! A race can't open with 5.\n"
-
-// Returns the moves that the champion is offered.
-fn listed_moves(champion: Str) -> List<Text> {
-  (_, listed) = ask(champion, "look").cut_text("Champion, type move and a square:\n")
-  (listed else panic("it isn't the champion's turn")).lines().map(line => "{line.trim()}")
-}
-
-test "a race can't open with 5, whoever is champion, but 5 can be played later" {
-  with_server(() => {
-    seat_ann()
-    for line in ["5", "move 5"] { expect enter("ann", line) == barred_opening }
-    for name in four { expect hear(name) == "" }
-    expect listed_moves("ann")
-      == ["1 to 3, making 3", "2 to 3, making 2", "3 to 4, making 2", "4 to 5, making 2"]
-
-    _ = enter("ann", "quit")
-    _ = enter("bob", "play")
-    expect enter("bob", "5") == barred_opening
-    _ = enter("bob", "1")
-    for name in ["cy", "di"] { _ = enter(name, "vote 8") }
-    expect listed_moves("bob").has("5 to 6")
-    expect enter("bob", "5").starts_with("bob plays 5 to 6.\n")
-  })
-}
-
-test "after each of the other openings, the first ballot matters" {
-  with_server(() => {
-    seat_ann()
-    for opening in 1..=4 {
-      play_round(opening, [8, 8, 8])
-      expect summary_in(enter("ann", "resign")) == "{heading(1, 1)}  Ballot 1 was right: 8 to 7\n"
-      _ = enter("ann", "play")
-    }
   })
 }
 
