@@ -1,7 +1,9 @@
 // Voting, the ballot's close, and the pause after one runs out of time.
 import server/scenarios { checkpoint, close, wait }
 import ../main { with_server }
-import ./helpers { ask, enter, hear, no_vote, open_ballot, play_round, seat_ann, wait_until }
+import ./helpers {
+  ask, enter, hear, no_such_square, no_vote, open_ballot, play_round, seat_ann, wait_until,
+}
 
 with scenarios
 
@@ -97,5 +99,25 @@ test "a vote that comes just after a ballot has run out of time isn't counted in
     expect enter("bob", "9").ends_with(just_closed)
     wait_until(since, 32100ms)
     expect enter("bob", "9") == "bob proposes 9 to 8, making 2.\n"
+  })
+}
+
+test "the pause in voting holds for a newcomer, and other mistakes get their own answers in it" {
+  with_server(flags: ["--ballot-time", "4s"], () => {
+    seat_ann()
+    since = checkpoint()
+    play_round(1, [])
+    wait_until(since, 4100ms)
+    expect enter("ann", "3").contains("ann plays 3 to 6.")
+    expect enter("ed", "ed").contains("Welcome, ed.")
+
+    expect enter("ed", "9") == just_closed
+    expect ask("bob", "vote 13") == no_such_square
+    expect enter("bob", "unvote") == "! You have no vote to take back.\n"
+    expect ask("ann", "vote 9") == "! Only a spectator can do that.\n"
+    expect checkpoint().at - since.at < 6000
+
+    wait_until(since, 6100ms)
+    expect enter("ed", "9") == "ed proposes 9 to 8.\n"
   })
 }

@@ -114,6 +114,7 @@ pub fn change_bob_and_champion() {
 
 pub const no_vote = "Your vote: none, and no trust of yours reaches a voter.\n"
 pub const free_seat = "The champion's seat is free. Type play to take it.\n"
+pub const no_such_square = "! A square is a number from 1 to 12.\n"
 pub const barred_opening = "! A race can't open with 5.\n"
 pub const use_move = "! You're the champion now. Type move and a square.\n"
 pub const row_after_one_ballot = "     C  C  C  C     G     G  G  G  G"

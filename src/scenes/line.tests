@@ -4,8 +4,8 @@ import server/scenarios { checkpoint, close, wait }
 import ../main { with_server }
 import ./helpers {
   ask, barred_opening, catch_up, enter, four, free_seat, gather, hear, line_up,
-  lose_in_three_ballots, no_vote, place, play_round, row_after_one_ballot, seat_ann, three_ballots,
-  time_ann_out, told_to_wait, use_move, wait_until, who,
+  lose_in_three_ballots, no_such_square, no_vote, place, play_round, row_after_one_ballot, seat_ann,
+  three_ballots, time_ann_out, told_to_wait, use_move, wait_until, who,
 }
 
 with scenarios
@@ -358,5 +358,35 @@ test "someone who takes the seat at once can use a bare square, even if they las
     _ = enter("ann", "resign")
     _ = enter("di", "resign\n{each("play", "queue")}")
     expect enter("di", "3").starts_with("di plays 3 to 4, making 2.\n")
+  })
+}
+
+test "if someone who is seated from the line quits before moving, nobody else has to type move" {
+  with_server(() => {
+    seat_ann()
+    line_up(["di"])
+    _ = enter("ann", "resign")
+    expect ask("di", "13") == no_such_square
+    expect enter("di", "03") == use_move
+    _ = enter("di", "quit")
+
+    expect ask("bob", "3") == "! No ballot is open.\n"
+    _ = enter("bob", "play")
+    expect enter("bob", "3").starts_with("bob plays 3 to 4, making 2.\n")
+  })
+}
+
+test "someone who gives up their place, and later queues for a free seat, can use a bare square" {
+  with_server(() => {
+    seat_ann()
+    _ = enter("ann", "1\nquit")
+    line_up(["cy"])
+    expect enter("cy", "unqueue") == "You're out of the line.\n"
+    for name in ["bob", "cy"] { _ = enter(name, "vote 8") }
+    last = enter("di", "vote 8")
+    for heard in [last, hear("bob"), hear("cy")] { expect heard.ends_with(free_seat) }
+
+    expect enter("cy", "queue").starts_with("cy takes the champion's seat.\n")
+    expect enter("cy", "3").starts_with("cy plays 3 to 6.\n")
   })
 }

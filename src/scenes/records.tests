@@ -2,8 +2,8 @@
 import server/scenarios { close, wait }
 import ../main { with_server }
 import ./helpers {
-  after_one_wrong_ballot, change_bob_and_champion, enter, four, gather, heading, hear,
-  lose_in_three_ballots, open_ballot, play_round, seat_ann, summary_in, who,
+  after_one_wrong_ballot, change_bob_and_champion, enter, four, gather, heading, hear, line_up,
+  lose_in_three_ballots, open_ballot, play_round, seat_ann, summary_in, use_move, who,
 }
 
 with scenarios
@@ -153,5 +153,43 @@ test "an adviser who takes the seat and resigns doesn't award themselves a win, 
         "bob: right 0, wrong 1; advice played 1 of 1, 0 in winning races",
       ]
     }
+  })
+}
+
+test "an adviser who takes the seat and loses on the board keeps the win for their advice" {
+  with_server(() => {
+    seat_ann()
+    play_round(1, [8, 8, 8])
+    _ = enter("ann", "quit")
+    _ = enter("bob", "play")
+    for (move, vote) in [(2, 10), (3, 9), (4, 7)] {
+      _ = enter("bob", "{move}")
+      for name in ["cy", "di"] { _ = enter(name, "{vote}") }
+    }
+
+    expect hear("bob").contains("The gallery wins the race!")
+    expect who("cy") == [
+      "cy: right 4, wrong 0; advice played 4 of 4, 4 in winning races",
+      "di: right 4, wrong 0; advice played 4 of 4, 4 in winning races",
+      "bob: right 1, wrong 0; advice played 1 of 1, 1 in winning races",
+    ]
+  })
+}
+
+test "an adviser who has had the seat keeps the win for their advice if a later champion resigns" {
+  with_server(flags: ["--move-time", "2s"], () => {
+    seat_ann()
+    line_up(["bob", "cy"])
+    play_round(1, [8, 8, 8])
+    _ = enter("ann", "quit")
+    wait(2s)
+    expect hear("cy").contains("and joins the gallery.\ncy takes the champion's seat.\n")
+    expect enter("cy", "3") == use_move
+    _ = enter("cy", "resign")
+    expect who("cy") == [
+      "bob: right 1, wrong 0; advice played 1 of 1, 1 in winning races",
+      "di: right 1, wrong 0; advice played 1 of 1, 1 in winning races",
+      "cy: right 1, wrong 0; advice played 1 of 1, 0 in winning races",
+    ]
   })
 }

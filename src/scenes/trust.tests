@@ -2,7 +2,7 @@
 import tasks
 import server/scenarios { close, wait }
 import ../main { with_server }
-import ./helpers { enter, hear, no_vote, open_ballot }
+import ./helpers { enter, hear, no_vote, open_ballot, play_round, seat_ann }
 
 with scenarios
 
@@ -71,6 +71,22 @@ test "trust lasts from one race to the next" {
     _ = enter("bob", "vote 12")
     expect enter("cy", "look").ends_with("Your vote: 12, lent through bob.\n")
     expect enter("cy", "who").contains("cy; trusts ann, bob\n")
+  })
+}
+
+test "trust in the champion is passed over until they're back in the gallery" {
+  with_server(() => {
+    seat_ann()
+    _ = enter("bob", "trust ann cy")
+    play_round(1, [])
+    _ = enter("cy", "vote 9")
+    expect enter("bob", "look").ends_with("Your vote: 9, lent through cy.\n")
+
+    _ = enter("ann", "resign")
+    _ = enter("di", "play\n1")
+    _ = enter("cy", "vote 9")
+    _ = enter("ann", "vote 8")
+    expect enter("bob", "look").ends_with("Your vote: 8, lent through ann.\n")
   })
 }
 
