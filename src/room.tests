@@ -1,3 +1,4 @@
+// These tests take a room through random evenings, with no server. scenes/ has what clients see.
 import ./judge
 
 type Person = ann | bob | cy | di
@@ -15,6 +16,78 @@ type Step =
   | champion_moves(u8)
   | waits(Delay)
   | alarm_rings
+
+// An episode is several steps that get the room somewhere that single steps seldom would. Each kind
+// leans toward one subject. One type with all their cases would reach each subject less often.
+trait Episode { steps(self) -> List<Step> }
+
+fn steps_of<E: Episode>(episodes: [E]) -> List<Step> {
+  episodes.flat_map(episode => episode.steps())
+}
+
+// These take races further, and end them more often.
+type RaceEpisode = any_steps([Step; 3]) | round(Person, [u8?; 4]) | resignation | returns(Person)
+
+RaceEpisode is Episode {
+  fn steps(self) -> List<Step> {
+    match self {
+      :any_steps(steps) => copy steps[..]
+      :round(sitter, choices) => {
+        var picks = List<Step>()
+        for person in Person.all {
+          if choices[Int(person)] is some(choice) { picks.push(:chooses(person, choice)) }
+        }
+
+        // The second try comes after any pause in voting.
+        [Step.sits(sitter)][..] + picks + [:waits(2000)] + picks + [:alarm_rings, :alarm_rings]
+      }
+      :resignation => Person.all.map(person => Step.types(person, :resign))
+      :returns(person) => [:departs(person), :arrives(person)]
+    }
+  }
+}
+
+// These fill the line for the seat, and leave ballots without a champion.
+type LineEpisode =
+  | race(RaceEpisode)
+  | lines_up(Person, Person)
+  | drops_out(Person)
+  | moves_and_leaves(Person)
+
+LineEpisode is Episode {
+  fn steps(self) -> List<Step> {
+    match self {
+      :race(episode) => episode.steps()
+      :lines_up(first, second) => [:queues(first), :queues(second)]
+      :drops_out(person) => [:types(person, :unqueue)]
+      :moves_and_leaves(person) => [:sits(person), :champion_moves(0), :departs(person)]
+    }
+  }
+}
+
+// These open a ballot at once if they can, so that it's often open during a pause in voting.
+type PauseEpisode = race(RaceEpisode) | runs_out(Delay) | rush(Person, u8) | new_race(Person, u8)
+
+PauseEpisode is Episode {
+  fn steps(self) -> List<Step> {
+    match self {
+      :race(episode) => episode.steps()
+      :runs_out(delay) => [:champion_moves(0), :alarm_rings, :champion_moves(0), :waits(delay)]
+      :rush(sitter, choice) => [:sits(sitter), :champion_moves(choice)]
+      :new_race(sitter, choice) =>
+        RaceEpisode.resignation.steps() + PauseEpisode.rush(sitter, choice).steps()
+    }
+  }
+}
+
+const usual_pace = Pace { champion: 2m, ballot: 30s }
+
+// A room that these people have just joined, in this order.
+fn room_of(people: [Person], now: MonotonicTime, pace: Pace = usual_pace) -> Room {
+  var room = Room(pace)
+  for person in people { _ = room.join(person.name, now) }
+  room
+}
 
 fn Room.command_by(
   edit self,
@@ -54,6 +127,13 @@ fn Room.take_step(edit self, step: Step, edit now: MonotonicTime) -> List<Messag
   }
 }
 
+// Returns what would be sent, and the room that would be left, if the person typed this line now.
+fn Room.try_line(self, name: Str, line: Str, now: MonotonicTime) -> (List<Message>, Room) {
+  var trial = copy self
+  messages = trial.obey(name, command.parse(line), now)
+  (messages, trial)
+}
+
 fn Room.expect_in_order(self, messages: [Message], now: MonotonicTime) {
   // The hub only has outboxes for those who are here.
   expect messages.all(message => message.to.all(name => @stage.people.has(name)))
@@ -76,8 +156,7 @@ fn Room.expect_in_order(self, messages: [Message], now: MonotonicTime) {
 }
 
 test "whatever people do, the room stays in order and is never stuck" (steps: [Step; 80]) {
-  var room = Room(Pace { champion: 2m, ballot: 30s }), now = Clock.monotonic()
-  for person in Person.all { _ = room.join(person.name, now) }
+  var now = Clock.monotonic(), room = room_of(Person.all, now)
   for step in steps {
     var messages = room.take_step(step, edit now)
     messages.append(room.advance(now))
@@ -95,9 +174,8 @@ fn Room.would_seat(self, name: Str, now: MonotonicTime) -> Bool {
 test "a free seat is open to all, except for 10 seconds to whoever has just run out of time" (
   steps: [Step; 80],
 ) {
-  var room = Room(Pace { champion: 3s, ballot: 3s }), now = Clock.monotonic()
+  var now = Clock.monotonic(), room = room_of(Person.all, now, Pace { champion: 3s, ballot: 3s })
   var latecomer: Text? = none, ran_out_at = now
-  for person in Person.all { _ = room.join(person.name, now) }
   for step in steps {
     now += 1s
     _ = room.take_step(step, edit now)
@@ -238,31 +316,13 @@ fn Diary.expect_agreement(self, edit room: Room, now: MonotonicTime) {
   }
 }
 
-// Several steps at once, so that races get further, and end more often, than by steps alone.
-type Spell = steps([Step; 3]) | round(Person, [u8?; 4]) | resignation | returns(Person)
-
-fn Spell.step_list(self) -> List<Step> {
-  match self {
-    :steps(steps) => copy steps[..]
-    :round(sitter, choices) => {
-      var picks = List<Step>()
-      for person in Person.all {
-        if choices[Int(person)] is some(choice) { picks.push(:chooses(person, choice)) }
-      }
-
-      // The second try comes after any pause in voting.
-      [Step.sits(sitter)][..] + picks + [:waits(2000)] + picks + [:alarm_rings, :alarm_rings]
-    }
-    :resignation => Person.all.map(person => Step.types(person, :resign))
-    :returns(person) => [:departs(person), :arrives(person)]
-  }
-}
-
-test "records, summaries and reviews are as a diary of the evening has them" (spells: [Spell; 24]) {
-  var room = Room(Pace { champion: 2m, ballot: 30s }), now = Clock.monotonic(), diary = Diary {}
-  for person in Person.all.reversed() { _ = room.join(person.name, now) }
+test "records, summaries and reviews are as a diary of the evening has them" (
+  episodes: [RaceEpisode; 24],
+) {
+  // They join in reverse, so that the order of names doesn't come from the order of arrival.
+  var now = Clock.monotonic(), room = room_of(Person.all.reversed(), now), diary = Diary {}
   _ = room.take_step(:trusts(:di, :cy, :bob), edit now)
-  for step in spells[..].flat_map(spell => spell.step_list()) {
+  for step in steps_of(episodes[..]) {
     messages = room.take_step(step, edit now)
     diary.watch(room, now)
     if step is not :types(_, :review) { diary.hear(messages) }
@@ -305,24 +365,22 @@ fn Counter.expect_fair_seating(edit self, room: Room, was_free: Bool, messages: 
   @tickets.swap_remove(first)
 }
 
-type Turn = spell(Spell) | lines_up(Person, Person) | drops_out(Person) | moves_and_leaves(Person)
-
-fn Turn.step_list(self) -> List<Step> {
+// Who gives a command in this step, and what it is.
+fn Step.request(self) -> (Person, Command)? {
   match self {
-    :spell(spell) => spell.step_list()
-    :lines_up(first, second) => [:queues(first), :queues(second)]
-    :drops_out(person) => [:types(person, :unqueue)]
-    :moves_and_leaves(person) => [:sits(person), :champion_moves(0), :departs(person)]
+    :sits(person) => (person, :play)
+    :queues(person) => (person, :queue)
+    :types(person, command) => (person, command)
+    else => none
   }
 }
 
 test "the seat goes to whoever has waited longest, and never to one who didn't ask" (
-  turns: [Turn; 40],
+  episodes: [LineEpisode; 40],
 ) {
-  var room = Room(Pace { champion: 2m, ballot: 30s }), now = Clock.monotonic()
+  var now = Clock.monotonic(), room = room_of(Person.all, now)
   var counter = Counter {}
-  for person in Person.all { _ = room.join(person.name, now) }
-  for step in turns[..].flat_map(turn => turn.step_list()) {
+  for step in steps_of(episodes[..]) {
     before = copy room
     var messages = room.take_step(step, edit now)
     if step is :departs(person) { counter.tickets.swap_remove(person.name) }
@@ -356,20 +414,11 @@ test "the seat goes to whoever has waited longest, and never to one who didn't a
   }
 }
 
-fn Step.request(self) -> (Person, Command)? {
-  match self {
-    :sits(person) => (person, :play)
-    :queues(person) => (person, :queue)
-    :types(person, command) => (person, command)
-    else => none
-  }
-}
-
 // This tries every first move that can be typed, so it also holds a new board or new rules to
 // account.
 test "however a race opens, the gallery can force a win, and its first ballot matters" {
-  var room = Room(Pace { champion: 2m, ballot: 30s }), now = Clock.monotonic()
-  _ = room.join("ann", now)
+  now = Clock.monotonic()
+  var room = room_of([:ann], now)
   _ = room.obey("ann", :play, now)
   offer = room.stage.prompt(now)
   square: Square = each(1..=12)
@@ -385,21 +434,13 @@ test "however a race opens, the gallery can force a win, and its first ballot ma
   }
 }
 
-// Returns what would be sent, and the room that would be left, if the person typed this line now.
-fn Room.try_line(self, name: Str, line: Str, now: MonotonicTime) -> (List<Message>, Room) {
-  var trial = copy self
-  messages = trial.obey(name, command.parse(line), now)
-  (messages, trial)
-}
-
 test "nothing that could be a vote is played as the first move of someone seated from the line" (
-  turns: [Turn; 20],
+  episodes: [LineEpisode; 20],
   square: Square,
 ) {
-  var room = Room(Pace { champion: 2m, ballot: 30s }), now = Clock.monotonic()
+  var now = Clock.monotonic(), room = room_of(Person.all, now)
   var is_first_move_from_line = false
-  for person in Person.all { _ = room.join(person.name, now) }
-  for step in turns[..].flat_map(turn => turn.step_list()) {
+  for step in steps_of(episodes[..]) {
     before = copy room.stage
     _ = room.take_step(step, edit now)
     champion = copy room.stage.champion
@@ -423,29 +464,15 @@ test "nothing that could be a vote is played as the first move of someone seated
 // These are too short for a warning, so a ballot's alarm is its deadline.
 type BallotTime = Int where 1000 <= it <= 9000  // in milliseconds
 
-// Apart from a spell, each of these opens a ballot at once, if it can.
-type Beat = spell(Spell) | runs_out(Delay) | rush(Person, u8) | new_race(Person, u8)
-
-fn Beat.step_list(self) -> List<Step> {
-  match self {
-    :spell(spell) => spell.step_list()
-    :runs_out(delay) => [:champion_moves(0), :alarm_rings, :champion_moves(0), :waits(delay)]
-    :rush(sitter, choice) => [:sits(sitter), :champion_moves(choice)]
-    :new_race(sitter, choice) =>
-      Spell.resignation.step_list() + [:sits(sitter), :champion_moves(choice)]
-  }
-}
-
 test "no vote is taken just after a ballot runs out of time, and half of each ballot is left" (
-  beats: [Beat; 30],
+  episodes: [PauseEpisode; 30],
   ballot_time: BallotTime,
   square: Square,
 ) {
   ballot = Duration.from_ms(ballot_time)
-  var room = Room(Pace { champion: 2m, ballot }), now = Clock.monotonic()
+  var now = Clock.monotonic(), room = room_of(Person.all, now, Pace { ..usual_pace, ballot })
   var opened_at = now, ran_out_at = now - 1h
-  for person in Person.all { _ = room.join(person.name, now) }
-  for step in beats[..].flat_map(beat => beat.step_list()) {
+  for step in steps_of(episodes[..]) {
     was_open = room.stage.is_ballot_open()
     _ = room.take_step(step, edit now)
     if room.stage.is_ballot_open() and not was_open { opened_at = now }
