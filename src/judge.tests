@@ -1,4 +1,5 @@
-// The plain model, in the ticket's words: the gallery has won, or can whatever the champion plays.
+// The plain model, in README.md's words: a move is right if, after it, the gallery has won or can
+// win whatever the champion plays.
 fn is_plainly_right(before: Board, square: Square) -> Bool {
   board = before.after(:gallery, square)
   if board.winner() is some(winner) { return winner is :gallery }
@@ -17,7 +18,7 @@ expect right_moves(Board().after(:champion, 1)) == [8]
 expect right_moves(Board().after(:champion, 2)) == [8]
 expect right_moves(Board().after(:champion, 3)) == [8, 12]
 expect right_moves(Board().after(:champion, 4)) == [8, 10, 12]
-expect right_moves(Board().after(:champion, 5)) == []
+expect right_moves(Board().after(:champion, 5)) == []  // This is why a race can't open with 5.
 
 // The model is too slow for a race's first moves, which have the cases above.
 test "every move of a random race is judged as the plain model judges it" (choices: [u8; 60]) {

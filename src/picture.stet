@@ -1,6 +1,8 @@
 // Draws the board, and puts moves into words.
 import ./race { Board, Side, Square, goal, track_length }
 
+const square_width = 3  // This fits a number of two digits, and a space before it.
+
 table letter(side: Side) -> Str {
   :champion => "C"
   :gallery  => "G"
@@ -11,16 +13,19 @@ pub fn draw(board: Board) -> Text {
   var tallest = 0, numbers = ""
   for square in 1..=track_length {
     tallest = max(tallest, board.at(square)?.height else 0)
-    numbers.add("{square}".pad_start(3))
+    numbers.add("{square}".pad_start(square_width))
   }
 
   var lines: List<Text> = [""]
   for level in reverse 0..tallest { lines.push(draw_level(board, level)) }
-  lines.push(" {"-".repeat(3 * track_length)}")
+  track = " {"-".repeat(square_width * track_length)}"
+  lines.push(track)
   lines.push(numbers)
+
+  // Each side's score lines up with the end of the track that it runs toward.
   gallery_score = " < gallery {board.home(:gallery)}/{goal}"
   champion_score = "champion {board.home(:champion)}/{goal} >"
-  lines.push(gallery_score.pad_end(22) + champion_score.pad_start(15))
+  lines.push(gallery_score.pad_end(track.size - champion_score.size) + champion_score)
   lines.push("")
   lines.join("\n")
 }

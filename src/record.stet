@@ -102,13 +102,15 @@ pub fn Record.show(self) -> Text? {
 }
 
 test "only advice that was played in a race that the gallery won counts as winning" {
+  // No race opens with 5, because every reply to it is wrong. That makes a ballot that doesn't
+  // matter, so no right or wrong is added to the figures that are tested here.
   hopeless = Judgment(Ballot { board: Board().after(:champion, 5), played: 8 })
   var record = Record()
-  record.add_advice(0, 8, true)
-  record.end_race(false, [hopeless])
+  record.add_advice(0, 8, was_played: true)
+  record.end_race(has_gallery_won: false, [hopeless])
   for ballot, was_played in [true, false, true] { record.add_advice(ballot, 8, was_played) }
-  record.end_race(true, List.filled(3, hopeless))
-  record.end_race(true, [])
+  record.end_race(has_gallery_won: true, List.filled(3, hopeless))
+  record.end_race(has_gallery_won: true, [])
   expect record.show() == "advice played 3 of 4, 2 in winning races"
 }
 
