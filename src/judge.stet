@@ -12,10 +12,11 @@ spec fn can_gallery_win(board: Board, side: Side) -> Bool {
   if board.winner() is some(winner) { return winner is :gallery }
   match side {
     :gallery => any square: Square {
-      board.is_legal(:gallery, square) and can_gallery_win(board.after(:gallery, square), :champion)
+      board.has_stack(:gallery, square)
+        and can_gallery_win(board.after(:gallery, square), :champion)
     }
     :champion => every square: Square {
-      not board.is_legal(:champion, square)
+      not board.has_stack(:champion, square)
         or can_gallery_win(board.after(:champion, square), :gallery)
     }
   }
@@ -25,13 +26,13 @@ spec fn can_gallery_win(board: Board, side: Side) -> Bool {
 pub spec fn forces_win(board: Board, square: Square) -> Bool {
   opaque
 
-  claim if result { board.is_legal(:gallery, square) }
+  claim if result { board.has_stack(:gallery, square) }
 
-  board.is_legal(:gallery, square) and can_gallery_win(board.after(:gallery, square), :champion)
+  board.has_stack(:gallery, square) and can_gallery_win(board.after(:gallery, square), :champion)
 }
 
 pub fn is_right(board: Board, square: Square) -> Bool {
-  proved require board.is_legal(:gallery, square)
+  proved require board.has_stack(:gallery, square)
   claim result == forces_win(board, square)
 
   best_play_winner(board.after(:gallery, square), :champion) is :gallery
@@ -39,13 +40,13 @@ pub fn is_right(board: Board, square: Square) -> Bool {
 
 // A position in the search, with the moves that are still to be tried from it. The next is last.
 type Turn { board: Board, side: Side, untried: List<Square> }
-  claim every square in @untried { @board.is_legal(@side, square) }
+  claim every square in @untried { @board.has_stack(@side, square) }
 
 // The largest capture is tried first, and then the stack that's furthest from home. Judging the
 // slowest race then takes 270,000 positions, where going from left to right would take 10 million.
 fn Turn.new(board: Board, side: Side) -> Turn {
   claim result.board == board and result.side == side and result.untried.size <= 12
-  claim every square: Square { result.untried.has(square) == board.is_legal(side, square) }
+  claim every square: Square { result.untried.has(square) == board.has_stack(side, square) }
 
   var untried = board.moves(side)
   untried.sort_by(

@@ -43,7 +43,7 @@ spec fn keeps_trust(before: Room, after: Room, seated: Text?) -> Bool {
 // Whether a ballot is open, and it's been 2 seconds or half a ballot's time since any ran out.
 spec fn takes_votes(room: Room, now: MonotonicTime) -> Bool {
   room.stage.turn is :gallery
-    and (room.ran_out_at is not some(closed)
+    and (room.voting_paused_at is not some(closed)
       or now - closed >= 2s
       or now - closed >= room.stage.pace.ballot / 2)
 }
@@ -60,7 +60,7 @@ spec fn vote_after(
   is_own = speaker == owner
   match command {
     :vote(square) | :choose(square)
-      if is_own and takes_votes(room, now) and stage.board.is_legal(:gallery, square) => square
+      if is_own and takes_votes(room, now) and stage.board.has_stack(:gallery, square) => square
     :unvote if is_own => none
     :resign if stage.champion == speaker => none
     else => room.voices.get(owner)?.vote
@@ -134,14 +134,14 @@ spec fn goes_on_from(board: Board, next: Side, stage: Stage, seated: Text?) -> B
 // Whether it's the champion's turn, and they may move the stack on this square by this command.
 spec fn may_move(stage: Stage, command: Command, square: Square) -> Bool {
   stage.turn is :champion
-    and stage.board.is_legal(:champion, square)
+    and stage.board.has_stack(:champion, square)
     and not (square == 5 and stage.board == Board())
     and (command is :move(_) or not stage.must_type_move)
 }
 
 // Whether the race goes on from the champion's move, and from the gallery's if it has only one.
 spec fn plays_move(before: Board, square: Square, stage: Stage) -> Bool {
-  if not before.is_legal(:champion, square) { return false }
+  if not before.has_stack(:champion, square) { return false }
   board = before.after(:champion, square)
   if board.winner() is none and board.moves(:gallery) is [only] {
     goes_on_from(board.after(:gallery, only), :champion, stage, none)
@@ -180,12 +180,12 @@ spec fn obeys_on_stage(
   }
 }
 
-// The move that wins the ballot. `tally.count` and `Tally.winner` have the claims on what that is.
+// The move that wins the ballot. `tally.count` and `Tally.winning_move` claim what that is.
 fn winning_move(room: Room) -> Square {
-  tally.count(room.voices).winner(room.stage.board.moves(:gallery))
+  tally.count(room.voices).winning_move(room.stage.board.moves(:gallery))
 }
 
-spec fn plays_winner(before: Room, after: Room, seated: Text?) -> Bool {
+spec fn plays_winning_move(before: Room, after: Room, seated: Text?) -> Bool {
   board = before.stage.board.after(:gallery, winning_move(before))
   goes_on_from(board, :champion, after.stage, seated)
 }
@@ -194,13 +194,13 @@ spec fn plays_winner(before: Room, after: Room, seated: Text?) -> Bool {
 spec fn plays_unbeaten(before: Room, played: Square, after: Stage) -> Bool {
   board = before.stage.board
   counted = tally.count(before.voices)
-  board.is_legal(:gallery, played)
+  board.has_stack(:gallery, played)
     and goes_on_from(board.after(:gallery, played), :champion, after, none)
     and every other in board.moves(:gallery) { counted.votes(other) <= counted.votes(played) }
 }
 
 // Whether the first message tells everyone the outcome of the room's ballot.
-spec fn announces_winner(room: Room, messages: [Message]) -> Bool {
+spec fn announces_outcome(room: Room, messages: [Message]) -> Bool {
   messages.first() is some(first)
     and first.to == room.stage.people.keys()
     and first.text == report.outcome(room.stage.board, tally.count(room.voices), winning_move(room))
@@ -215,18 +215,18 @@ spec fn has_advice_added(
   before: Record,
   after: Record,
   vote: Square?,
-  winner: Square,
-  victor: Side?,
+  played: Square,
+  winner: Side?,
 ) -> Bool {
-  is_credited(before, after, Int(vote is not none), Int(vote == winner), victor)
+  is_credited(before, after, Int(vote is not none), Int(vote == played), winner)
 }
 
 spec fn credits_advisers(before: Room, after: Room) -> Bool {
-  winner = winning_move(before)
-  victor = before.stage.board.after(:gallery, winner).winner()
+  played = winning_move(before)
+  winner = before.stage.board.after(:gallery, played).winner()
   every name, record in before.stage.people {
     after.stage.people.get(name) is some(credited)
-      and has_advice_added(record, credited, before.voices.get(name)?.vote, winner, victor)
+      and has_advice_added(record, credited, before.voices.get(name)?.vote, played, winner)
   }
 }
 

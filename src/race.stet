@@ -41,19 +41,21 @@ pub fn Board.home(self, side: Side) -> Int {
   if side is :champion { @champion_home } else { @gallery_home }
 }
 
-pub fn Board.is_legal(self, side: Side, square: Square) -> Bool {
+// A side can move any stack of its own, apart from the barred opening. That's never the gallery's,
+// so for the gallery this says whether a move is legal.
+pub fn Board.has_stack(self, side: Side, square: Square) -> Bool {
   claim result == (@squares[square - 1]?.owner == side)
 
   @at(square) is some(stack) and stack.owner == side
 }
 
-// Lists the side's moves from the lowest square up.
+// Lists a move for each of the side's stacks, even a barred one, from the lowest square up.
 pub fn Board.moves(self, side: Side) -> List<Square> {
   claim every square: Square { result.has(square) == (@at(square)?.owner == side) }
 
   var moves = List<Square>()
   for square in 1..=track_length {
-    if @is_legal(side, square) { moves.push(square) }
+    if @has_stack(side, square) { moves.push(square) }
   }
 
   moves
@@ -65,7 +67,7 @@ pub fn Board.is_barred(self, square: Square) -> Bool {
 }
 
 // Lists the moves that a player may choose from.
-pub fn Board.choices(self, side: Side) -> List<Square> {
+pub fn Board.unbarred_moves(self, side: Side) -> List<Square> {
   claim if @winner() is none { not result.is_empty() }
 
   @moves(side).filter(square => not @is_barred(square))
@@ -100,7 +102,7 @@ spec fn is_move(before: Board, side: Side, from: Square, after: Board) -> Bool {
 }
 
 pub fn Board.play(edit self, side: Side, square: Square) {
-  proved require @is_legal(side, square)
+  proved require @has_stack(side, square)
   claim is_move(old self, side, square, self)
 
   stack = @squares[square - 1].take() else panic("a legal move has a stack")
@@ -116,7 +118,7 @@ pub fn Board.play(edit self, side: Side, square: Square) {
 
 // The board that a move leads to.
 pub fn Board.after(self, side: Side, square: Square) -> Board {
-  proved require @is_legal(side, square)
+  proved require @has_stack(side, square)
   claim is_move(self, side, square, result)
 
   var board = copy self

@@ -31,13 +31,13 @@ pub spec fn is_credited(
   after: Record,
   advised: Int,
   played: Int,
-  victor: Side?,
+  winner: Side?,
 ) -> Bool {
   this_race = before.this_race + played
   after.advised == before.advised + advised
     and after.played == before.played + played
-    and after.winning == before.winning + (if victor == :gallery { this_race } else { 0 })
-    and after.this_race == if victor is none { this_race } else { 0 }
+    and after.winning == before.winning + (if winner == :gallery { this_race } else { 0 })
+    and after.this_race == if winner is none { this_race } else { 0 }
 }
 
 // Whether the record has just these votes still to be judged, with its verdicts as they were, or

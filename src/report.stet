@@ -20,17 +20,17 @@ pub fn standings(board: Board, tally: Tally) -> Text {
 }
 
 // Announces a closed ballot, and whose advice carried the room.
-pub fn outcome(board: Board, tally: Tally, winner: Square) -> Text {
-  claim if tally.carriers(winner) is some(carriers) {
+pub fn outcome(board: Board, tally: Tally, played: Square) -> Text {
+  claim if tally.carriers(played) is some(carriers) {
     result.ends_with(credit(carriers, tally.casts.size))
   }
 
-  carriers = tally.carriers(winner)
+  carriers = tally.carriers(played)
     else return "The ballot closes with no votes, so the stack nearest home moves."
 
   var lines: List<Text> = ["The ballot closes.", standings(board, tally)]
   if board.moves(:gallery)
-      .any(other => other != winner and tally.votes(other) == tally.votes(winner)) {
+      .any(other => other != played and tally.votes(other) == tally.votes(played)) {
     lines.push("A tie goes to more direct votes, and then to the stack nearest home.")
   }
 

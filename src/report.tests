@@ -21,7 +21,8 @@ fn follow(stances: [Stance; 6], person: Person) -> Advice? {
   none
 }
 
-// The plain model of a closed ballot, on the first board. It returns the winner and the words.
+// The plain model of a closed ballot, on the first board. It returns the winning move and the
+// words.
 fn plain_outcome(stances: [Stance; 6]) -> (Square, List<Text>) {
   counted = Person.all.filter_map(person => follow(stances, person))
   if counted.is_empty() {
@@ -39,10 +40,10 @@ fn plain_outcome(stances: [Stance; 6]) -> (Square, List<Text>) {
     }
   }
 
-  var winner = best[0]
+  var played = best[0]
   for square in best {
-    if plain_advisers(counted, square).size > plain_advisers(counted, winner).size {
-      winner = square
+    if plain_advisers(counted, square).size > plain_advisers(counted, played).size {
+      played = square
     }
   }
 
@@ -50,7 +51,7 @@ fn plain_outcome(stances: [Stance; 6]) -> (Square, List<Text>) {
     lines.push("A tie goes to more direct votes, and then to the stack nearest home.")
   }
 
-  advisers = plain_advisers(counted, winner)
+  advisers = plain_advisers(counted, played)
   most = advisers[0].1
   names = advisers.filter(adviser => adviser.1 == most).map(adviser => adviser.0)
   lines.push(
@@ -61,7 +62,7 @@ fn plain_outcome(stances: [Stance; 6]) -> (Square, List<Text>) {
     }
   )
 
-  (winner, lines)
+  (played, lines)
 }
 
 fn plain_advisers(counted: [Advice], square: Int) -> List<(Text, Int)> {
@@ -92,7 +93,7 @@ test "a ballot is announced as the plain model would announce it" (stances: [Sta
   }
 
   counted = tally.count(voices)
-  (winner, lines) = plain_outcome(stances)
-  expect counted.winner(Board().moves(:gallery)) == winner
-  expect outcome(Board(), counted, winner) == lines.join("\n")
+  (played, lines) = plain_outcome(stances)
+  expect counted.winning_move(Board().moves(:gallery)) == played
+  expect outcome(Board(), counted, played) == lines.join("\n")
 }

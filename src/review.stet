@@ -4,7 +4,7 @@ import ./picture
 import ./race { Board, Square }
 
 // A ballot that has closed: the board as it stood, and the move that was played.
-pub data Ballot { board: Board, played: Square } where board.is_legal(:gallery, played)
+pub data Ballot { board: Board, played: Square } where board.has_stack(:gallery, played)
 
 // One person's counted vote, direct or lent. `ballot` is an index among its race's closed ballots.
 pub data Vote { ballot: Size, square: Square, is_direct: Bool }
@@ -29,7 +29,7 @@ spec fn offers_both(board: Board) -> Bool {
   opaque
 
   (any square: Square { judge.forces_win(board, square) }) and any square: Square {
-    board.is_legal(:gallery, square) and not judge.forces_win(board, square)
+    board.has_stack(:gallery, square) and not judge.forces_win(board, square)
   }
 }
 

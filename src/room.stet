@@ -34,7 +34,7 @@ pub type Refusal =
   | not_spectator
   | unknown_person
   | trusts_self
-  | illegal_move
+  | no_stack
   | barred_opening
   | must_type_move
   | nothing_to_review
@@ -58,7 +58,7 @@ pub fn Refusal.words(self) -> Text {
     :not_spectator => "Only a spectator can do that."
     :unknown_person => "You can only trust people who are here. Type who to list them."
     :trusts_self => "You can't lend your vote to yourself."
-    :illegal_move => "Your side has no stack on that square."
+    :no_stack => "Your side has no stack on that square."
     :barred_opening => "A race can't open with {barred_opening}."
     :must_type_move => "You're the champion now. Type move and a square."
     :nothing_to_review => "There's no race to review yet."
@@ -69,8 +69,9 @@ pub fn Refusal.words(self) -> Text {
 pub type Room {
   stage: Stage,
   voices: Map<Text, Voice> = Map(),
-  line: List<Text> = [],              // those who are waiting for the seat, first to last
-  ran_out_at: MonotonicTime? = none,  // when the room was last told that a ballot's time was up
+  line: List<Text> = [],  // those who are waiting for the seat, first to last
+  // when the room last heard that a ballot ran out of time
+  voting_paused_at: MonotonicTime? = none,
 }
   // Everyone on the stage but the champion has a voice, and nobody else does.
   claim if @stage.champion is some(name) { @stage.people.has(name) and not @voices.has(name) }
@@ -81,7 +82,7 @@ pub type Room {
   // A vote is for a legal move in the open ballot, so none is left over from an earlier one.
   claim every _, voice in @voices {
     if voice.vote is some(square) {
-      @stage.is_ballot_open() and @stage.board.is_legal(:gallery, square)
+      @stage.is_ballot_open() and @stage.board.has_stack(:gallery, square)
     }
   }
 
@@ -146,7 +147,7 @@ pub fn Room.join(edit self, name: Str, now: MonotonicTime) -> List<Message> {
   claim if succeeds { @voices.get(name) == Voice {} } else { identical(self, old self) }
   claim keeps_other_voices(old self, self, name) and keeps_turn(old @stage, @stage)
   claim @stage.seat_wait == old @stage.seat_wait and @line == old @line
-  claim @ran_out_at == old @ran_out_at
+  claim @voting_paused_at == old @voting_paused_at
 
   // They inherit no votes or verdicts.
   claim carries_history(old @stage, false, @stage)
@@ -202,7 +203,7 @@ pub fn Room.leave(edit self, name: Str, now: MonotonicTime) -> List<Message> {
   claim @line == (old @line).filter(other => other != name)
 
   // A pause in voting is left alone.
-  claim @ran_out_at == old @ran_out_at
+  claim @voting_paused_at == old @voting_paused_at
 
   // Those who stay keep their votes in closed ballots, even lent ones.
   claim carries_history(old @stage, false, @stage)
@@ -257,7 +258,7 @@ pub fn Room.obey(edit self, name: Str, command: Command, now: MonotonicTime) -> 
 
   // No command starts, lengthens or ends a pause in voting. A pause is at most half of a ballot's
   // time, and each ballot gets all of its time, so at least half is left in which to vote.
-  claim @ran_out_at == old @ran_out_at
+  claim @voting_paused_at == old @voting_paused_at
   claim if @stage.is_ballot_open() and not (old @stage).is_ballot_open() {
     @stage.countdown?.ends == now + (old @stage).pace.ballot
   }
@@ -333,8 +334,8 @@ pub fn Room.obey(edit self, name: Str, command: Command, now: MonotonicTime) -> 
 
 // Spectators talk about how to vote, so the champion never hears them.
 fn Room.say(self, name: Str, remark: Str) -> Message {
-  line = "<{name}> {remark}"
-  if @stage.champion == name { @to_everyone(line) } else { @to_gallery(line) }
+  text = "<{name}> {remark}"
+  if @stage.champion == name { @to_everyone(text) } else { @to_gallery(text) }
 }
 
 fn Room.look(self, name: Str, now: MonotonicTime) -> Text {
@@ -348,14 +349,14 @@ fn Room.look(self, name: Str, now: MonotonicTime) -> Text {
 fn Room.who(self, asker: Str) -> Text {
   names = @stage.ranking()
   if not @voices.has(asker) { return names.map(name => @stage.introduce(name)).join("\n") }
-  var lines = names.map(name => match @voices.get(name) {
+  var entries = names.map(name => match @voices.get(name) {
     some(voice) if not voice.trusts.is_empty() =>
       "{@stage.introduce(name)}; trusts {voice.trusts.join(", ")}"
     else => @stage.introduce(name)
   })
 
-  if not @line.is_empty() { lines.push("In line for the seat: {@line.join(", ")}") }
-  lines.join("\n")
+  if not @line.is_empty() { entries.push("In line for the seat: {@line.join(", ")}") }
+  entries.join("\n")
 }
 
 fn Room.review(self, asker: Str) -> Text {
@@ -460,7 +461,7 @@ fn Room.move_by_bare_square(
 fn Room.move(edit self, name: Str, square: Square, now: MonotonicTime) -> List<Message> {
   if @stage.champion != name { fail Refusal.not_champion }
   if @stage.is_ballot_open() { fail Refusal.ballot_open }
-  if not @stage.board.is_legal(:champion, square) { fail Refusal.illegal_move }
+  if not @stage.board.has_stack(:champion, square) { fail Refusal.no_stack }
   if @stage.board.is_barred(square) { fail Refusal.barred_opening }
 
   @stage.must_type_move = false
@@ -471,7 +472,7 @@ fn Room.move(edit self, name: Str, square: Square, now: MonotonicTime) -> List<M
 // Plays the champion's move, and the gallery's reply if it has only one. It returns the news of
 // that, the board, and the side that's to move.
 fn play_champion(before: Board, name: Str, square: Square) -> (Text, Board, Side) {
-  proved require before.is_legal(:champion, square)
+  proved require before.has_stack(:champion, square)
 
   news = "{name} plays {picture.describe_move(before, square)}."
   board = before.after(:champion, square)
@@ -486,14 +487,14 @@ fn play_champion(before: Board, name: Str, square: Square) -> (Text, Board, Side
 // Whether a vote may have been meant for a ballot that has just run out of time. The next ballot
 // opened no sooner than that, so the pause never takes more than half of it.
 fn Room.is_voting_paused(self, now: MonotonicTime) -> Bool {
-  @ran_out_at is some(closed) and now - closed < min(vote_pause_time, @stage.pace.ballot / 2)
+  @voting_paused_at is some(closed) and now - closed < min(vote_pause_time, @stage.pace.ballot / 2)
 }
 
 fn Room.vote(edit self, name: Str, square: Square, now: MonotonicTime) -> List<Message> {
   if not @voices.has(name) { fail Refusal.not_spectator }
   if not @stage.is_ballot_open() { fail Refusal.no_ballot }
   if @is_voting_paused(now) { fail Refusal.just_closed }
-  if not @stage.board.is_legal(:gallery, square) { fail Refusal.illegal_move }
+  if not @stage.board.has_stack(:gallery, square) { fail Refusal.no_stack }
 
   verb = if @voices.any((_, voice) => voice.vote == square) { "votes for" } else { "proposes" }
   @voices[name].vote = square
@@ -550,11 +551,11 @@ pub fn Room.advance(edit self, now: MonotonicTime) -> List<Message> {
   claim keeps_trust(old self, self, seated)
   claim if @stage.is_ballot_open() { identical(@voices, old @voices) }
 
-  // A ballot closes just when it's due, and then the race goes on from its winner's move.
+  // A ballot closes just when it's due, and then the race goes on from its winning move.
   claim if (old @stage).is_ballot_open() {
     if is_due_to_close(old self, now) {
-      plays_winner(old self, self, seated)
-        and announces_winner(old self, result)
+      plays_winning_move(old self, self, seated)
+        and announces_outcome(old self, result)
         and credits_advisers(old self, self)
     } else {
       keeps_turn(old @stage, @stage)
@@ -562,11 +563,11 @@ pub fn Room.advance(edit self, now: MonotonicTime) -> List<Message> {
   }
 
   // Voting pauses when a ballot runs out of time, and for nothing else.
-  claim @ran_out_at
+  claim @voting_paused_at
     == if (old @stage).is_ballot_open() and is_time_up(old @stage, now) {
       now
     } else {
-      old @ran_out_at
+      old @voting_paused_at
     }
 
   // The champion loses the seat just when their time is up, and the race is kept for the next.
@@ -614,7 +615,7 @@ fn Room.end_turn_or_warn(edit self, now: MonotonicTime) -> List<Message> {
   is_late = @stage.countdown is some(countdown) and countdown.is_over(now)
   if @stage.is_ballot_open() and (is_late or @has_everyone_voted()) {
     messages = @close_ballot(now)
-    if is_late { @ran_out_at = now }
+    if is_late { @voting_paused_at = now }
     return messages
   }
 
@@ -638,7 +639,7 @@ fn Room.has_everyone_voted(self) -> Bool {
 fn Room.close_ballot(edit self, now: MonotonicTime) -> List<Message> {
   proved require @stage.is_ballot_open()
   claim keeps_trust(old self, self, none) and not @stage.is_ballot_open()
-  claim plays_winner(old self, self, none) and announces_winner(old self, result)
+  claim plays_winning_move(old self, self, none) and announces_outcome(old self, result)
   claim credits_advisers(old self, self)
   claim keeps_ballot(old self, @stage)
   claim can_deliver(self, result)
@@ -655,9 +656,9 @@ fn Room.close_ballot(edit self, now: MonotonicTime) -> List<Message> {
 
   board = @stage.board
   counted = tally.count(@voices)
-  winner = counted.winner(board.moves(:gallery))
+  played = counted.winning_move(board.moves(:gallery))
 
-  var messages: List<Message> = [@to_everyone(report.outcome(board, counted, winner))]
+  var messages: List<Message> = [@to_everyone(report.outcome(board, counted, played))]
   for name, voice in @voices {
     if voice.vote is none { messages.push(to_one(name, report.route(counted, name))) }
   }
@@ -668,18 +669,18 @@ fn Room.close_ballot(edit self, now: MonotonicTime) -> List<Message> {
   }
 
   prove can_deliver(self, messages)
-  record_votes(edit @stage.people, counted, @stage.ballots.size, winner)
-  @stage.ballots.push(Ballot { board, played: winner })
-  news = "The gallery plays {picture.describe_move(board, winner)}."
+  record_votes(edit @stage.people, counted, @stage.ballots.size, played)
+  @stage.ballots.push(Ballot { board, played })
+  news = "The gallery plays {picture.describe_move(board, played)}."
   spec kept = @stage
   prove every name, record in (old @stage).people {
     kept.people.get(name) is some(added)
-      and has_advice_added(record, added, (old @voices).get(name)?.vote, winner, none)
+      and has_advice_added(record, added, (old @voices).get(name)?.vote, played, none)
       and has_vote_added(record, added, counted.casts.get(name), (old @stage).ballots.size)
   }
 
-  prove winner == winning_move(old self)
-  next_board = board.after(:gallery, winner)
+  prove played == winning_move(old self)
+  next_board = board.after(:gallery, played)
   prove closes_race(old self) == (next_board.winner() is not none)
   last = @pass_turn(news, next_board, :champion, now)
   prove carries_history(kept, closes_race(old self), @stage)
@@ -692,14 +693,14 @@ fn Room.close_ballot(edit self, now: MonotonicTime) -> List<Message> {
   spec turn = last
   messages.append(last)
   prove messages[routes.size + 1..] == turn[1..]
-  prove plays_unbeaten(old self, winner, @stage)
+  prove plays_unbeaten(old self, played, @stage)
   messages
 }
 
-fn record_votes(edit people: Map<Text, Record>, counted: Tally, ballot: Size, winner: Square) {
+fn record_votes(edit people: Map<Text, Record>, counted: Tally, ballot: Size, played: Square) {
   claim every name: Text { people.has(name) == (old people).has(name) }
   claim every name, record in people {
-    has_advice_added((old people)[name], record, advice_in(counted, name), winner, none)
+    has_advice_added((old people)[name], record, advice_in(counted, name), played, none)
       and has_vote_added((old people)[name], record, counted.casts.get(name), ballot)
   }
 
@@ -707,13 +708,13 @@ fn record_votes(edit people: Map<Text, Record>, counted: Tally, ballot: Size, wi
     invariant every other, current in people {
       vote = if _rest.has(other) { none } else { advice_in(counted, other) }
       cast = if _rest.has(other) { none } else { counted.casts.get(other) }
-      has_advice_added((old people)[other], current, vote, winner, none)
+      has_advice_added((old people)[other], current, vote, played, none)
         and has_vote_added((old people)[other], current, cast, ballot)
     }
 
     cast = counted.casts.get(name) else continue
     if cast.is_direct() {
-      record.add_advice(ballot, cast.square, cast.square == winner)
+      record.add_advice(ballot, cast.square, cast.square == played)
     } else {
       record.add_lent_vote(ballot, cast.square)
     }

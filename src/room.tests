@@ -105,7 +105,7 @@ fn Room.take_step(edit self, step: Step, edit now: MonotonicTime) -> List<Messag
     :sits(person) => @command_by(person, :play, now)
     :queues(person) => @command_by(person, :queue, now)
     :chooses(person, choice) => {
-      moves = @stage.board.choices(@stage.turn)
+      moves = @stage.board.unbarred_moves(@stage.turn)
       square = moves[Int(choice) % moves.size]
       is_champion = @stage.champion == person.name
       @command_by(person, if is_champion { :move(square) } else { :choose(square) }, now)
@@ -141,7 +141,7 @@ fn Room.expect_in_order(self, messages: [Message], now: MonotonicTime) {
   for _, voice in @voices {
     expect voice.trusts.all(name => @stage.people.has(name))
     if voice.vote is some(square) {
-      expect @stage.is_ballot_open() and @stage.board.is_legal(:gallery, square)
+      expect @stage.is_ballot_open() and @stage.board.has_stack(:gallery, square)
     }
   }
 
@@ -175,7 +175,7 @@ test "a free seat is open to all, except for 10 seconds to whoever has just run 
   steps: [Step; 80],
 ) {
   var now = Clock.monotonic(), room = room_of(Person.all, now, Pace { champion: 3s, ballot: 3s })
-  var latecomer: Text? = none, ran_out_at = now
+  var latecomer: Text? = none, unseated_at = now
   for step in steps {
     now += 1s
     _ = room.take_step(step, edit now)
@@ -184,12 +184,12 @@ test "a free seat is open to all, except for 10 seconds to whoever has just run 
     _ = room.advance(now)
     if to_move is not none {
       latecomer = if room.stage.champion is none { to_move } else { none }
-      ran_out_at = now
+      unseated_at = now
     }
 
     is_free = room.stage.champion is none and not room.stage.is_ballot_open()
     for name, _ in room.voices {
-      has_to_wait = latecomer == name and now - ran_out_at < 10s
+      has_to_wait = latecomer == name and now - unseated_at < 10s
       expect room.would_seat(name, now) == (is_free and not has_to_wait)
     }
   }
@@ -471,18 +471,18 @@ test "no vote is taken just after a ballot runs out of time, and half of each ba
 ) {
   ballot = Duration.from_ms(ballot_time)
   var now = Clock.monotonic(), room = room_of(Person.all, now, Pace { ..usual_pace, ballot })
-  var opened_at = now, ran_out_at = now - 1h
+  var opened_at = now, ballot_ran_out_at = now - 1h
   for step in steps_of(episodes[..]) {
     was_open = room.stage.is_ballot_open()
     _ = room.take_step(step, edit now)
     if room.stage.is_ballot_open() and not was_open { opened_at = now }
-    if room.stage.is_ballot_open() and now >= opened_at + ballot { ran_out_at = now }
+    if room.stage.is_ballot_open() and now >= opened_at + ballot { ballot_ran_out_at = now }
     _ = room.advance(now)
     if not room.stage.is_ballot_open() { continue }
 
     expect room.alarm() == opened_at + ballot
-    is_paused = now - ran_out_at < 2s and (now - ran_out_at) * 2 < ballot
-    is_legal = room.stage.board.is_legal(:gallery, square)
+    is_paused = now - ballot_ran_out_at < 2s and (now - ballot_ran_out_at) * 2 < ballot
+    is_legal = room.stage.board.has_stack(:gallery, square)
     for name, _ in room.voices {
       for line in ["{square}", "vote {square}"] {
         (messages, after) = room.try_line(name, line, now)

@@ -2,7 +2,7 @@
 part of judge
 
 spec fn wins_with(board: Board, side: Side, square: Square) -> Bool {
-  board.is_legal(side, square)
+  board.has_stack(side, square)
     and can_gallery_win(board.after(side, square), side.opponent()) == (side is :gallery)
 }
 
@@ -20,7 +20,7 @@ spec fn is_whole(turn: Turn) -> Bool {
 proof fn new_turn_is_whole(turn: Turn) {
   require turn.board.winner() is none
   require every square: Square {
-    turn.untried.has(square) == turn.board.is_legal(turn.side, square)
+    turn.untried.has(square) == turn.board.has_stack(turn.side, square)
   }
 
   claim is_whole(turn)
@@ -56,7 +56,7 @@ spec fn distance_home(board: Board, square: Int) -> Int {
 }
 
 proof fn move_makes_progress(board: Board, side: Side, square: Square) {
-  require board.is_legal(side, square)
+  require board.has_stack(side, square)
   claim distance_left(board.after(side, square)) < distance_left(board)
 
   spec after = board.after(side, square)
@@ -79,11 +79,11 @@ proof fn two_squares_change(before: Board, after: Board, from: Int, to: Int, las
 
 proof fn every_move_makes_progress(board: Board, side: Side) {
   claim every square: Square {
-    if board.is_legal(side, square) {
+    if board.has_stack(side, square) {
       distance_left(board.after(side, square)) < distance_left(board)
     }
   } by {
-    if board.is_legal(side, square) { move_makes_progress(board, side, square) }
+    if board.has_stack(side, square) { move_makes_progress(board, side, square) }
   }
 }
 
@@ -101,7 +101,7 @@ spec fn work_left(turn: Turn) -> Int {
 }
 
 proof fn budget_shrinks(board: Board, side: Side, square: Square) {
-  require board.is_legal(side, square)
+  require board.has_stack(side, square)
   claim 2 + 12 * budget(distance_left(board.after(side, square))) <= budget(distance_left(board))
 
   move_makes_progress(board, side, square)

@@ -1,12 +1,12 @@
 // The proof that the champion never sees an open ballot or a trust list. Nothing here runs in the
 // server.
 //
-// Each function takes two rooms that may differ in any way in their votes and their trust, but in
-// nothing else, and makes the same change to both. The champion hears the same in each, and they're
-// still twins afterward. `Room.obey` has a stronger claim for a spectator's command, of which the
-// champion hears nothing.
+// Each function takes two rooms that are twins, and makes the same change to both. The champion
+// hears the same in each, and they're still twins afterward. `Room.obey` has a stronger claim for a
+// spectator's command, of which the champion hears nothing.
 part of room
 
+// Twins may differ in any way in their votes, their trust and their pauses in voting.
 spec fn are_twins(one: Room, other: Room) -> Bool {
   identical(one.stage, other.stage) and one.line == other.line
 }
@@ -88,7 +88,7 @@ fn stage_after_try(before: Stage, champion: Text, command: Command, now: Monoton
 
   if command is :move(square) | :choose(square)
       and not before.is_ballot_open()
-      and before.board.is_legal(:champion, square)
+      and before.board.has_stack(:champion, square)
       and not before.board.is_barred(square)
       and (command is :move(_) or not before.must_type_move) {
     (_, board, next) = play_champion(before.board, champion, square)

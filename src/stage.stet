@@ -145,7 +145,7 @@ pub fn Stage.prompt(self, now: MonotonicTime) -> Text {
 }
 
 fn Stage.list_moves(self) -> Text {
-  @board.choices(@turn).map(square => "\n  {picture.describe_move(@board, square)}").join("")
+  @board.unbarred_moves(@turn).map(square => "\n  {picture.describe_move(@board, square)}").join("")
 }
 
 // Everyone's name, with the best advisers first.

@@ -114,7 +114,7 @@ pub fn Tally.carriers(self, square: Square) -> Carriers? {
 
 // A tie goes to the move with more direct votes, and then to the gallery's stack that's nearest
 // home.
-pub fn Tally.winner(self, legal: [Square]) -> Square {
+pub fn Tally.winning_move(self, legal: [Square]) -> Square {
   require not legal.is_empty()
   claim legal.has(result)
   claim every other in legal { @votes(other) <= @votes(result) }

@@ -12,7 +12,7 @@ test "lent votes can outweigh direct ones, and are credited to the adviser" {
   )
   expect (tally.votes(8), tally.votes(9), tally.casts.size) == (3, 4, 7)
   expect tally.advisers(9) == [("zed", 3), ("ann", 1)]
-  expect tally.winner([8, 9, 10]) == 9
+  expect tally.winning_move([8, 9, 10]) == 9
 }
 
 test "those who brought the most votes to a move carried it, however many others voted for it" {
@@ -26,11 +26,11 @@ test "those who brought the most votes to a move carried it, however many others
 }
 
 test "a tie goes to more direct votes, and then to the stack that's nearest home" {
-  expect tally_of([("ann", 8), ("bob", 9), ("cy", 9)], [("di", "ann")]).winner([8, 9]) == 9
-  expect tally_of([("ann", 11), ("bob", 9)]).winner([11, 8, 9]) == 9
-  expect tally_of([]).winner([10, 8, 9]) == 8
+  expect tally_of([("ann", 8), ("bob", 9), ("cy", 9)], [("di", "ann")]).winning_move([8, 9]) == 9
+  expect tally_of([("ann", 11), ("bob", 9)]).winning_move([11, 8, 9]) == 9
+  expect tally_of([]).winning_move([10, 8, 9]) == 8
 }
 
 test "a move that isn't legal can't win, however many vote for it" {
-  expect tally_of([("ann", 3), ("bob", 3), ("cy", 9)]).winner([8, 9]) == 9
+  expect tally_of([("ann", 3), ("bob", 3), ("cy", 9)]).winning_move([8, 9]) == 9
 }
