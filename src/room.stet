@@ -1,12 +1,13 @@
 // The room's rules. Each change returns the messages that it causes, and uses no port.
-part promises, secrecy
+part room/views, room/promises, room/secrecy
 
 import ./command { Command }
 import ./countdown { Countdown, Pace }
 import ./help
 import ./picture
-import ./race { Board, Side, Square, barred_opening }
+import ./race { Board, Side, Square }
 import ./record { Record, holds_votes, is_credited }
+import ./refusal { Refusal }
 import ./report
 import ./review { Ballot, Vote }
 import ./stage { SeatWait, Stage, carries_history, holds_ballots }
@@ -18,53 +19,6 @@ const seat_wait_time = 10s
 const vote_pause_time = 2s
 
 pub data Message { to: List<Text>, text: Text }
-
-pub type Refusal =
-  | name_taken
-  | room_full
-  | champion_left(Int)  // This holds the seconds until the ballot's deadline.
-  | seat_taken
-  | out_of_time(Int)  // This holds the seconds until they may take the seat.
-  | ballot_open
-  | no_ballot
-  | just_closed
-  | no_vote
-  | not_in_line
-  | not_champion
-  | not_spectator
-  | unknown_person
-  | trusts_self
-  | no_stack
-  | barred_opening
-  | must_type_move
-  | nothing_to_review
-  | no_such_ballot
-
-pub fn Refusal.words(self) -> Text {
-  match self {
-    :name_taken => "That name is taken."
-    :room_full => "The room is full."
-    :champion_left(seconds) =>
-      "The champion left during this ballot. Try again when it closes, in {seconds}s at most."
-    :seat_taken => "The champion's seat is taken."
-    :out_of_time(seconds) =>
-      "You ran out of time, so others have {seconds}s to take the seat first."
-    :ballot_open => "Wait until the ballot closes."
-    :no_ballot => "No ballot is open."
-    :just_closed => "The last ballot has just closed. Check the board, and vote again."
-    :no_vote => "You have no vote to take back."
-    :not_in_line => "You aren't in line."
-    :not_champion => "Only the champion can do that."
-    :not_spectator => "Only a spectator can do that."
-    :unknown_person => "You can only trust people who are here. Type who to list them."
-    :trusts_self => "You can't lend your vote to yourself."
-    :no_stack => "Your side has no stack on that square."
-    :barred_opening => "A race can't open with {barred_opening}."
-    :must_type_move => "You're the champion now. Type move and a square."
-    :nothing_to_review => "There's no race to review yet."
-    :no_such_ballot => "That race had no such ballot."
-  }
-}
 
 pub type Room {
   stage: Stage,
@@ -330,45 +284,6 @@ pub fn Room.obey(edit self, name: Str, command: Command, now: MonotonicTime) -> 
   } catch Refusal(refusal) {
     [to_one(name, "! {refusal.words()}")]
   }
-}
-
-// Spectators talk about how to vote, so the champion never hears them.
-fn Room.say(self, name: Str, remark: Str) -> Message {
-  text = "<{name}> {remark}"
-  if @stage.champion == name { @to_everyone(text) } else { @to_gallery(text) }
-}
-
-fn Room.look(self, name: Str, now: MonotonicTime) -> Text {
-  if not @stage.is_ballot_open() or not @voices.has(name) { return @stage.show(now) }
-  counted = tally.count(@voices)
-  standings = report.standings(@stage.board, counted)
-  "{@stage.show(now)}\nSo far:\n{standings}\n{report.route(counted, name)}"
-}
-
-// Trust decides ballots, so only spectators see it. Only they see the line, too.
-fn Room.who(self, asker: Str) -> Text {
-  names = @stage.ranking()
-  if not @voices.has(asker) { return names.map(name => @stage.introduce(name)).join("\n") }
-  var entries = names.map(name => match @voices.get(name) {
-    some(voice) if not voice.trusts.is_empty() =>
-      "{@stage.introduce(name)}; trusts {voice.trusts.join(", ")}"
-    else => @stage.introduce(name)
-  })
-
-  if not @line.is_empty() { entries.push("In line for the seat: {@line.join(", ")}") }
-  entries.join("\n")
-}
-
-fn Room.review(self, asker: Str) -> Text {
-  if @stage.review.is_empty() { fail Refusal.nothing_to_review }
-  @stage.summary(asker)
-}
-
-fn Room.review_ballot(self, wanted: Int?) -> Text {
-  if @stage.review.is_empty() { fail Refusal.nothing_to_review }
-  number = wanted else fail Refusal.no_such_ballot
-  if not 1 <= number <= @stage.review.size { fail Refusal.no_such_ballot }
-  @stage.show_ballot(number - 1)
 }
 
 // A spectator has seen the open ballot, so can't take the seat until it has closed.

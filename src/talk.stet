@@ -6,7 +6,7 @@ import server/listener
 import ./command { Mistake }
 import ./help
 import ./hub { Member }
-import ./room { Refusal }
+import ./refusal { Refusal }
 
 const max_line_size = 512
 const farewell = "Good night.\n"
