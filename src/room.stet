@@ -1,5 +1,5 @@
 // The room's rules. Each change returns the messages that it causes, and uses no port.
-part room/views, room/promises, room/secrecy
+part room/views, room/seat, room/voting, room/promises, room/secrecy
 
 import ./command { Command }
 import ./countdown { Countdown, Pace }
@@ -15,8 +15,6 @@ import ./tally { Cast, Tally }
 import ./trust { Voice }
 
 pub const max_people = 100
-const seat_wait_time = 10s
-const vote_pause_time = 2s
 
 pub data Message { to: List<Text>, text: Text }
 
@@ -75,15 +73,6 @@ fn Room.to_everyone(self, text: Str) -> Message { Message { to: @stage.people.ke
 fn Room.to_gallery(self, text: Str) -> Message { Message { to: @voices.keys(), text } }
 
 fn to_one(name: Str, text: Str) -> Message { Message { to: [name], text } }
-
-// Ends the news with what happens next, unless that's the first in line taking the seat, which
-// `advance` announces.
-fn with_prompt(news: Str, stage: Stage, line: [Text], now: MonotonicTime) -> Text {
-  proved require stage.times_someone()
-
-  if stage.is_seat_open() and not line.is_empty() { return news }
-  "{news}\n{stage.prompt(now)}"
-}
 
 // Coming and going
 
@@ -184,16 +173,6 @@ pub fn Room.leave(edit self, name: Str, now: MonotonicTime) -> List<Message> {
   [@to_everyone(news), Message { to: followers, text: "{name} is off your trust list." }]
 }
 
-fn strike_from_lists(edit voices: Map<Text, Voice>, name: Str) {
-  claim every other: Text { voices.has(other) == (old voices).has(other) }
-  claim every other, voice in voices {
-    voice.vote == (old voices)[other].vote
-      and voice.trusts == (old voices)[other].trusts.filter(trusted => trusted != name)
-  }
-
-  for _, edit voice in voices { voice.trusts.retain(trusted => trusted != name) }
-}
-
 // Commands
 
 pub fn Room.obey(edit self, name: Str, command: Command, now: MonotonicTime) -> List<Message> {
@@ -286,49 +265,6 @@ pub fn Room.obey(edit self, name: Str, command: Command, now: MonotonicTime) -> 
   }
 }
 
-// A spectator has seen the open ballot, so can't take the seat until it has closed.
-fn Room.take_seat(edit self, name: Str, now: MonotonicTime) -> List<Message> {
-  require @stage.people.has(name)
-
-  if @stage.champion is not none { fail Refusal.seat_taken }
-  if @stage.is_ballot_open() { fail Refusal.ballot_open }
-  if not @line.is_empty() { fail Refusal.seat_taken }  // `advance` is about to fill it.
-  if @stage.seat_wait is some(wait) and wait.name == name and not wait.countdown.is_over(now) {
-    fail Refusal.out_of_time(wait.countdown.seconds_left(now))
-  }
-
-  @seat(name, is_from_line: false, now)
-}
-
-fn Room.seat(edit self, name: Str, is_from_line: Bool, now: MonotonicTime) -> List<Message> {
-  proved require @voices.has(name) and not @line.has(name)
-  proved require @stage.champion is none and @stage.turn is :champion
-
-  @voices.swap_remove(name)
-  @stage.champion = name
-  @stage.must_type_move = is_from_line
-  @stage.seat_wait = none
-  @stage.restart_clock(now)
-  [@to_everyone("{name} takes the champion's seat.\n{@stage.show(now)}")]
-}
-
-fn Room.queue(edit self, name: Str, now: MonotonicTime) -> List<Message> {
-  require @stage.people.has(name)
-
-  if @stage.is_seat_open() { return @take_seat(name, now) }
-  if not @voices.has(name) { fail Refusal.not_spectator }
-  ahead = @line.find(name) else @line.size
-  @line.push_unique(name)
-  [to_one(name, "You're number {ahead + 1} in line for the seat.")]
-}
-
-fn Room.unqueue(edit self, name: Str) -> List<Message> {
-  if not @voices.has(name) { fail Refusal.not_spectator }
-  if not @line.has(name) { fail Refusal.not_in_line }
-  @line.retain(other => other != name)
-  [to_one(name, "You're out of the line.")]
-}
-
 // An open ballot is thrown away unseen. The champion may have advised earlier in the race, and
 // can't award themselves the win.
 fn Room.resign(edit self, name: Str, now: MonotonicTime) -> List<Message> {
@@ -397,40 +333,6 @@ fn play_champion(before: Board, name: Str, square: Square) -> (Text, Board, Side
   }
 
   (news, board, :gallery)
-}
-
-// Whether a vote may have been meant for a ballot that has just run out of time. The next ballot
-// opened no sooner than that, so the pause never takes more than half of it.
-fn Room.is_voting_paused(self, now: MonotonicTime) -> Bool {
-  @voting_paused_at is some(closed) and now - closed < min(vote_pause_time, @stage.pace.ballot / 2)
-}
-
-fn Room.vote(edit self, name: Str, square: Square, now: MonotonicTime) -> List<Message> {
-  if not @voices.has(name) { fail Refusal.not_spectator }
-  if not @stage.is_ballot_open() { fail Refusal.no_ballot }
-  if @is_voting_paused(now) { fail Refusal.just_closed }
-  if not @stage.board.has_stack(:gallery, square) { fail Refusal.no_stack }
-
-  verb = if @voices.any((_, voice) => voice.vote == square) { "votes for" } else { "proposes" }
-  @voices[name].vote = square
-  [@to_gallery("{name} {verb} {picture.describe_move(@stage.board, square)}.")]
-}
-
-fn Room.unvote(edit self, name: Str) -> List<Message> {
-  if not @voices.has(name) { fail Refusal.not_spectator }
-  if @voices[name].vote is none { fail Refusal.no_vote }
-  @voices[name].vote = none
-  [@to_gallery("{name} takes their vote back.")]
-}
-
-// The champion can be on a list, and is passed over until they're back in the gallery.
-fn Room.trust(edit self, name: Str, trusted: [Text]) -> List<Message> {
-  if not @voices.has(name) { fail Refusal.not_spectator }
-  if trusted.has(name) { fail Refusal.trusts_self }
-  if not trusted.all(other => @stage.people.has(other)) { fail Refusal.unknown_person }
-  @voices[name].trusts = trusted
-  if trusted.is_empty() { return [to_one(name, "You trust nobody.")] }
-  [to_one(name, "When you don't vote, you follow {trusted.join(", then ")}.")]
 }
 
 // Moving the race on
@@ -519,13 +421,6 @@ pub fn Room.advance(edit self, now: MonotonicTime) -> List<Message> {
   messages + @seat_first_in_line(now)
 }
 
-// Those in line have seen an open ballot, so if its champion has left, they wait until it closes.
-fn Room.seat_first_in_line(edit self, now: MonotonicTime) -> List<Message> {
-  if @line.is_empty() or not @stage.is_seat_open() { return [] }
-  first = @line.remove(0)
-  @seat(first, is_from_line: true, now)
-}
-
 fn Room.end_turn_or_warn(edit self, now: MonotonicTime) -> List<Message> {
   is_late = @stage.countdown is some(countdown) and countdown.is_over(now)
   if @stage.is_ballot_open() and (is_late or @has_everyone_voted()) {
@@ -544,11 +439,6 @@ fn Room.end_turn_or_warn(edit self, now: MonotonicTime) -> List<Message> {
 
   edit running = @stage.countdown else return []
   if running.take_warning(now) { [@to_everyone("{running.show(now)}.")] } else { [] }
-}
-
-// Lent votes don't close a ballot early, since their owners may still want to override them.
-fn Room.has_everyone_voted(self) -> Bool {
-  not @voices.is_empty() and @voices.all((_, voice) => voice.vote is not none)
 }
 
 fn Room.close_ballot(edit self, now: MonotonicTime) -> List<Message> {
@@ -713,15 +603,4 @@ fn summaries_for(stage: Stage) -> List<Message> {
   claim are_summaries(result, true, stage)
 
   stage.people.keys().map(name => to_one(name, stage.summary(name)))
-}
-
-fn Room.clear_votes(edit self) {
-  claim keeps_trust(old self, self, none) and has_no_votes(self)
-
-  for _, edit voice in @voices { voice.vote = none }
-}
-
-// Sends the champion, if there is one, back to the gallery.
-fn free_seat(edit stage: Stage, edit voices: Map<Text, Voice>) {
-  if stage.champion.take() is some(name) { voices[name] = Voice {} }
 }
