@@ -159,17 +159,7 @@ pub fn Room.leave(edit self, name: Str, now: MonotonicTime) -> List<Message> {
   strike_from_lists(edit @voices, name)
 
   var news = "{name} leaves."
-  if @stage.champion == name {
-    // The race waits for whoever takes the seat.
-    @stage.champion = none
-    if @stage.is_ballot_open() {
-      news.add(" The ballot goes on.")
-    } else {
-      @stage.restart_clock(now)
-      news = with_prompt(news, @stage, @line, now)
-    }
-  }
-
+  if @stage.champion == name { news = abandon_seat(news, edit @stage, @line, now) }
   [@to_everyone(news), Message { to: followers, text: "{name} is off your trust list." }]
 }
 
@@ -347,26 +337,18 @@ pub fn Room.advance(edit self, now: MonotonicTime) -> List<Message> {
     carries_history(old @stage, false, @stage)
   }
 
-  messages = @end_turn_or_warn(now)
+  is_late = @stage.countdown is some(countdown) and countdown.is_over(now)
+  messages = match @stage.turn {
+    :champion if is_late => @time_out_champion(now)
+    :gallery if is_late => @time_out_ballot(now)
+    :gallery if @has_everyone_voted() => @close_ballot(now)
+    else => @warn_if_due(now)
+  }
+
   messages + @seat_first_in_line(now)
 }
 
-fn Room.end_turn_or_warn(edit self, now: MonotonicTime) -> List<Message> {
-  is_late = @stage.countdown is some(countdown) and countdown.is_over(now)
-  if @stage.is_ballot_open() and (is_late or @has_everyone_voted()) {
-    messages = @close_ballot(now)
-    if is_late { @voting_paused_at = now }
-    return messages
-  }
-
-  if is_late and @stage.champion is some(name) {
-    @stage.seat_wait = SeatWait { name, countdown: Countdown(now, seat_wait_time) }
-    free_seat(edit @stage, edit @voices)
-    @stage.restart_clock(now)
-    news = "The champion is out of time, and joins the gallery."
-    return [@to_everyone(with_prompt(news, @stage, @line, now))]
-  }
-
-  edit running = @stage.countdown else return []
-  if running.take_warning(now) { [@to_everyone("{running.show(now)}.")] } else { [] }
+fn Room.warn_if_due(edit self, now: MonotonicTime) -> List<Message> {
+  edit countdown = @stage.countdown else return []
+  if countdown.take_warning(now) { [@to_everyone("{countdown.show(now)}.")] } else { [] }
 }

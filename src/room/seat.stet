@@ -57,7 +57,27 @@ fn Room.seat(edit self, name: Str, is_from_line: Bool, now: MonotonicTime) -> Li
   [@to_everyone("{name} takes the champion's seat.\n{@stage.show(now)}")]
 }
 
-// Losing the seat
+// Losing the seat, which a champion does by leaving, by running out of time or when a race ends
+
+// The race waits for whoever takes the seat. Returns the news, with what happens next.
+fn abandon_seat(news: Str, edit stage: Stage, line: [Text], now: MonotonicTime) -> Text {
+  stage.champion = none
+  if stage.is_ballot_open() { return "{news} The ballot goes on." }
+  stage.restart_clock(now)
+  with_prompt(news, stage, line, now)
+}
+
+// Others get the first chance of the seat.
+fn Room.time_out_champion(edit self, now: MonotonicTime) -> List<Message> {
+  proved require @stage.turn is :champion and @stage.countdown is not none
+
+  name = @stage.champion else panic("the clock only runs for a champion who is seated")
+  @stage.seat_wait = SeatWait { name, countdown: Countdown(now, seat_wait_time) }
+  free_seat(edit @stage, edit @voices)
+  @stage.restart_clock(now)
+  news = "The champion is out of time, and joins the gallery."
+  [@to_everyone(with_prompt(news, @stage, @line, now))]
+}
 
 // Sends the champion, if there is one, back to the gallery.
 fn free_seat(edit stage: Stage, edit voices: Map<Text, Voice>) {

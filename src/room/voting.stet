@@ -32,6 +32,15 @@ fn Room.has_everyone_voted(self) -> Bool {
   not @voices.is_empty() and @voices.all((_, voice) => voice.vote is not none)
 }
 
+// Votes for this ballot may still be on their way, so voting pauses.
+fn Room.time_out_ballot(edit self, now: MonotonicTime) -> List<Message> {
+  proved require @stage.is_ballot_open()
+
+  messages = @close_ballot(now)
+  @voting_paused_at = now
+  messages
+}
+
 // Whether a vote may have been meant for a ballot that has just run out of time. The next ballot
 // opened no sooner than that, so the pause never takes more than half of it.
 fn Room.is_voting_paused(self, now: MonotonicTime) -> Bool {
