@@ -51,6 +51,9 @@ pub type Room {
     @voices.has(wait.name) and @stage.champion is none and not @stage.is_ballot_open()
   }
 
+  // Only a champion who is still to move can owe the word `move`.
+  claim if @stage.must_type_move { @stage.champion is not none and @stage.turn is :champion }
+
   // Only spectators are in line, so a newcomer has no place, and nobody has two.
   claim every name in @line { @voices.has(name) }
   claim every at, name in @line { not @line[..at].has(name) }
@@ -279,7 +282,8 @@ pub fn Room.advance(edit self, now: MonotonicTime) -> List<Message> {
   }
 
   // Their first move needs the word, so that a vote which is on its way isn't played.
-  claim @stage.must_type_move == (seated is not none or old @stage.must_type_move)
+  claim @stage.must_type_move
+    == if is_free { seated is not none } else { old @stage.must_type_move }
 
   // Nobody is left waiting for an empty seat, unless a ballot has to close first.
   claim @line.is_empty() or @stage.champion is not none or @stage.turn is :gallery

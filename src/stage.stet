@@ -66,6 +66,11 @@ pub spec fn carries_history(before: Stage, is_judged: Bool, after: Stage) -> Boo
   }
 }
 
+pub fn Stage.empty_seat(edit self) {
+  @champion = none
+  @must_type_move = false
+}
+
 // Starts the clock for whoever is to move, or stops it if there's nobody.
 pub fn Stage.restart_clock(edit self, now: MonotonicTime) {
   @countdown = match @turn {

@@ -61,7 +61,7 @@ fn Room.seat(edit self, name: Str, is_from_line: Bool, now: MonotonicTime) -> Li
 
 // The race waits for whoever takes the seat. Returns the news, with what happens next.
 fn abandon_seat(news: Str, edit stage: Stage, line: [Text], now: MonotonicTime) -> Text {
-  stage.champion = none
+  stage.empty_seat()
   if stage.is_ballot_open() { return "{news} The ballot goes on." }
   stage.restart_clock(now)
   with_prompt(news, stage, line, now)
@@ -81,7 +81,8 @@ fn Room.time_out_champion(edit self, now: MonotonicTime) -> List<Message> {
 
 // Sends the champion, if there is one, back to the gallery.
 fn free_seat(edit stage: Stage, edit voices: Map<Text, Voice>) {
-  if stage.champion.take() is some(name) { voices[name] = Voice {} }
+  if stage.champion is some(name) { voices[name] = Voice {} }
+  stage.empty_seat()
 }
 
 // Ends the news with what happens next, unless that's the first in line taking the seat, which

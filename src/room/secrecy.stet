@@ -125,7 +125,7 @@ fn stage_after_race(before: Stage, winner: Side, now: MonotonicTime) -> Stage {
   claim never panics
   claim terminates
 
-  var stage = Stage { ..before, champion: none }
+  var stage = Stage { ..before, champion: none, must_type_move: false }
   stage.start_next_race(winner, now)
   stage
 }

@@ -46,7 +46,7 @@ fn Room.pass_turn(
   next: Side,
   now: MonotonicTime,
 ) -> List<Message> {
-  proved require @stage.seat_wait is none
+  proved require @stage.seat_wait is none and not @stage.must_type_move
   claim keeps_trust(old self, self, none) and has_no_votes(self)
   claim goes_on_from(board, next, @stage, none)
   claim identical(@stage, stage_after(old @stage, board, next, now))
