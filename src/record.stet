@@ -40,25 +40,33 @@ pub spec fn is_credited(
     and after.this_race == if winner is none { this_race } else { 0 }
 }
 
-// Whether the record has just these votes still to be judged, with its verdicts as they were, or
-// else has had each of them judged once, by this review.
-pub spec fn holds_votes(
-  before: Record,
-  votes: [Vote],
-  are_judged: Bool,
-  review: [Judgment],
-  after: Record,
-) -> Bool {
-  if are_judged {
-    after.votes.is_empty()
-      and after.reviewed == votes
-      and after.right == before.right + count_advice(after.reviewed, review, true)
-      and after.wrong == before.wrong + count_advice(after.reviewed, review, false)
+// Whether a record has gained no advice, and has been settled if the race has a winner.
+pub spec fn settles_advice(before: Record, after: Record, winner: Side?) -> Bool {
+  is_credited(before, after, advised: 0, played: 0, winner)
+}
+
+// Whether the record has just these votes still to be judged, with its verdicts as they were.
+pub spec fn holds_unjudged(before: Record, votes: [Vote], after: Record) -> Bool {
+  after.votes == votes
+    and after.reviewed == before.reviewed
+    and after.right == before.right
+    and after.wrong == before.wrong
+}
+
+// Whether each of these votes has been judged once, by this review, and none is left to judge.
+pub spec fn holds_judged(before: Record, votes: [Vote], review: [Judgment], after: Record) -> Bool {
+  after.votes.is_empty()
+    and after.reviewed == votes
+    and after.right == before.right + count_advice(after.reviewed, review, is_right: true)
+    and after.wrong == before.wrong + count_advice(after.reviewed, review, is_right: false)
+}
+
+// Whether the record's own votes have been judged, unless the race had no ballot to review.
+pub spec fn judges_votes(before: Record, review: [Judgment], after: Record) -> Bool {
+  if review.is_empty() {
+    holds_unjudged(before, before.votes, after)
   } else {
-    after.votes == votes
-      and after.reviewed == before.reviewed
-      and after.right == before.right
-      and after.wrong == before.wrong
+    holds_judged(before, before.votes, review, after)
   }
 }
 
@@ -82,7 +90,7 @@ pub fn Record.forfeit_race(edit self) { @this_race = 0 }
 pub fn Record.end_race(edit self, has_gallery_won: Bool, review: [Judgment]) {
   proved require are_within(@votes, review.size)
   claim never panics
-  claim holds_votes(old self, old @votes, not review.is_empty(), review, self)
+  claim judges_votes(old self, review, self)
 
   if has_gallery_won { @winning += @this_race }
   @this_race = 0

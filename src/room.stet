@@ -6,11 +6,11 @@ import ./countdown { Countdown, Pace }
 import ./help
 import ./picture
 import ./race { Board, Side, Square }
-import ./record { Record, holds_votes, is_credited }
+import ./record { Record, holds_judged, holds_unjudged, is_credited, settles_advice }
 import ./refusal { Refusal }
 import ./report
-import ./review { Ballot, Vote }
-import ./stage { SeatWait, Stage, carries_history, holds_ballots }
+import ./review { Ballot, Judgment, Vote }
+import ./stage { SeatWait, Stage, judges_race, keeps_history }
 import ./tally { Cast, Tally }
 import ./trust { Voice }
 
@@ -96,7 +96,7 @@ pub fn Room.join(edit self, name: Str, now: MonotonicTime) -> List<Message> {
   claim @voting_paused_at == old @voting_paused_at
 
   // They inherit no votes or verdicts.
-  claim carries_history(old @stage, false, @stage)
+  claim keeps_history(old @stage, @stage)
 
   if @stage.people.has(name) { fail Refusal.name_taken }
   if @stage.people.size >= max_people { fail Refusal.room_full }
@@ -152,7 +152,7 @@ pub fn Room.leave(edit self, name: Str, now: MonotonicTime) -> List<Message> {
   claim @voting_paused_at == old @voting_paused_at
 
   // Those who stay keep their votes in closed ballots, even lent ones.
-  claim carries_history(old @stage, false, @stage)
+  claim keeps_history(old @stage, @stage)
 
   @stage.people.swap_remove(name)
   @voices.swap_remove(name)
@@ -233,8 +233,11 @@ pub fn Room.obey(edit self, name: Str, command: Command, now: MonotonicTime) -> 
   }
 
   // A race is judged just when it ends, and without any ballot that's still open.
-  spec is_ending = ends_race(old @stage, name, command)
-  claim carries_history(old @stage, is_ending and not (old @stage).ballots.is_empty(), @stage)
+  claim if ends_race(old @stage, name, command) {
+    judges_race(old @stage, @stage)
+  } else {
+    keeps_history(old @stage, @stage)
+  }
 
   match command {
     :help => [to_one(name, help.text)]
@@ -335,11 +338,7 @@ pub fn Room.advance(edit self, now: MonotonicTime) -> List<Message> {
   // A ballot that closes is kept, with each counted vote. Nothing is judged unless it ends the
   // race.
   spec is_closing = (old @stage).is_ballot_open() and is_due_to_close(old self, now)
-  claim if is_closing {
-    keeps_ballot(old self, @stage)
-  } else {
-    carries_history(old @stage, false, @stage)
-  }
+  claim if is_closing { keeps_ballot(old self, @stage) } else { keeps_history(old @stage, @stage) }
 
   is_late = @stage.countdown is some(countdown) and countdown.is_over(now)
   messages = match @stage.turn {

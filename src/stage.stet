@@ -3,7 +3,7 @@
 import ./countdown { Countdown, Pace }
 import ./picture
 import ./race { Board, Side }
-import ./record { Record, holds_votes, is_credited }
+import ./record { Record, holds_judged, holds_unjudged, judges_votes, settles_advice }
 import ./review { Ballot, Judgment, Vote, are_within }
 
 pub data Stage {
@@ -40,29 +40,31 @@ pub spec fn Stage.has_ballots_for_votes(self) -> Bool {
   }
 }
 
-// Whether the stage has just these ballots still to be judged, with its review as it was, or else
-// has a review of just those.
-pub spec fn holds_ballots(
-  before: Stage,
-  ballots: [Ballot],
-  are_judged: Bool,
-  after: Stage,
-) -> Bool {
-  if not are_judged {
-    return after.ballots == ballots and after.review == before.review
-  }
-
-  after.ballots.is_empty()
-    and after.review.size == ballots.size
-    and every at, judgment in after.review { judgment.ballot == ballots[at] }
+// Whether the stage has a review of just these ballots, and none that are still to be judged.
+pub spec fn Stage.has_review_of(self, ballots: [Ballot]) -> Bool {
+  @ballots.is_empty()
+    and @review.size == ballots.size
+    and every at, judgment in @review { judgment.ballot == ballots[at] }
 }
 
-// Whether the closed ballots and everyone's votes in them are as they were, and so are all
-// verdicts, or else have been judged. A newcomer has no votes and no verdicts.
-pub spec fn carries_history(before: Stage, is_judged: Bool, after: Stage) -> Bool {
-  holds_ballots(before, before.ballots, is_judged, after) and every name, record in after.people {
+// Whether the closed ballots, everyone's votes in them and all verdicts are as they were. A
+// newcomer has no votes and no verdicts.
+pub spec fn keeps_history(before: Stage, after: Stage) -> Bool {
+  after.ballots == before.ballots
+    and after.review == before.review
+    and every name, record in after.people {
+      earlier = before.people.get(name) else Record()
+      holds_unjudged(earlier, earlier.votes, record)
+    }
+}
+
+// Whether the race's closed ballots, if it has any, have been judged, with everyone's votes in
+// them.
+pub spec fn judges_race(before: Stage, after: Stage) -> Bool {
+  if before.ballots.is_empty() { return keeps_history(before, after) }
+  after.has_review_of(before.ballots) and every name, record in after.people {
     earlier = before.people.get(name) else Record()
-    holds_votes(earlier, earlier.votes, is_judged, after.review, record)
+    holds_judged(earlier, earlier.votes, after.review, record)
   }
 }
 
@@ -87,9 +89,9 @@ pub fn Stage.start_next_race(edit self, winner: Side, now: MonotonicTime) {
   claim never panics
   claim terminates
   claim @has_ballots_for_votes()
-  claim carries_history(old self, not (old @ballots).is_empty(), self)
+  claim judges_race(old self, self)
   claim every name: Text { @people.has(name) == (old @people).has(name) }
-  claim every name, record in @people { is_credited((old @people)[name], record, 0, 0, winner) }
+  claim every name, record in @people { settles_advice((old @people)[name], record, winner) }
   claim @board == Board()
     and @turn is :champion
     and @champion == old @champion
@@ -125,8 +127,7 @@ fn settle_records(edit people: Map<Text, Record>, winner: Side, review: [Judgmen
 }
 
 spec fn is_settled(before: Record, after: Record, winner: Side, review: [Judgment]) -> Bool {
-  is_credited(before, after, 0, 0, winner)
-    and holds_votes(before, before.votes, not review.is_empty(), review, after)
+  settles_advice(before, after, winner) and judges_votes(before, review, after)
 }
 
 // The board, and what happens next.

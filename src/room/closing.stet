@@ -3,8 +3,8 @@ part of room
 
 fn Room.close_ballot(edit self, now: MonotonicTime) -> List<Message> {
   proved require @stage.is_ballot_open()
-  claim keeps_trust(old self, self, none) and not @stage.is_ballot_open()
-  claim plays_winning_move(old self, self, none) and announces_outcome(old self, result)
+  claim keeps_trust(old self, self, seated: none) and not @stage.is_ballot_open()
+  claim plays_winning_move(old self, self, seated: none) and announces_outcome(old self, result)
   claim credits_advisers(old self, self)
   claim keeps_ballot(old self, @stage)
   claim can_deliver(self, result)
@@ -13,7 +13,7 @@ fn Room.close_ballot(edit self, now: MonotonicTime) -> List<Message> {
   // The champion hears the outcome, the move and any summary, but not whom each vote was lent
   // through.
   claim if old @stage.champion is some(champion) {
-    tells_only_result(champion, closes_race(old self), @stage, result)
+    tells_only_result(champion, has_ended: closes_race(old self), @stage, result)
   }
 
   // The move that's played is one that no legal move beat.
@@ -40,7 +40,7 @@ fn Room.close_ballot(edit self, now: MonotonicTime) -> List<Message> {
   spec kept = @stage
   prove every name, record in (old @stage).people {
     kept.people.get(name) is some(added)
-      and has_advice_added(record, added, (old @voices).get(name)?.vote, played, none)
+      and has_advice_added(record, added, (old @voices).get(name)?.vote, played, winner: none)
       and has_vote_added(record, added, counted.casts.get(name), (old @stage).ballots.size)
   }
 
@@ -48,10 +48,14 @@ fn Room.close_ballot(edit self, now: MonotonicTime) -> List<Message> {
   next_board = board.after(:gallery, played)
   prove closes_race(old self) == (next_board.winner() is not none)
   last = @pass_turn(news, next_board, :champion, now)
-  prove carries_history(kept, closes_race(old self), @stage)
+  prove if closes_race(old self) { judges_race(kept, @stage) } else { keeps_history(kept, @stage) }
   prove every name, record in @stage.people {
     kept.people.get(name) is some(added)
-      and holds_votes(added, added.votes, closes_race(old self), @stage.review, record)
+      and if closes_race(old self) {
+        holds_judged(added, added.votes, @stage.review, record)
+      } else {
+        holds_unjudged(added, added.votes, record)
+      }
   }
 
   spec routes = messages
@@ -65,7 +69,7 @@ fn Room.close_ballot(edit self, now: MonotonicTime) -> List<Message> {
 fn record_votes(edit people: Map<Text, Record>, counted: Tally, ballot: Size, played: Square) {
   claim every name: Text { people.has(name) == (old people).has(name) }
   claim every name, record in people {
-    has_advice_added((old people)[name], record, advice_in(counted, name), played, none)
+    has_advice_added((old people)[name], record, advice_in(counted, name), played, winner: none)
       and has_vote_added((old people)[name], record, counted.casts.get(name), ballot)
   }
 
@@ -73,7 +77,7 @@ fn record_votes(edit people: Map<Text, Record>, counted: Tally, ballot: Size, pl
     invariant every other, current in people {
       vote = if _rest.has(other) { none } else { advice_in(counted, other) }
       cast = if _rest.has(other) { none } else { counted.casts.get(other) }
-      has_advice_added((old people)[other], current, vote, played, none)
+      has_advice_added((old people)[other], current, vote, played, winner: none)
         and has_vote_added((old people)[other], current, cast, ballot)
     }
 

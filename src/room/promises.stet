@@ -144,9 +144,9 @@ spec fn plays_move(before: Board, square: Square, stage: Stage) -> Bool {
   if not before.has_stack(:champion, square) { return false }
   board = before.after(:champion, square)
   if board.winner() is none and board.moves(:gallery) is [only] {
-    goes_on_from(board.after(:gallery, only), :champion, stage, none)
+    goes_on_from(board.after(:gallery, only), :champion, stage, seated: none)
   } else {
-    goes_on_from(board, :gallery, stage, none)
+    goes_on_from(board, :gallery, stage, seated: none)
   }
 }
 
@@ -171,13 +171,45 @@ spec fn obeys_on_stage(
   match command {
     :move(square) | :choose(square) if is_champion and may_move(before, command, square) =>
       plays_move(before.board, square, after) and not after.must_type_move
-    :resign if is_champion => is_new_race(after, none)
+    :resign if is_champion => is_new_race(after, seated: none)
     :play | :queue if line.is_empty() and is_seat_open_to(before, speaker, now) => {
       keeps_race = after.board == before.board and after.turn is :champion
       keeps_race and after.champion == speaker and not after.must_type_move
     }
     else => keeps_turn(before, after)
   }
+}
+
+// What a move leaves on the stage, which can't depend on votes or trust since it isn't given them.
+fn stage_after(before: Stage, board: Board, next: Side, now: MonotonicTime) -> Stage {
+  proved require before.has_ballots_for_votes()
+  claim never panics
+  claim terminates
+
+  if board.winner() is some(winner) { return stage_after_race(before, winner, now) }
+  var stage = Stage { ..before, board, turn: next }
+  stage.restart_clock(now)
+  stage
+}
+
+fn stage_after_resignation(before: Stage, champion: Str, now: MonotonicTime) -> Stage {
+  proved require before.has_ballots_for_votes() and before.people.has(champion)
+  claim never panics
+  claim terminates
+
+  var stage = copy before
+  stage.people[champion].forfeit_race()
+  stage_after_race(stage, :gallery, now)
+}
+
+fn stage_after_race(before: Stage, winner: Side, now: MonotonicTime) -> Stage {
+  proved require before.has_ballots_for_votes()
+  claim never panics
+  claim terminates
+
+  var stage = Stage { ..before, champion: none, must_type_move: false }
+  stage.start_next_race(winner, now)
+  stage
 }
 
 // The move that wins the ballot. `tally.count` and `Tally.winning_move` claim what that is.
@@ -195,7 +227,7 @@ spec fn plays_unbeaten(before: Room, played: Square, after: Stage) -> Bool {
   board = before.stage.board
   counted = tally.count(before.voices)
   board.has_stack(:gallery, played)
-    and goes_on_from(board.after(:gallery, played), :champion, after, none)
+    and goes_on_from(board.after(:gallery, played), :champion, after, seated: none)
     and every other in board.moves(:gallery) { counted.votes(other) <= counted.votes(played) }
 }
 
@@ -218,7 +250,7 @@ spec fn has_advice_added(
   played: Square,
   winner: Side?,
 ) -> Bool {
-  is_credited(before, after, Int(vote is not none), Int(vote == played), winner)
+  is_credited(before, after, advised: Int(vote is not none), played: Int(vote == played), winner)
 }
 
 spec fn credits_advisers(before: Room, after: Room) -> Bool {
@@ -291,23 +323,31 @@ spec fn votes_after(record: Record, counted: Cast?, ballot: Size) -> [Vote] {
 }
 
 spec fn has_vote_added(before: Record, after: Record, counted: Cast?, ballot: Size) -> Bool {
-  holds_votes(before, votes_after(before, counted, ballot), false, [], after)
+  holds_unjudged(before, votes_after(before, counted, ballot), after)
 }
 
 // Whether the open ballot has joined the closed ones, and each counted vote has joined its own
 // owner's. If it ended the race, they've all been judged.
 spec fn keeps_ballot(before: Room, after: Stage) -> Bool {
   stage = before.stage
-  ballot = Ballot { board: stage.board, played: winning_move(before) }
-  holds_ballots(stage, stage.ballots + [ballot], closes_race(before), after)
-    and every name, record in after.people {
-      stage.people.get(name) is some(earlier)
-        and holds_votes(
-          earlier,
-          votes_after(earlier, tally.count(before.voices).casts.get(name), stage.ballots.size),
-          closes_race(before),
-          after.review,
-          record,
-        )
-    }
+  ballots = stage.ballots + [Ballot { board: stage.board, played: winning_move(before) }]
+  has_ballots = if closes_race(before) {
+    after.has_review_of(ballots)
+  } else {
+    after.ballots == ballots and after.review == stage.review
+  }
+
+  has_ballots
+    and every name, record in after.people { keeps_vote(before, name, after.review, record) }
+}
+
+spec fn keeps_vote(before: Room, owner: Text, review: [Judgment], after: Record) -> Bool {
+  earlier = before.stage.people.get(owner) else return false
+  cast = tally.count(before.voices).casts.get(owner)
+  votes = votes_after(earlier, cast, before.stage.ballots.size)
+  if closes_race(before) {
+    holds_judged(earlier, votes, review, after)
+  } else {
+    holds_unjudged(earlier, votes, after)
+  }
 }

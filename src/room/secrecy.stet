@@ -80,7 +80,8 @@ fn moving_tells_nothing(
   proof_only(sound_alike(champion, in_one, in_other) and are_twins(one, other))
 }
 
-// The stage once the champion has tried a move, whether or not it's allowed.
+// The stage once the champion has tried a move, whether or not it's allowed. No claim of the room's
+// uses this, so it may call the room's own code.
 fn stage_after_try(before: Stage, champion: Text, command: Command, now: MonotonicTime) -> Stage {
   proved require before.has_ballots_for_votes()
   claim never panics
@@ -96,38 +97,6 @@ fn stage_after_try(before: Stage, champion: Text, command: Command, now: Monoton
   }
 
   before
-}
-
-// What a move leaves on the stage, which can't depend on votes or trust since it isn't given them.
-fn stage_after(before: Stage, board: Board, next: Side, now: MonotonicTime) -> Stage {
-  proved require before.has_ballots_for_votes()
-  claim never panics
-  claim terminates
-
-  if board.winner() is some(winner) { return stage_after_race(before, winner, now) }
-  var stage = Stage { ..before, board, turn: next }
-  stage.restart_clock(now)
-  stage
-}
-
-fn stage_after_resignation(before: Stage, champion: Str, now: MonotonicTime) -> Stage {
-  proved require before.has_ballots_for_votes() and before.people.has(champion)
-  claim never panics
-  claim terminates
-
-  var stage = copy before
-  stage.people[champion].forfeit_race()
-  stage_after_race(stage, :gallery, now)
-}
-
-fn stage_after_race(before: Stage, winner: Side, now: MonotonicTime) -> Stage {
-  proved require before.has_ballots_for_votes()
-  claim never panics
-  claim terminates
-
-  var stage = Stage { ..before, champion: none, must_type_move: false }
-  stage.start_next_race(winner, now)
-  stage
 }
 
 pub fn arrivals_tell_nothing(

@@ -47,20 +47,24 @@ fn Room.pass_turn(
   now: MonotonicTime,
 ) -> List<Message> {
   proved require @stage.seat_wait is none and not @stage.must_type_move
-  claim keeps_trust(old self, self, none) and has_no_votes(self)
-  claim goes_on_from(board, next, @stage, none)
+  claim keeps_trust(old self, self, seated: none) and has_no_votes(self)
+  claim goes_on_from(board, next, @stage, seated: none)
   claim identical(@stage, stage_after(old @stage, board, next, now))
   claim can_deliver(self, result)
   claim every name: Text { @stage.people.has(name) == (old @stage).people.has(name) }
   claim if board.winner() is none { @stage.champion == old @stage.champion }
-  spec is_judged = board.winner() is not none and not (old @stage).ballots.is_empty()
-  claim carries_history(old @stage, is_judged, @stage)
+  spec has_ended = board.winner() is not none
+  claim if has_ended { judges_race(old @stage, @stage) } else { keeps_history(old @stage, @stage) }
   claim result.first() is some(first)
     and first.text == turn_text(news, board, @stage, @line, now)
     and first.to == @stage.people.keys()
-  claim are_summaries(result[1..], is_judged, @stage)
+  claim are_summaries(
+    result[1..],
+    are_due: has_ended and not (old @stage).ballots.is_empty(),
+    @stage,
+  )
   claim every name, record in old @stage.people {
-    @stage.people.get(name) is some(after) and is_credited(record, after, 0, 0, board.winner())
+    @stage.people.get(name) is some(after) and settles_advice(record, after, board.winner())
   }
 
   var summaries = List<Message>()
@@ -90,20 +94,25 @@ fn turn_text(news: Str, board: Board, stage: Stage, line: [Text], now: Monotonic
 fn Room.resign(edit self, name: Str, now: MonotonicTime) -> List<Message> {
   claim fails == (old @stage.champion != name)
   claim if fails { identical(self, old self) }
-  claim if succeeds { keeps_trust(old self, self, none) and has_no_votes(self) }
-  claim if succeeds { is_new_race(@stage, none) and can_deliver(self, result) }
+  claim if succeeds {
+    keeps_trust(old self, self, seated: none) and has_no_votes(self)
+  }
+
+  claim if succeeds {
+    is_new_race(@stage, seated: none) and can_deliver(self, result)
+  }
+
   claim if succeeds { settles_resignation(old @stage, name, @stage) }
   claim if succeeds {
     identical(@stage, stage_after_resignation(old @stage, name, now))
   }
 
-  spec is_judged = not (old @stage).ballots.is_empty()
-  claim if succeeds { carries_history(old @stage, is_judged, @stage) }
+  claim if succeeds { judges_race(old @stage, @stage) }
   claim if succeeds {
     result.first() is some(first)
       and first.text == resignation_text(name, @stage, @line, now)
       and first.to == @stage.people.keys()
-      and are_summaries(result[1..], is_judged, @stage)
+      and are_summaries(result[1..], are_due: not (old @stage).ballots.is_empty(), @stage)
   }
 
   if @stage.champion != name { fail Refusal.not_champion }
@@ -120,15 +129,15 @@ fn resignation_text(name: Str, stage: Stage, line: [Text], now: MonotonicTime) -
 
 // Returns everyone's summary of the race, unless it had no closed ballot.
 fn Room.end_race(edit self, winner: Side, now: MonotonicTime) -> List<Message> {
-  claim keeps_trust(old self, self, none) and has_no_votes(self)
-  claim is_new_race(@stage, none)
+  claim keeps_trust(old self, self, seated: none) and has_no_votes(self)
+  claim is_new_race(@stage, seated: none)
   claim identical(@stage, stage_after_race(old @stage, winner, now))
   claim can_deliver(self, result)
   claim every name: Text { @stage.people.has(name) == (old @stage).people.has(name) }
-  claim carries_history(old @stage, not (old @stage).ballots.is_empty(), @stage)
-  claim are_summaries(result, not (old @stage).ballots.is_empty(), @stage)
+  claim judges_race(old @stage, @stage)
+  claim are_summaries(result, are_due: not (old @stage).ballots.is_empty(), @stage)
   claim every name, record in old @stage.people {
-    @stage.people.get(name) is some(after) and is_credited(record, after, 0, 0, winner)
+    @stage.people.get(name) is some(after) and settles_advice(record, after, winner)
   }
 
   @clear_votes()
@@ -140,7 +149,7 @@ fn Room.end_race(edit self, winner: Side, now: MonotonicTime) -> List<Message> {
 
 fn summaries_for(stage: Stage) -> List<Message> {
   proved require stage.has_ballots_for_votes()
-  claim are_summaries(result, true, stage)
+  claim are_summaries(result, are_due: true, stage)
 
   stage.people.keys().map(name => to_one(name, stage.summary(name)))
 }
