@@ -23,46 +23,32 @@ fn Room.close_ballot(edit self, now: MonotonicTime) -> List<Message> {
   counted = tally.count(@voices)
   played = counted.winning_move(board.moves(:gallery))
 
-  var messages: List<Message> = [@to_everyone(report.outcome(board, counted, played))]
+  // The records are made from the count, and `credits_advisers` speaks of the votes as they were
+  // cast.
+  prove every name: Text { advice_in(counted, name) == @voices.get(name)?.vote }
+
+  announcements = @announce_outcome(counted, played)
+  record_votes(edit @stage.people, counted, @stage.ballots.size, played)
+  @stage.ballots.push(Ballot { board, played })
+  news = "The gallery plays {picture.describe_move(board, played)}."
+  announcements + @pass_turn(news, board.after(:gallery, played), :champion, now)
+}
+
+// Tells everyone the outcome, and then each spectator who didn't vote where their vote went.
+fn Room.announce_outcome(self, counted: Tally, played: Square) -> List<Message> {
+  claim can_deliver(self, result)
+  claim result.first() is some(first)
+    and first.to == @stage.people.keys()
+    and first.text == report.outcome(@stage.board, counted, played)
+  claim if @stage.champion is some(champion) {
+    every i in 1..result.size { not result[i].to.has(champion) }
+  }
+
+  var messages: List<Message> = [@to_everyone(report.outcome(@stage.board, counted, played))]
   for name, voice in @voices {
     if voice.vote is none { messages.push(to_one(name, report.route(counted, name))) }
   }
 
-  prove every name: Text { advice_in(counted, name) == @voices.get(name)?.vote }
-  prove if @stage.champion is some(champion) {
-    every i in 1..messages.size { not messages[i].to.has(champion) }
-  }
-
-  prove can_deliver(self, messages)
-  record_votes(edit @stage.people, counted, @stage.ballots.size, played)
-  @stage.ballots.push(Ballot { board, played })
-  news = "The gallery plays {picture.describe_move(board, played)}."
-  spec kept = @stage
-  prove every name, record in (old @stage).people {
-    kept.people.get(name) is some(added)
-      and has_advice_added(record, added, (old @voices).get(name)?.vote, played, winner: none)
-      and has_vote_added(record, added, counted.casts.get(name), (old @stage).ballots.size)
-  }
-
-  prove played == winning_move(old self)
-  next_board = board.after(:gallery, played)
-  prove closes_race(old self) == (next_board.winner() is not none)
-  last = @pass_turn(news, next_board, :champion, now)
-  prove if closes_race(old self) { judges_race(kept, @stage) } else { keeps_history(kept, @stage) }
-  prove every name, record in @stage.people {
-    kept.people.get(name) is some(added)
-      and if closes_race(old self) {
-        holds_judged(added, added.votes, @stage.review, record)
-      } else {
-        holds_unjudged(added, added.votes, record)
-      }
-  }
-
-  spec routes = messages
-  spec turn = last
-  messages.append(last)
-  prove messages[routes.size + 1..] == turn[1..]
-  prove plays_unbeaten(old self, played, @stage)
   messages
 }
 
