@@ -1,5 +1,6 @@
-// The room's rules. Each change returns the messages that it causes, and uses no port.
-part room/views, room/seat, room/voting, room/closing, room/turns, room/promises, room/secrecy
+// The room's rules. Each change returns the messages that it causes, and uses no port. This file
+// has the room's state and the four ways to change it, with their claims. The parts do the work.
+part room/seat, room/voting, room/closing, room/turns, room/views, room/promises, room/secrecy
 
 import ./command { Command }
 import ./countdown { Countdown, Pace }
@@ -174,6 +175,8 @@ pub fn Room.obey(edit self, name: Str, command: Command, now: MonotonicTime) -> 
   claim terminates
   claim can_deliver(self, result)
 
+  // Votes and trust
+
   // A spectator's vote and their trust are just what they last asked for, apart from a vote that
   // may be late for the last ballot, and neither changes the other. Nobody else's command changes
   // them, except that a resignation ends the ballot.
@@ -182,49 +185,16 @@ pub fn Room.obey(edit self, name: Str, command: Command, now: MonotonicTime) -> 
       and voice.trusts == trusts_after(old self, name, command, owner)
   }
 
-  // No command starts, lengthens or ends a pause in voting. A pause is at most half of a ballot's
-  // time, and each ballot gets all of its time, so at least half is left in which to vote.
-  claim @voting_paused_at == old @voting_paused_at
-  claim if @stage.is_ballot_open() and not (old @stage).is_ballot_open() {
-    @stage.countdown?.ends == now + (old @stage).pace.ballot
-  }
+  claim keeps_time_to_vote(old self, now, self)
 
-  // A spectator only loses their voice by taking the seat.
-  claim every owner, _ in old @voices {
-    @voices.has(owner) or (owner == name and command is :play | :queue and @stage.champion == name)
-  }
+  // The seat and the line
 
-  // The champion can always resign, or make any legal move but an opening 5, though their first
-  // from the line needs the word. Anyone who needn't wait can take a free seat that nobody is in
-  // line for. No other command touches the board, the seat or the clock.
-  claim obeys_on_stage(old @stage, old @line, name, command, now, @stage)
-
-  // A command only gives its own speaker a place, at the end of the line, or takes theirs away.
+  claim seats_only_speaker(old self, name, command, self)
   claim is_line_after(old self, name, command, @line)
 
-  // A spectator who asks is never sent away to ask again later, unless the seat is there to be
-  // taken.
-  claim if command is :queue and (old @voices).has(name) {
-    @line.has(name) or (old @stage.champion is none and old @stage.turn is :champion)
-  }
+  // The race
 
-  // No command seats anyone but its speaker, or gets them ahead of someone who is in line.
-  claim if @stage.champion is some(champion) and old @stage.champion != champion {
-    champion == name and command is :play | :queue and (old @line).is_empty()
-  }
-
-  // No command starts a wait for the seat or lengthens one, and taking the seat ends it.
-  claim @stage.seat_wait == if @stage.champion is none { old @stage.seat_wait } else { none }
-
-  // While a ballot is open, nobody takes the seat.
-  claim if (old @stage).is_ballot_open() and old @stage.champion != name {
-    identical(@stage, old @stage)
-  }
-
-  // No spectator's command ever reaches the champion, or changes what they can see.
-  claim if old @stage.champion is some(champion) and champion != name {
-    identical(@stage, old @stage) and every message in result { not message.to.has(champion) }
-  }
+  claim obeys_on_stage(old @stage, old @line, name, command, now, @stage)
 
   // Resigning makes winning advice of everyone's but the resigner's own, and none is left to count
   // in a later race.
@@ -237,6 +207,18 @@ pub fn Room.obey(edit self, name: Str, command: Command, now: MonotonicTime) -> 
     judges_race(old @stage, @stage)
   } else {
     keeps_history(old @stage, @stage)
+  }
+
+  // Secrecy
+
+  // While a ballot is open, no spectator changes the stage, so none who has seen it takes the seat.
+  claim if (old @stage).is_ballot_open() and old @stage.champion != name {
+    identical(@stage, old @stage)
+  }
+
+  // No spectator's command ever reaches the champion, or changes what they can see.
+  claim if old @stage.champion is some(champion) and champion != name {
+    identical(@stage, old @stage) and every message in result { not message.to.has(champion) }
   }
 
   match command {
@@ -273,71 +255,43 @@ pub fn Room.advance(edit self, now: MonotonicTime) -> List<Message> {
   claim terminates
   claim can_deliver(self, result)
 
-  // A seat that's free goes to the first in line, and those behind move up.
-  spec is_free = is_seat_due_to_be_free(old self, now)
-  spec seated = if is_free { (old @line).first() } else { none }
-  claim @stage.champion == if is_free { seated } else { old @stage.champion }
-  claim @line == if seated is none { old @line } else { (old @line)[1..] }
+  // The seat and the line
 
-  // They get a full turn, and never a ballot that they've seen.
-  claim if seated is not none {
-    @stage.turn is :champion and @stage.countdown?.ends == now + (old @stage).pace.champion
-  }
-
-  // Their first move needs the word, so that a vote which is on its way isn't played.
-  claim @stage.must_type_move
-    == if is_free { seated is not none } else { old @stage.must_type_move }
+  spec seated = due_to_be_seated(old self, now)
+  claim fills_seat_from_line(old self, now, self)
+  claim is_seat_wait_after(old @stage, seated, now, @stage.seat_wait)
 
   // Nobody is left waiting for an empty seat, unless a ballot has to close first.
   claim @line.is_empty() or @stage.champion is not none or @stage.turn is :gallery
+
+  // Votes and trust
 
   // Trust outlasts ballots and races, and a vote lasts as long as its ballot.
   claim keeps_trust(old self, self, seated)
   claim if @stage.is_ballot_open() { identical(@voices, old @voices) }
 
-  // A ballot closes just when it's due, and then the race goes on from its winning move.
-  claim if (old @stage).is_ballot_open() {
-    if is_due_to_close(old self, now) {
-      plays_winning_move(old self, self, seated)
-        and announces_outcome(old self, result)
-        and credits_advisers(old self, self)
-    } else {
-      keeps_turn(old @stage, @stage)
-    }
-  }
-
   // Voting pauses when a ballot runs out of time, and for nothing else.
-  claim @voting_paused_at
-    == if (old @stage).is_ballot_open() and is_time_up(old @stage, now) {
-      now
-    } else {
-      old @voting_paused_at
-    }
+  spec has_ballot_run_out = (old @stage).is_ballot_open() and is_time_up(old @stage, now)
+  claim @voting_paused_at == if has_ballot_run_out { now } else { old @voting_paused_at }
 
-  // The champion loses the seat just when their time is up, and the race is kept for the next.
-  claim if not (old @stage).is_ballot_open() {
-    if is_time_up(old @stage, now) or seated is not none {
-      @stage.champion == seated and @stage.board == old @stage.board and @stage.turn is :champion
-    } else {
-      keeps_turn(old @stage, @stage)
-    }
-  }
+  // The race
 
-  // A champion who runs out of time has to wait 10 seconds for the seat, and nobody else does. The
-  // wait is over once someone else is seated.
-  claim if seated is not none {
-    @stage.seat_wait is none
-  } else if not (old @stage).is_ballot_open() and is_time_up(old @stage, now) {
-    @stage.seat_wait is some(wait)
-      and old @stage.champion == wait.name
-      and wait.countdown.ends == now + 10s
+  // A ballot closes just when it's due, and then the race goes on from its winning move. Between
+  // ballots, the race is kept for the next champion. Nothing else touches the turn.
+  spec is_closing = (old @stage).is_ballot_open() and is_due_to_close(old self, now)
+  claim if is_closing {
+    plays_winning_move(old self, self, seated)
+      and announces_outcome(old self, result)
+      and credits_advisers(old self, self)
+  } else if not (old @stage).is_ballot_open()
+      and (is_time_up(old @stage, now) or seated is not none) {
+    @stage.champion == seated and @stage.board == old @stage.board and @stage.turn is :champion
   } else {
-    @stage.seat_wait == old @stage.seat_wait
+    keeps_turn(old @stage, @stage)
   }
 
   // A ballot that closes is kept, with each counted vote. Nothing is judged unless it ends the
   // race.
-  spec is_closing = (old @stage).is_ballot_open() and is_due_to_close(old self, now)
   claim if is_closing { keeps_ballot(old self, @stage) } else { keeps_history(old @stage, @stage) }
 
   is_late = @stage.countdown is some(countdown) and countdown.is_over(now)

@@ -23,13 +23,16 @@ fn Room.close_ballot(edit self, now: MonotonicTime) -> List<Message> {
   counted = tally.count(@voices)
   played = counted.winning_move(board.moves(:gallery))
 
-  // The records are made from the count, and `credits_advisers` speaks of the votes as they were
-  // cast.
-  prove every name: Text { advice_in(counted, name) == @voices.get(name)?.vote }
-
   announcements = @announce_outcome(counted, played)
   record_votes(edit @stage.people, counted, @stage.ballots.size, played)
   @stage.ballots.push(Ballot { board, played })
+
+  // `credits_advisers` is proved in two halves: the advice is added here, and settled by the move.
+  prove every name, record in (old @stage).people {
+    @stage.people.get(name) is some(added)
+      and has_advice_added(record, added, (old @voices).get(name)?.vote, played, winner: none)
+  }
+
   news = "The gallery plays {picture.describe_move(board, played)}."
   announcements + @pass_turn(news, board.after(:gallery, played), :champion, now)
 }

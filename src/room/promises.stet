@@ -48,6 +48,16 @@ spec fn takes_votes(room: Room, now: MonotonicTime) -> Bool {
       or now - closed >= room.stage.pace.ballot / 2)
 }
 
+// Whether a command has left any pause in voting alone, and has given a ballot that it opened all
+// of its time. A pause is at most half of that, so at least half is left in which to vote.
+spec fn keeps_time_to_vote(before: Room, now: MonotonicTime, after: Room) -> Bool {
+  has_opened = after.stage.is_ballot_open() and not before.stage.is_ballot_open()
+  after.voting_paused_at == before.voting_paused_at
+    and if has_opened {
+      after.stage.countdown?.ends == now + before.stage.pace.ballot
+    }
+}
+
 // What `owner`'s vote should be once `speaker` has given the command.
 spec fn vote_after(
   room: Room,
@@ -78,7 +88,8 @@ spec fn trusts_after(room: Room, speaker: Str, command: Command, owner: Text) ->
   if room.voices.get(owner) is some(voice) { voice.trusts } else { [] }
 }
 
-// Whether the line is as it should be once `speaker` has given the command.
+// Whether the command has only given its own speaker a place, at the end of the line, or taken
+// theirs away. A spectator who asks always has one, unless the seat is there to be taken.
 spec fn is_line_after(room: Room, speaker: Text, command: Command, line: [Text]) -> Bool {
   match command {
     :queue
@@ -88,6 +99,26 @@ spec fn is_line_after(room: Room, speaker: Text, command: Command, line: [Text])
     :unqueue => line == room.line.filter(name => name != speaker)
     else => line == room.line
   }
+}
+
+// Whether the command has seated nobody but its own speaker, who asked with nobody in line.
+spec fn seats_only_speaker(before: Room, speaker: Str, command: Command, after: Room) -> Bool {
+  has_asked = command is :play | :queue
+  is_fair = if after.stage.champion is some(champion) and before.stage.champion != champion {
+    champion == speaker and has_asked and before.line.is_empty()
+  } else {
+    true
+  }
+
+  // A spectator only loses their voice by taking the seat.
+  keeps_voices = every owner, _ in before.voices {
+    after.voices.has(owner) or (owner == speaker and has_asked and after.stage.champion == speaker)
+  }
+
+  // No command starts a wait for the seat or lengthens one, and taking the seat ends it.
+  keeps_wait = after.stage.seat_wait
+    == if after.stage.champion is none { before.stage.seat_wait } else { none }
+  is_fair and keeps_voices and keeps_wait
 }
 
 // Whether it's the same side's turn, on the same board and the same terms, with the same champion
@@ -115,6 +146,44 @@ spec fn is_seat_due_to_be_free(room: Room, now: MonotonicTime) -> Bool {
   is_empty = room.stage.champion is none
   if room.stage.turn is :champion { return is_empty or is_time_up(room.stage, now) }
   is_due_to_close(room, now) and (is_empty or closes_race(room))
+}
+
+spec fn due_to_be_seated(room: Room, now: MonotonicTime) -> Text? {
+  if is_seat_due_to_be_free(room, now) { room.line.first() } else { none }
+}
+
+// Whether a seat that was due to be free has gone to the first in line, and any other is as it was.
+spec fn fills_seat_from_line(before: Room, now: MonotonicTime, after: Room) -> Bool {
+  stage = after.stage
+  if not is_seat_due_to_be_free(before, now) {
+    return stage.champion == before.stage.champion
+      and stage.must_type_move == before.stage.must_type_move
+      and after.line == before.line
+  }
+
+  first = before.line.first()
+    else return stage.champion is none and not stage.must_type_move and after.line.is_empty()
+
+  // They get a full turn, and never a ballot that they've seen. Their first move needs the word, so
+  // that a vote which is on its way isn't played. Those behind them move up.
+  stage.champion == first
+    and stage.turn is :champion
+    and stage.countdown?.ends == now + before.stage.pace.champion
+    and stage.must_type_move
+    and after.line == before.line[1..]
+}
+
+// Whether a champion who has run out of time has to wait 10 seconds for the seat, and nobody else
+// does. The wait is over once someone else is seated.
+spec fn is_seat_wait_after(
+  before: Stage,
+  seated: Text?,
+  now: MonotonicTime,
+  after: SeatWait?,
+) -> Bool {
+  if seated is not none { return after is none }
+  if before.is_ballot_open() or not is_time_up(before, now) { return after == before.seat_wait }
+  after is some(wait) and before.champion == wait.name and wait.countdown.ends == now + 10s
 }
 
 // Its seat is free, unless someone has been seated from the line.
@@ -158,7 +227,10 @@ spec fn is_seat_open_to(stage: Stage, name: Str, now: MonotonicTime) -> Bool {
     and (stage.seat_wait is not some(wait) or wait.name != name or now >= wait.countdown.ends)
 }
 
-// Whether the stage has changed as it should once `speaker` has given the command.
+// Whether the stage has changed as it should once `speaker` has given the command. The champion can
+// always resign, or make any legal move but an opening 5, though their first from the line needs
+// the word. Anyone who needn't wait can take a free seat that nobody is in line for. No other
+// command touches the board, the seat or the clock.
 spec fn obeys_on_stage(
   before: Stage,
   line: [Text],

@@ -40,6 +40,12 @@ fn Room.take_seat(edit self, name: Str, now: MonotonicTime) -> List<Message> {
 
 // Those in line have seen an open ballot, so if its champion has left, they wait until it closes.
 fn Room.seat_first_in_line(edit self, now: MonotonicTime) -> List<Message> {
+  claim keeps_trust(
+    old self,
+    self,
+    seated: if (old @stage).is_seat_open() { (old @line).first() } else { none },
+  )
+
   if @line.is_empty() or not @stage.is_seat_open() { return [] }
   first = @line.remove(0)
   @seat(first, is_from_line: true, now)
@@ -61,6 +67,8 @@ fn Room.seat(edit self, name: Str, is_from_line: Bool, now: MonotonicTime) -> Li
 
 // The race waits for whoever takes the seat. Returns the news, with what happens next.
 fn abandon_seat(news: Str, edit stage: Stage, line: [Text], now: MonotonicTime) -> Text {
+  claim stage.champion is none
+
   stage.empty_seat()
   if stage.is_ballot_open() { return "{news} The ballot goes on." }
   stage.restart_clock(now)

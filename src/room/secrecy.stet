@@ -30,8 +30,12 @@ pub fn own_commands_tell_nothing(
 
   // The commands that change the stage have proofs of their own, to keep each search short.
   if command is :resign { return resigning_tells_nothing(one, other, champion, now) }
-  if command is :move(_) | :choose(_) {
-    return moving_tells_nothing(one, other, champion, command, now)
+  if command is :move(square) {
+    return moving_tells_nothing(one, other, champion, square, now)
+  }
+
+  if command is :choose(square) {
+    return a_bare_square_tells_nothing(one, other, champion, square, now)
   }
 
   in_one = one.obey(champion, command, now)
@@ -64,18 +68,35 @@ fn moving_tells_nothing(
   take one: Room,
   take other: Room,
   champion: Text,
-  command: Command,
+  square: Square,
   now: MonotonicTime,
 ) -> ProofOnly<Bool> {
   proved require are_twins(one, other), one.stage.champion == champion
-  proved require command is :move(_) | :choose(_)
+  claim result
+
+  expected = stage_after_try(one.stage, champion, :move(square), now)
+  in_one = one.obey(champion, :move(square), now)
+  prove identical(one.stage, expected)
+  in_other = other.obey(champion, :move(square), now)
+  prove identical(other.stage, expected)
+  proof_only(sound_alike(champion, in_one, in_other) and are_twins(one, other))
+}
+
+fn a_bare_square_tells_nothing(
+  take one: Room,
+  take other: Room,
+  champion: Text,
+  square: Square,
+  now: MonotonicTime,
+) -> ProofOnly<Bool> {
+  proved require are_twins(one, other), one.stage.champion == champion
   claim result
 
   prove not one.voices.has(champion) and not other.voices.has(champion)
-  expected = stage_after_try(one.stage, champion, command, now)
-  in_one = one.obey(champion, command, now)
+  expected = stage_after_try(one.stage, champion, :choose(square), now)
+  in_one = one.obey(champion, :choose(square), now)
   prove identical(one.stage, expected)
-  in_other = other.obey(champion, command, now)
+  in_other = other.obey(champion, :choose(square), now)
   prove identical(other.stage, expected)
   proof_only(sound_alike(champion, in_one, in_other) and are_twins(one, other))
 }
