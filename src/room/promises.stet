@@ -3,6 +3,8 @@
 // server.
 part of room
 
+// Messages
+
 // The hub only has outboxes for those who are in the room, and would panic at any other name.
 spec fn can_deliver(room: Room, messages: [Message]) -> Bool {
   every message in messages {
@@ -10,13 +12,37 @@ spec fn can_deliver(room: Room, messages: [Message]) -> Bool {
   }
 }
 
-// Whether an open ballot still has its champion in the seat, or else has nobody in the room who
-// wasn't already one of its spectators. Any newcomer might be the champion under another name.
-spec fn keeps_champion_out(before: Room, after: Room) -> Bool {
-  if after.stage.turn is not :gallery { return true }
-  if after.stage.champion is some(champion) { return before.stage.champion == champion }
-  before.stage.turn is :gallery and every name, _ in after.stage.people { before.voices.has(name) }
+// Whether the first message tells everyone the outcome of the room's ballot.
+spec fn announces_outcome(room: Room, messages: [Message]) -> Bool {
+  messages.first() is some(first)
+    and first.to == room.stage.people.keys()
+    and first.text == report.outcome(room.stage.board, tally.count(room.voices), winning_move(room))
 }
+
+// Whether the messages are one for each person, with their own summary, or none if none are due.
+spec fn are_summaries(messages: [Message], are_due: Bool, stage: Stage) -> Bool {
+  if not are_due { return messages.is_empty() }
+  names = stage.people.keys()
+  stage.has_ballots_for_votes() and messages.size == names.size and every at, name in names {
+    messages[at].to == [name] and messages[at].text == stage.summary(name)
+  }
+}
+
+// Whether the champion gets just the first message and the last, apart from the summaries that
+// follow those at the end of a race.
+spec fn tells_only_result(
+  champion: Text,
+  has_ended: Bool,
+  stage: Stage,
+  messages: [Message],
+) -> Bool {
+  end = messages.size - (if has_ended { stage.people.size } else { 0 })
+  end >= 0
+    and are_summaries(messages[end..], has_ended, stage)
+    and every i in 1..end - 1 { not messages[i].to.has(champion) }
+}
+
+// Votes and trust
 
 spec fn keeps_other_voices(before: Room, after: Room, name: Str) -> Bool {
   every other: Text {
@@ -88,6 +114,16 @@ spec fn trusts_after(room: Room, speaker: Str, command: Command, owner: Text) ->
   if room.voices.get(owner) is some(voice) { voice.trusts } else { [] }
 }
 
+// The seat and the line
+
+// Whether an open ballot still has its champion in the seat, or else has nobody in the room who
+// wasn't already one of its spectators. Any newcomer might be the champion under another name.
+spec fn keeps_champion_out(before: Room, after: Room) -> Bool {
+  if after.stage.turn is not :gallery { return true }
+  if after.stage.champion is some(champion) { return before.stage.champion == champion }
+  before.stage.turn is :gallery and every name, _ in after.stage.people { before.voices.has(name) }
+}
+
 // Whether the command has only given its own speaker a place, at the end of the line, or taken
 // theirs away. A spectator who asks always has one, unless the seat is there to be taken.
 spec fn is_line_after(room: Room, speaker: Text, command: Command, line: [Text]) -> Bool {
@@ -99,6 +135,14 @@ spec fn is_line_after(room: Room, speaker: Text, command: Command, line: [Text])
     :unqueue => line == room.line.filter(name => name != speaker)
     else => line == room.line
   }
+}
+
+// Whether the seat is free between ballots, and this person has no wait for it that's still
+// running.
+spec fn is_seat_open_to(stage: Stage, name: Str, now: MonotonicTime) -> Bool {
+  stage.champion is none
+    and stage.turn is :champion
+    and (stage.seat_wait is not some(wait) or wait.name != name or now >= wait.countdown.ends)
 }
 
 // Whether the command has seated nobody but its own speaker, who asked with nobody in line.
@@ -119,26 +163,6 @@ spec fn seats_only_speaker(before: Room, speaker: Str, command: Command, after: 
   keeps_wait = after.stage.seat_wait
     == if after.stage.champion is none { before.stage.seat_wait } else { none }
   is_fair and keeps_voices and keeps_wait
-}
-
-// Whether it's the same side's turn, on the same board and the same terms, with the same champion
-// and deadline.
-spec fn keeps_turn(before: Stage, after: Stage) -> Bool {
-  after.board == before.board
-    and after.turn == before.turn
-    and after.champion == before.champion
-    and after.must_type_move == before.must_type_move
-    and after.countdown?.ends == before.countdown?.ends
-}
-
-spec fn is_time_up(stage: Stage, now: MonotonicTime) -> Bool {
-  stage.countdown is some(countdown) and now >= countdown.ends
-}
-
-// Whether the open ballot's time is up, or there are spectators and each has voted directly.
-spec fn is_due_to_close(room: Room, now: MonotonicTime) -> Bool {
-  is_time_up(room.stage, now)
-    or (room.voices.size > 0 and every _, voice in room.voices { voice.vote is not none })
 }
 
 // Whether there's no champion and no open ballot, once any turn or ballot that's due has ended.
@@ -186,6 +210,22 @@ spec fn is_seat_wait_after(
   after is some(wait) and before.champion == wait.name and wait.countdown.ends == now + 10s
 }
 
+// Turns and moves
+
+// Whether it's the same side's turn, on the same board and the same terms, with the same champion
+// and deadline.
+spec fn keeps_turn(before: Stage, after: Stage) -> Bool {
+  after.board == before.board
+    and after.turn == before.turn
+    and after.champion == before.champion
+    and after.must_type_move == before.must_type_move
+    and after.countdown?.ends == before.countdown?.ends
+}
+
+spec fn is_time_up(stage: Stage, now: MonotonicTime) -> Bool {
+  stage.countdown is some(countdown) and now >= countdown.ends
+}
+
 // Its seat is free, unless someone has been seated from the line.
 spec fn is_new_race(stage: Stage, seated: Text?) -> Bool {
   stage.board == Board() and stage.turn is :champion and stage.champion == seated
@@ -219,12 +259,19 @@ spec fn plays_move(before: Board, square: Square, stage: Stage) -> Bool {
   }
 }
 
-// Whether the seat is free between ballots, and this person has no wait for it that's still
-// running.
-spec fn is_seat_open_to(stage: Stage, name: Str, now: MonotonicTime) -> Bool {
-  stage.champion is none
-    and stage.turn is :champion
-    and (stage.seat_wait is not some(wait) or wait.name != name or now >= wait.countdown.ends)
+// Whether the command is the champion's resignation, or their move and the race is won by it or by
+// the gallery's only reply.
+spec fn ends_race(stage: Stage, speaker: Str, command: Command) -> Bool {
+  if stage.champion != speaker { return false }
+  match command {
+    :resign => true
+    :move(square) | :choose(square) if may_move(stage, command, square) => {
+      board = stage.board.after(:champion, square)
+      board.winner() is not none
+        or (board.moves(:gallery) is [only] and board.after(:gallery, only).winner() is not none)
+    }
+    else => false
+  }
 }
 
 // Whether the stage has changed as it should once `speaker` has given the command. The champion can
@@ -252,41 +299,22 @@ spec fn obeys_on_stage(
   }
 }
 
-// What a move leaves on the stage, which can't depend on votes or trust since it isn't given them.
-fn stage_after(before: Stage, board: Board, next: Side, now: MonotonicTime) -> Stage {
-  proved require before.has_ballots_for_votes()
-  claim never panics
-  claim terminates
+// Closing a ballot
 
-  if board.winner() is some(winner) { return stage_after_race(before, winner, now) }
-  var stage = Stage { ..before, board, turn: next }
-  stage.restart_clock(now)
-  stage
-}
-
-fn stage_after_resignation(before: Stage, champion: Str, now: MonotonicTime) -> Stage {
-  proved require before.has_ballots_for_votes() and before.people.has(champion)
-  claim never panics
-  claim terminates
-
-  var stage = copy before
-  stage.people[champion].forfeit_race()
-  stage_after_race(stage, :gallery, now)
-}
-
-fn stage_after_race(before: Stage, winner: Side, now: MonotonicTime) -> Stage {
-  proved require before.has_ballots_for_votes()
-  claim never panics
-  claim terminates
-
-  var stage = Stage { ..before, champion: none, must_type_move: false }
-  stage.start_next_race(winner, now)
-  stage
+// Whether the open ballot's time is up, or there are spectators and each has voted directly.
+spec fn is_due_to_close(room: Room, now: MonotonicTime) -> Bool {
+  is_time_up(room.stage, now)
+    or (room.voices.size > 0 and every _, voice in room.voices { voice.vote is not none })
 }
 
 // The move that wins the ballot. `tally.count` and `Tally.winning_move` claim what that is.
 fn winning_move(room: Room) -> Square {
   tally.count(room.voices).winning_move(room.stage.board.moves(:gallery))
+}
+
+// Whether the open ballot's winning move ends the race.
+spec fn closes_race(room: Room) -> Bool {
+  room.stage.board.after(:gallery, winning_move(room)).winner() is not none
 }
 
 spec fn plays_winning_move(before: Room, after: Room, seated: Text?) -> Bool {
@@ -303,12 +331,7 @@ spec fn plays_unbeaten(before: Room, played: Square, after: Stage) -> Bool {
     and every other in board.moves(:gallery) { counted.votes(other) <= counted.votes(played) }
 }
 
-// Whether the first message tells everyone the outcome of the room's ballot.
-spec fn announces_outcome(room: Room, messages: [Message]) -> Bool {
-  messages.first() is some(first)
-    and first.to == room.stage.people.keys()
-    and first.text == report.outcome(room.stage.board, tally.count(room.voices), winning_move(room))
-}
+// Records and reviews
 
 spec fn advice_in(counted: Tally, name: Text) -> Square? {
   if counted.casts.get(name) is some(cast) and cast.chain.size == 1 { cast.square } else { none }
@@ -342,49 +365,6 @@ spec fn settles_resignation(before: Stage, resigner: Str, after: Stage) -> Bool 
       and settled.this_race == 0
       and settled.played == record.played
       and settled.advised == record.advised
-  }
-}
-
-// Whether the open ballot's winning move ends the race.
-spec fn closes_race(room: Room) -> Bool {
-  room.stage.board.after(:gallery, winning_move(room)).winner() is not none
-}
-
-// Whether the messages are one for each person, with their own summary, or none if none are due.
-spec fn are_summaries(messages: [Message], are_due: Bool, stage: Stage) -> Bool {
-  if not are_due { return messages.is_empty() }
-  names = stage.people.keys()
-  stage.has_ballots_for_votes() and messages.size == names.size and every at, name in names {
-    messages[at].to == [name] and messages[at].text == stage.summary(name)
-  }
-}
-
-// Whether the champion gets just the first message and the last, apart from the summaries that
-// follow those at the end of a race.
-spec fn tells_only_result(
-  champion: Text,
-  has_ended: Bool,
-  stage: Stage,
-  messages: [Message],
-) -> Bool {
-  end = messages.size - (if has_ended { stage.people.size } else { 0 })
-  end >= 0
-    and are_summaries(messages[end..], has_ended, stage)
-    and every i in 1..end - 1 { not messages[i].to.has(champion) }
-}
-
-// Whether the command is the champion's resignation, or their move and the race is won by it or by
-// the gallery's only reply.
-spec fn ends_race(stage: Stage, speaker: Str, command: Command) -> Bool {
-  if stage.champion != speaker { return false }
-  match command {
-    :resign => true
-    :move(square) | :choose(square) if may_move(stage, command, square) => {
-      board = stage.board.after(:champion, square)
-      board.winner() is not none
-        or (board.moves(:gallery) is [only] and board.after(:gallery, only).winner() is not none)
-    }
-    else => false
   }
 }
 
@@ -422,4 +402,38 @@ spec fn keeps_vote(before: Room, owner: Text, review: [Judgment], after: Record)
   } else {
     holds_unjudged(earlier, votes, after)
   }
+}
+
+// The stage that a change leaves, which the proof in secrecy.stet relies on
+
+// What a move leaves on the stage, which can't depend on votes or trust since it isn't given them.
+fn stage_after(before: Stage, board: Board, next: Side, now: MonotonicTime) -> Stage {
+  proved require before.has_ballots_for_votes()
+  claim never panics
+  claim terminates
+
+  if board.winner() is some(winner) { return stage_after_race(before, winner, now) }
+  var stage = Stage { ..before, board, turn: next }
+  stage.restart_clock(now)
+  stage
+}
+
+fn stage_after_race(before: Stage, winner: Side, now: MonotonicTime) -> Stage {
+  proved require before.has_ballots_for_votes()
+  claim never panics
+  claim terminates
+
+  var stage = Stage { ..before, champion: none, must_type_move: false }
+  stage.start_next_race(winner, now)
+  stage
+}
+
+fn stage_after_resignation(before: Stage, champion: Str, now: MonotonicTime) -> Stage {
+  proved require before.has_ballots_for_votes() and before.people.has(champion)
+  claim never panics
+  claim terminates
+
+  var stage = copy before
+  stage.people[champion].forfeit_race()
+  stage_after_race(stage, :gallery, now)
 }
