@@ -23,7 +23,8 @@ pub type Room {
   stage: Stage,
   voices: Map<Text, Voice> = Map(),
   line: List<Text> = [],  // those who are waiting for the seat, first to last
-  // when the room last heard that a ballot ran out of time
+
+  // This is when the room was last told that a ballot had run out of time.
   voting_paused_at: MonotonicTime? = none,
 }
   // Everyone on the stage but the champion has a voice, and nobody else does.

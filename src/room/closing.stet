@@ -72,7 +72,7 @@ fn record_votes(edit people: Map<Text, Record>, counted: Tally, ballot: Size, pl
 
     cast = counted.casts.get(name) else continue
     if cast.is_direct() {
-      record.add_advice(ballot, cast.square, cast.square == played)
+      record.add_advice(ballot, cast.square, was_played: cast.square == played)
     } else {
       record.add_lent_vote(ballot, cast.square)
     }

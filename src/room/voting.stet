@@ -22,7 +22,7 @@ fn Room.unvote(edit self, name: Str) -> List<Message> {
 }
 
 fn Room.clear_votes(edit self) {
-  claim keeps_trust(old self, self, none) and has_no_votes(self)
+  claim keeps_trust(old self, self, seated: none) and has_no_votes(self)
 
   for _, edit voice in @voices { voice.vote = none }
 }
