@@ -1,5 +1,5 @@
 // Runs the built server on real sockets, with the fullest room and the longest names, trust lists
-// and chains that it allows. Tests of behavior and races go in src/main.tests.
+// and chains that it allows. Tests of behavior and races go in src/scenes/.
 import exec
 import net
 import settings

@@ -2,9 +2,28 @@
 import tasks
 import server/scenarios { close, wait }
 import ../main { with_server }
-import ./helpers { enter, hear, no_vote, open_ballot, play_round, seat_ann }
+import ./helpers { enter, gather, hear, no_vote, open_ballot, play_round, seat_ann }
 
 with scenarios
+
+test "README.md's example runs as shown" {
+  with_server(() => {
+    gather(["ann", "bob", "cy"])
+    _ = enter("cy", "trust bob")
+    _ = enter("ann", "play\nmove 1")
+    _ = enter("bob", "vote 12")
+    _ = hear("cy")
+    wait(30s)
+    expect hear("cy").starts_with("""
+      10s left.
+      The ballot closes.
+        12 to 10, making 3: 2 votes (bob 2)
+      bob's advice carried the room, with 2 of 2 votes.
+      Your vote: 12, lent through bob.
+      The gallery plays 12 to 10, making 3.
+      """)
+  })
+}
 
 test "trust passes along a chain and round a circle, and the room hears who carried it" {
   with_server(() => {
