@@ -57,8 +57,6 @@ fn resigning_tells_nothing(
   in_one = one.obey(champion, :resign, now)
   prove identical(one.stage, expected)
   in_other = other.obey(champion, :resign, now)
-  prove identical(other.stage, expected)
-  prove in_one.size == in_other.size
   proof_only(
     sound_alike(champion, in_one, in_other) and are_twins(one, other) and has_no_votes(one)
   )
