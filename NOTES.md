@@ -33,6 +33,8 @@
 ### Ballots and trust
 - A tie goes to the move with more direct votes, and then to the stack that's nearest home. That
   stack also moves if nobody votes.
+- Those who are named as having carried the room are the direct voters who brought the most votes to
+  the winning move.
 - If the gallery has only one move, it's played without a ballot.
 - Spectators see the open ballot and each other's trust lists. While in the seat, the champion sees
   neither those nor the spectators' talk, but sees each ballot's result once it has closed.
@@ -44,8 +46,8 @@
 ### The seat and the clocks
 - Taking the seat, in any way, clears a person's own trust list. Trust in them is passed over until
   they're back in the gallery.
-- If the champion leaves or runs out of time, the race waits for whoever takes the seat next. After
-  any race, the champion goes back to the gallery.
+- If the champion leaves or runs out of time, the race waits for whoever takes the seat next, who
+  gets a full turn. After any race, the champion goes back to the gallery.
 - Resigning throws an open ballot away, and that ballot is never judged, counted or shown.
 - Nobody else hears of a place in line that's taken or given up. The champion doesn't see the line,
   and is refused both `queue` and `unqueue`.
@@ -58,7 +60,8 @@
     rounded up, and is asked again. The room is told nothing, and the name isn't held.
   - A champion who ran out of time is refused the seat with the seconds left, rounded up.
   - In a ballot that's open during the pause in voting, even in a new race, a spectator's vote for
-    any square from 1 to 12 is told that the last ballot has just closed.
+    any square from 1 to 12 is told that the last ballot has just closed. Nothing ends the pause
+    early.
 - A turn of 20 seconds or more has a warning when 10 are left. A turn is at least a second long.
 
 ### Records and reviews
